@@ -1,0 +1,67 @@
+// The brief's three rules, each stated for every trip and every set of springs. Nothing here runs.
+import ./forecast { Spring }
+import ./score { catches, city_score, completes, sees, stay_score, trip_score }
+import ./trip { Block, City, Trip }
+
+spec fn is_travel_day(trip: Trip, day: Int) -> Bool {
+  any block in trip.blocks { block.activity == :travel and block.days.has(day) }
+}
+
+// If she's on the road for the whole of a city's bloom, she misses it.
+pub proof fn travel_days_never_count(trip: Trip, city: City, spring: Spring) {
+  require every day: Int {
+    if spring.is_in_bloom(city, day) { is_travel_day(trip, day) }
+  }
+
+  claim every block in trip.blocks {
+    if block.activity == :stay(city) { not catches(block, spring) }
+  }
+
+  claim not sees(trip, city, spring)
+}
+
+// Catches from different springs are never put together. So if each spring has some city that she
+// misses, the trip scores nothing, however well each stay scores by itself.
+pub proof fn springs_are_never_mixed(trip: Trip, springs: [Spring]) {
+  require every spring in springs {
+    any city in trip.cities() { not sees(trip, city, spring) }
+  }
+
+  claim trip_score(trip, springs).complete == 0
+}
+
+pub proof fn a_trip_is_no_safer_than_its_cities(trip: Trip, city: City, springs: [Spring]) {
+  require trip.cities().has(city)
+  claim trip_score(trip, springs).complete <= city_score(trip, city, springs)
+}
+
+spec fn is_lengthened(before: Block, after: Block) -> Bool {
+  after.activity == before.activity and after.days.covers(before.days)
+}
+
+pub proof fn a_longer_stay_never_scores_less(before: Block, after: Block, springs: [Spring]) {
+  require is_lengthened(before, after)
+  claim stay_score(after, springs) >= stay_score(before, springs)
+}
+
+pub proof fn longer_stays_never_lower_the_trip(before: Trip, after: Trip, springs: [Spring]) {
+  require after.blocks.size == before.blocks.size
+  require every i, block in before.blocks { is_lengthened(block, after.blocks[i]) }
+  claim trip_score(after, springs).complete >= trip_score(before, springs).complete
+
+  prove every spring in springs {
+    if completes(before, spring) { completes(after, spring) }
+  } by {
+    longer_stays_lose_no_spring(before, after, spring)
+  }
+}
+
+proof fn longer_stays_lose_no_spring(before: Trip, after: Trip, spring: Spring) {
+  require after.blocks.size == before.blocks.size
+  require every i, block in before.blocks { is_lengthened(block, after.blocks[i]) }
+  claim if completes(before, spring) { completes(after, spring) }
+
+  prove every city: City {
+    if sees(before, city, spring) { sees(after, city, spring) }
+  }
+}

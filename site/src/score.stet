@@ -1,0 +1,76 @@
+// How many springs a stay catches, and how many the whole trip does.
+import ./forecast { Spring }
+import ./trip { Block, City, Trip }
+
+// A stay catches a spring if she's there on at least one day of full bloom.
+pub fn catches(block: Block, spring: Spring) -> Bool {
+  claim result
+    == (block.activity is :stay(city)
+      and any day in block.days.first..=block.days.last { spring.is_in_bloom(city, day) })
+
+  city = block.city() else return false
+  bloom = spring.blooms.get(city) else return false
+  prove if bloom.overlaps(block.days) {
+    spring.is_in_bloom(city, max(bloom.first, block.days.first))
+  }
+
+  bloom.overlaps(block.days)
+}
+
+pub fn stay_score(block: Block, springs: [Spring]) -> Int {
+  springs.count(spring => catches(block, spring))
+}
+
+// If she stays in a city twice, either stay will do.
+pub fn sees(trip: Trip, city: City, spring: Spring) -> Bool {
+  trip.blocks.any(block => block.activity == :stay(city) and catches(block, spring))
+}
+
+// Whether she sees every city on the route in this one spring. An empty trip completes none.
+pub spec fn completes(trip: Trip, spring: Spring) -> Bool {
+  not trip.blocks.is_empty() and every block in trip.blocks {
+    if block.activity is :stay(city) { sees(trip, city, spring) }
+  }
+}
+
+// `complete` counts the springs in which she sees every city on the route. `sightings` adds up the
+// cities that she sees over all the springs, so it also rewards a near miss.
+pub data Score { complete: Int, sightings: Int }
+
+pub fn Score.beats(self, other: Score) -> Bool {
+  @complete > other.complete or (@complete == other.complete and @sightings > other.sightings)
+}
+
+pub fn trip_score(trip: Trip, springs: [Spring]) -> Score {
+  claim result.complete == springs.count(spring => completes(trip, spring))
+
+  cities = trip.cities()
+  Score {
+    complete: springs.count(spring => sees_all(trip, cities, spring)),
+    sightings: cities.sum(city => city_score(trip, city, springs)),
+  }
+}
+
+fn sees_all(trip: Trip, cities: [City], spring: Spring) -> Bool {
+  claim if cities == trip.cities() { result == completes(trip, spring) }
+
+  prove if trip.blocks.first() is some(block) {
+    block.activity is :stay(city) and trip.cities().has(city)
+  }
+
+  not cities.is_empty() and cities.all(city => sees(trip, city, spring))
+}
+
+pub fn city_score(trip: Trip, city: City, springs: [Spring]) -> Int {
+  springs.count(spring => sees(trip, city, spring))
+}
+
+// Rounds to the nearest whole percent, except that only a certainty reads as 0 or 100.
+pub fn percent(count: Int, total: Int) -> Int {
+  require 0 <= count <= total and total > 0
+  claim (result == 0) == (count == 0) and (result == 100) == (count == total)
+  claim (result * total - 100 * count).abs() < total
+
+  nearest = (200 * count + total) / (2 * total)
+  if 0 < count < total { nearest.clamp(1, 99) } else { nearest }
+}
