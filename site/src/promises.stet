@@ -1,5 +1,7 @@
 // The brief's three rules, each stated for every trip and every set of springs. Nothing here runs.
+import ./changes
 import ./forecast { Spring }
+import ./season { Day }
 import ./score { catches, city_score, completes, sees, stay_score, trip_score }
 import ./trip { Block, City, Trip }
 
@@ -63,5 +65,23 @@ proof fn longer_stays_lose_no_spring(before: Trip, after: Trip, spring: Spring) 
 
   prove every city: City {
     if sees(before, city, spring) { sees(after, city, spring) }
+  }
+}
+
+// The same holds for what the page does when an end of a stay is pulled outward, even if that
+// pushes other stays along.
+pub proof fn pulling_an_end_never_lowers_its_score(
+  trip: Trip,
+  at: Size,
+  days: Day,
+  springs: [Spring],
+) {
+  require at < trip.blocks.size
+  claim if changes.move(trip, :end(at), days) is some(after) {
+    stay_score(after.blocks[at], springs) >= stay_score(trip.blocks[at], springs)
+  }
+
+  claim if changes.move(trip, :start(at), -days) is some(after) {
+    stay_score(after.blocks[at], springs) >= stay_score(trip.blocks[at], springs)
   }
 }

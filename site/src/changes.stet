@@ -1,0 +1,142 @@
+// The ways to change a trip. Each proposes some blocks, and `Trip.of` decides whether they'll do.
+import ./season { Span }
+import ./trip { Block, City, Trip, is_possible }
+
+// What's taken hold of: the whole trip, or the block at some position, or one of that block's ends.
+pub type Grip = whole | middle(Size) | start(Size) | end(Size)
+
+pub fn Grip.position(self) -> Size? {
+  match self {
+    :whole => none
+    :middle(at) | :start(at) | :end(at) => at
+  }
+}
+
+// Moves the grip by `days`, or as near to that as the trip and the season allow.
+pub fn drag(trip: Trip, grip: Grip, days: Int) -> Trip {
+  direction = if days < 0 { -1 } else { 1 }
+  for distance in reverse 1..=days.abs() {
+    if move(trip, grip, direction * distance) is some(moved) { return moved }
+  }
+
+  trip
+}
+
+// Moves the grip by exactly `days`, if that can be done.
+pub fn move(trip: Trip, grip: Grip, days: Int) -> Trip? {
+  at = grip.position() else return shift(trip, days)
+  block = try trip.blocks.get(at)
+  Span { first, last } = block.days
+  match grip {
+    :start(_) => place(trip, at, try span(first + days, last))
+    :end(_) => place(trip, at, try span(first, last + days))
+    _ if block.activity == :travel => move_journey(trip, at, days)
+    else => place(trip, at, block.days.shifted(days))
+  }
+}
+
+fn span(first: Int, last: Int) -> Span? {
+  if first <= last { Span { first, last } } else { none }
+}
+
+pub fn shift(trip: Trip, days: Int) -> Trip? {
+  claim if result is some(moved) {
+    moved.blocks.size == trip.blocks.size and every i, block in trip.blocks {
+      moved.blocks[i] == Block { ..block, days: block.days.shifted(days) }
+    }
+  }
+
+  Trip.of(trip.blocks.map(block => Block { ..block, days: block.days.shifted(days) }))
+}
+
+// Gives one block new days, and pushes the others out of its way.
+fn place(trip: Trip, at: Size, days: Span) -> Trip? {
+  require at < trip.blocks.size
+
+  var blocks = trip.blocks
+  blocks[at].days = days
+  make_room(edit blocks, at)
+  Trip.of(blocks)
+}
+
+// Pushes the blocks on each side of `anchor` outward, each just far enough to clear the one before.
+fn make_room(edit blocks: List<Block>, anchor: Size) {
+  require anchor < blocks.size
+  claim blocks.size == old blocks.size and blocks[anchor] == old blocks[anchor]
+  claim every i, block in old blocks { is_same_but_for_dates(blocks[i], block) }
+  claim if is_possible(old blocks) { blocks == old blocks }
+
+  for i in anchor + 1..blocks.size {
+    overlap = blocks[i - 1].days.last + 1 - blocks[i].days.first
+    if overlap > 0 { blocks[i].days = blocks[i].days.shifted(overlap) }
+  }
+
+  for i in reverse 0..anchor {
+    overlap = blocks[i].days.last + 1 - blocks[i + 1].days.first
+    if overlap > 0 { blocks[i].days = blocks[i].days.shifted(-overlap) }
+  }
+}
+
+spec fn is_same_but_for_dates(a: Block, b: Block) -> Bool {
+  a.activity == b.activity and a.days.length() == b.days.length()
+}
+
+// A journey trades days between the stays at its ends. One that it touches follows it, and one that
+// it runs into is shortened, down to a single day.
+fn move_journey(trip: Trip, at: Size, days: Int) -> Trip? {
+  (before, journey, after) =
+    (trip.blocks[at - 1].days, trip.blocks[at].days, trip.blocks[at + 1].days)
+  moved = journey.shifted(days)
+  leaves_at_once = before.last + 1 == journey.first or moved.first <= before.last
+  starts_at_once = journey.last + 1 == after.first or after.first <= moved.last
+
+  var blocks = trip.blocks
+  blocks[at].days = moved
+  if leaves_at_once {
+    blocks[at - 1].days = try span(before.first, moved.first - 1)
+  }
+
+  if starts_at_once { blocks[at + 1].days = try span(moved.last + 1, after.last) }
+  Trip.of(blocks)
+}
+
+// Adds a stay, with a day's travel to it, and returns the new trip and the stay's position there.
+// It's none if that would push something out of the season.
+pub fn add_stay(trip: Trip, city: City, days: Span) -> (Trip, Size)? {
+  stay = Block { activity: :stay(city), days }
+  previous =
+    trip.blocks.find_last_where(block => block.activity != :travel and is_before(block.days, days))
+
+  var blocks = trip.blocks, position = 0
+  if previous is some(at) {
+    position = at + 2
+    blocks.insert(at + 1, travel_day(days.first - 1))
+  } else if not blocks.is_empty() {
+    blocks.insert(0, travel_day(days.last + 1))
+  }
+
+  blocks.insert(position, stay)
+  make_room(edit blocks, position)
+  (try Trip.of(blocks), position)
+}
+
+// Compares the middles, since the two may overlap.
+fn is_before(a: Span, b: Span) -> Bool { a.first + a.last < b.first + b.last }
+
+fn travel_day(day: Int) -> Block {
+  Block { activity: :travel, days: Span { first: day, last: day } }
+}
+
+// Removes a stay and the journey to it, or the journey from it if it's the first. Nothing moves.
+pub fn remove_stay(trip: Trip, at: Size) -> Trip {
+  require at < trip.blocks.size and trip.blocks[at].activity != :travel
+
+  var blocks = trip.blocks
+  if at == 0 {
+    blocks.remove_range(0, min(2, blocks.size))
+  } else {
+    blocks.remove_range(at - 1, at + 1)
+  }
+
+  Trip.of(blocks) else panic("what's left of a trip is a trip")
+}

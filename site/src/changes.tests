@@ -1,0 +1,84 @@
+import ./helpers { FewDays, SomeCity, SomeDay, Stops, stay, travel, trip_of, trip_through }
+
+// She leaves the first city at once, and has two free days before the second.
+fn two_stays() -> Trip { trip_of([stay(0, 10, 12), travel(13, 13), stay(1, 16, 18)]) }
+
+test "a stay pushes what's in its way, once the free days are used up" {
+  expect drag(two_stays(), :middle(0), 2).blocks
+    == [stay(0, 12, 14), travel(15, 15), stay(1, 16, 18)]
+  expect drag(two_stays(), :middle(0), 3).blocks
+    == [stay(0, 13, 15), travel(16, 16), stay(1, 17, 19)]
+  expect drag(two_stays(), :middle(2), -3).blocks
+    == [stay(0, 9, 11), travel(12, 12), stay(1, 13, 15)]
+}
+
+test "an end lengthens a stay, or shortens it as far as one day" {
+  expect drag(two_stays(), :start(2), -2).blocks
+    == [stay(0, 10, 12), travel(13, 13), stay(1, 14, 18)]
+  expect drag(two_stays(), :end(0), 1).blocks == [stay(0, 10, 13), travel(14, 14), stay(1, 16, 18)]
+  expect drag(two_stays(), :end(0), -9).blocks == [stay(0, 10, 10), travel(13, 13), stay(1, 16, 18)]
+  expect drag(two_stays(), :start(2), 9).blocks
+    == [stay(0, 10, 12), travel(13, 13), stay(1, 18, 18)]
+}
+
+test "a journey takes days from one stay and gives them to the other" {
+  tight = trip_of([stay(0, 10, 12), travel(13, 14), stay(1, 15, 18)])
+  expect drag(tight, :middle(1), 1).blocks == [stay(0, 10, 13), travel(14, 15), stay(1, 16, 18)]
+  expect drag(tight, :middle(1), -9).blocks == [stay(0, 10, 10), travel(11, 12), stay(1, 13, 18)]
+}
+
+test "a journey leaves alone a stay that it doesn't touch" {
+  expect drag(two_stays(), :middle(1), -1).blocks
+    == [stay(0, 10, 11), travel(12, 12), stay(1, 16, 18)]
+  expect drag(two_stays(), :middle(1), 3).blocks
+    == [stay(0, 10, 15), travel(16, 16), stay(1, 17, 18)]
+  late = trip_of([stay(0, 10, 12), travel(15, 15), stay(1, 16, 18)])
+  expect drag(late, :middle(1), -1).blocks == [stay(0, 10, 12), travel(14, 14), stay(1, 15, 18)]
+  expect drag(late, :middle(1), -3).blocks == [stay(0, 10, 11), travel(12, 12), stay(1, 13, 18)]
+}
+
+test "a drag stops at the ends of the season" {
+  expect drag(two_stays(), :whole, -99).days() == Span { first: 0, last: 8 }
+  expect drag(two_stays(), :middle(0), 999).days() == Span { first: 174, last: 180 }
+}
+
+test "a new stay takes its place in the route by its dates" {
+  expect add_stay(Trip.empty(), 2, Span { first: 5, last: 6 }) == (trip_of([stay(2, 5, 6)]), 0)
+  expect add_stay(two_stays(), 2, Span { first: 8, last: 9 })
+    == (
+      trip_of([stay(2, 8, 9), travel(10, 10), stay(0, 11, 13), travel(14, 14), stay(1, 16, 18)]),
+      0,
+    )
+  expect add_stay(two_stays(), 2, Span { first: 14, last: 15 })
+    == (
+      trip_of([stay(0, 10, 12), travel(13, 13), stay(2, 14, 15), travel(16, 16), stay(1, 17, 19)]),
+      2,
+    )
+  expect add_stay(two_stays(), 2, Span { first: 30, last: 31 })
+    == (trip_of(two_stays().blocks + [travel(29, 29), stay(2, 30, 31)]), 4)
+}
+
+expect add_stay(trip_of([stay(0, 0, 3)]), 1, Span { first: 2, last: 4 }) is none
+
+test "removing a stay leaves the others where they were" (stops: Stops) {
+  trip = trip_through(stops)
+  for i in 0..stops.size {
+    var stays = trip.blocks.filter(block => block.activity != :travel)
+    _ = stays.remove(i)
+    expect remove_stay(trip, 2 * i).blocks.filter(block => block.activity != :travel) == stays
+  }
+}
+
+test "adding a stay shortens nothing" (
+  stops: Stops,
+  city: SomeCity,
+  first: SomeDay,
+  nights: FewDays,
+) {
+  trip = drag(trip_through(stops), :whole, 50)
+  days = Span { first: 50 + first, last: 50 + first + nights }
+  (longer, at) = add_stay(trip, city, days) else panic("there's room on both sides")
+  expect longer.blocks[at] == Block { activity: :stay(city), days }
+  expect remove_stay(longer, at).blocks.map(block => (block.activity, block.days.length()))
+    == trip.blocks.map(block => (block.activity, block.days.length()))
+}
