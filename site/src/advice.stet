@@ -1,0 +1,103 @@
+// Where one extra day, or shifting everything, would help most. Every choice is tried and scored.
+import ./changes { Grip }
+import ./forecast { Spring }
+import ./score { Score, stay_score, trip_score }
+import ./season { Span }
+import ./trip { Block, City, Trip }
+
+// Moving `grip` by `days` would give the trip this score.
+pub data Suggestion { grip: Grip, days: Int, score: Score }
+
+pub fn consider(trip: Trip, springs: [Spring], grip: Grip, days: Int) -> Suggestion? {
+  Suggestion { grip, days, score: trip_score(try changes.move(trip, grip, days), springs) }
+}
+
+// The shift that scores best, or none if no shift would help. Of equals, it's the shortest.
+pub fn best_shift(trip: Trip, springs: [Spring]) -> Suggestion? {
+  spec best_score = result?.score else trip_score(trip, springs)
+  claim every days in -season.last_day..=season.last_day {
+    if consider(trip, springs, :whole, days) is some(other) { not other.score.beats(best_score) }
+  }
+
+  claim if result is some(best) {
+    best.score.beats(trip_score(trip, springs))
+      and consider(trip, springs, :whole, best.days) == best
+  }
+
+  var best: Suggestion? = none
+  var to_beat = trip_score(trip, springs)
+  for days in -season.last_day..=season.last_day {
+    invariant to_beat == (best?.score else trip_score(trip, springs))
+    invariant every tried in -season.last_day..days {
+      if consider(trip, springs, :whole, tried) is some(other) { not other.score.beats(to_beat) }
+    }
+
+    shift = consider(trip, springs, :whole, days) else continue
+    is_shorter =
+      best is some(other) and shift.score == other.score and days.abs() < other.days.abs()
+    if shift.score.beats(to_beat) or is_shorter {
+      to_beat = shift.score
+      best = shift
+    }
+  }
+
+  best
+}
+
+// Each way of arriving a day earlier or leaving a day later that would help, with the best first.
+pub fn extra_days(trip: Trip, springs: [Spring]) -> List<Suggestion> {
+  claim every at, block in trip.blocks {
+    if block.activity != :travel {
+      is_listed(result, trip, springs, :start(at), -1)
+        and is_listed(result, trip, springs, :end(at), 1)
+    }
+  }
+
+  claim every extra in result {
+    extra.score.beats(trip_score(trip, springs))
+      and consider(trip, springs, extra.grip, extra.days) == extra
+  }
+
+  claim every later in 0..result.size {
+    every earlier in 0..later { not result[later].score.beats(result[earlier].score) }
+  }
+
+  now = trip_score(trip, springs)
+  var helpful = List<Suggestion>()
+  for at, block in trip.blocks {
+    if block.activity == :travel { continue }
+    if consider(trip, springs, :start(at), -1) is some(extra) and extra.score.beats(now) {
+      helpful.push(extra)
+    }
+
+    if consider(trip, springs, :end(at), 1) is some(extra) and extra.score.beats(now) {
+      helpful.push(extra)
+    }
+  }
+
+  helpful.sorted_by(extra => (-extra.score.complete, -extra.score.sightings))
+}
+
+// Whether this move is among the suggestions, if it can be made and would help.
+spec fn is_listed(
+  suggestions: [Suggestion],
+  trip: Trip,
+  springs: [Spring],
+  grip: Grip,
+  days: Int,
+) -> Bool {
+  if consider(trip, springs, grip, days) is some(extra)
+      and extra.score.beats(trip_score(trip, springs)) {
+    suggestions.has(extra)
+  }
+}
+
+// The earliest stay of this length that catches the most springs in a city.
+pub fn best_days(springs: [Spring], city: City, length: Int) -> Span {
+  require 1 <= length <= season.last_day
+
+  List
+      .filled_by(season.last_day + 2 - length, first => Span { first, last: first + length - 1 })
+      .min_by(days => -stay_score(Block { activity: :stay(city), days }, springs))
+    else panic("a stay of this length fits the season")
+}
