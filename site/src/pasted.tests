@@ -1,0 +1,79 @@
+fn two_springs(first_name: Str, second_name: Str) -> Forecast {
+  Forecast {
+    cities: ["Kyoto", "Sendai"],
+    rows: [
+      Row { name: first_name, blooms: [Bloom { first: 86 }, Bloom { first: 99, last: 101 }] },
+      Row { name: second_name, blooms: [Bloom { first: 93 }, Bloom { first: 104 }] },
+    ],
+    bloom_days: 5,
+  }
+}
+
+fn problems(text: Str) -> List<Text> {
+  _ = read_forecast(text, 5) catch unreadable { return unreadable.problems }
+  []
+}
+
+test "a table is read however it's separated, padded or turned" {
+  text = each(
+    "Spring,Kyoto,Sendai\nwarm,3/28,4/10-4/12\n2012,4/4,4/15",
+    "\u{feff}Year; Kyoto; Sendai\r\n\r\nwarm; 3/28; 4/10-4/12\r\n2012; 4/4; 4/15\r\n",
+    "\t\t\t\n\tKyoto\tSendai\t\nwarm\t3/28\t4/10-4/12\t\n2012\t4/4\t4/15\t\n",
+    "City,warm,2012\nKyoto,3/28,4/4\nSendai,4/10-4/12,4/15",
+  )
+  expect read_forecast(text, 5) == two_springs("warm", "2012")
+}
+
+test "springs needn't have names" {
+  expect read_forecast("Kyoto,Sendai\n3/28,4/10-4/12\n4/4,4/15", 5)
+    == two_springs("Spring 1", "Spring 2")
+}
+
+test "a forecast reads back as it was written, even with names that look like dates" {
+  forecast = two_springs("3/1", "cold, \"very\"")
+  expect read_forecast(write_forecast(forecast), 5) == forecast
+}
+
+test "each bad cell is named by its spring and its city" {
+  expect problems("Spring,Kyoto,Sendai\nA,3/28\nB,soon,4/12-4/10\nC,10/4,4/15") == [
+    "A, Sendai: the date is missing.",
+    "B, Kyoto: “soon” isn't a date such as 3/28 or 28 Mar.",
+    "B, Sendai: “4/12-4/10” ends before it begins.",
+    "C, Kyoto: “10/4” isn't between January and June. The month comes first.",
+  ]
+}
+
+expect problems("Kyoto,Sendai\n3/82,4/10\n4/4,4/15")
+  == ["Spring 1, Kyoto: “3/82” isn't a date such as 3/28 or 28 Mar."]
+
+expect problems("") == ["Put the cities in the first row, and a spring in each row below."]
+
+expect problems("Kyoto Sendai\n3/28 x")
+  == ["No cities were found. Separate the columns with commas or tabs."]
+
+expect problems("A,3/28\nB,3/29") == ["The first row has to name the cities, but “3/28” is a date."]
+expect problems("Spring,Kyoto,KYOTO\nA,3/28,3/29") == ["KYOTO is listed twice."]
+
+expect problems("Spring,Kyoto\nA,3/28,3/29")
+  == ["A column has no city at its top. Does a row have too many cells?"]
+
+expect problems("Spring,Kyoto\nA,\"3/28")
+  == ["Line 2 can't be split into cells. Check its quotation marks."]
+
+expect problems("Kyoto" + "\n3/28".repeat(500)).is_empty()
+
+expect problems("Kyoto" + "\n3/28".repeat(501))
+  == ["There are 501 springs, and the page takes from 1 to 500."]
+
+type Cell = blank | city | spring | kyoto | date | range | quote
+
+test "any jumble of cells is either read or explained" (rows: List<List<Cell>>) {
+  words: List<Text> = ["", "City", "Spring", "Kyoto", "3/28", "3/28-4/2", "\""]
+  text = rows.map(row => row.map(cell => words[Int(cell)]).join(",")).join("\n")
+  forecast = read_forecast(text, 5) catch unreadable {
+    expect not unreadable.problems.is_empty()
+    return
+  }
+
+  expect read_forecast(write_forecast(forecast), 5) == forecast
+}
