@@ -16,8 +16,9 @@ pub fn read_forecast(text: Str, bloom_days: BloomDays) -> Forecast {
     fail problem("Put the cities in the first row, and a spring in each row below.")
   }
 
-  if grid[0][0].lower_ascii() is "city" | "都市" | "地点" { grid = flipped(grid) }
-  if not has_names(grid) {
+  if grid[0][0].lower_ascii() is "city" | "都市" | "地点" {
+    grid = flipped(grid)
+  } else if not has_names(grid) {
     for edit row in grid { row.insert(0, "") }
   }
 

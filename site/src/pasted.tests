@@ -65,11 +65,13 @@ expect problems("Kyoto" + "\n3/28".repeat(500)).is_empty()
 expect problems("Kyoto" + "\n3/28".repeat(501))
   == ["There are 501 springs, and the page takes from 1 to 500."]
 
-type Cell = blank | city | spring | kyoto | date | range | quote
+type Cell = blank | spring | kyoto | date | range | quote
 
+// The jumble follows a start that's sometimes a whole table, so that some of them can be read.
 test "any jumble of cells is either read or explained" (rows: List<List<Cell>>) {
-  words: List<Text> = ["", "City", "Spring", "Kyoto", "3/28", "3/28-4/2", "\""]
-  text = rows.map(row => row.map(cell => words[Int(cell)]).join(",")).join("\n")
+  start = each("", "City,", "Spring,Nara\nwarm,4/1\n")
+  words: List<Text> = ["", "Spring", "Kyoto", "3/28", "3/28-4/2", "\""]
+  text = start + rows.map(row => row.map(cell => words[Int(cell)]).join(",")).join("\n")
   forecast = read_forecast(text, 5) catch unreadable {
     expect not unreadable.problems.is_empty()
     return
@@ -77,3 +79,5 @@ test "any jumble of cells is either read or explained" (rows: List<List<Cell>>) 
 
   expect read_forecast(write_forecast(forecast), 5) == forecast
 }
+
+expect read_forecast("City,3/1\nKyoto,3/28", 5).cities == ["Kyoto"]
