@@ -1,0 +1,84 @@
+// The calendar: a lane for each city, with its blooms behind and the trip in front.
+import ./blocks { Journey, Stay }
+import ./chart
+import ./planner
+import ./score
+import ./season { Month, Span }
+import ./trip { City }
+
+// The last city to bloom is at the top, so the front climbs the page as it does the map.
+live lanes = planner.forecast.cities_along_front().reversed()
+live shown = chart.days_to_show(planner.springs, planner.trip)
+
+pub view Calendar() {
+  <div class="calendar">
+    <div
+      class="sheet"
+      style.--first-day={@shown.first}
+      style.--day-count={@shown.length()}
+      style.--lane-count={@lanes.size}
+    >
+      <div class="corner"></div>
+      <Ruler/>
+      <ul class="cities">
+        for city in @lanes { <CityLabel city={city}/> }
+      </ul>
+      <div class="field" id="field">
+        <Backdrop/>
+        for at, block in planner.trip.blocks key at {
+          if block.activity == :travel {
+            <Journey trip={planner.trip} at={at} lanes={@lanes}/>
+          } else {
+            <Stay trip={planner.trip} at={at} lanes={@lanes}/>
+          }
+        }
+      </div>
+    </div>
+  </div>
+}
+
+view Ruler() {
+  <div class="ruler">
+    for month in Month.all {
+      first = max(month.first_day, @shown.first)
+      length = min(month.first_day + month.length - 1, @shown.last) - first + 1
+      if length > 0 {
+        <div class="month placed" style.--first={first} style.--length={length}>
+          <span>{month.title}</span>
+        </div>
+      }
+    }
+    for day in @shown.first..=@shown.last {
+      <span class="date placed" style.--first={day}>"{season.date_of(day)}"</span>
+    }
+  </div>
+}
+
+view CityLabel(city: City) {
+  live is_on_route = planner.trip.cities().has(city)
+
+  <li class.on-route={@is_on_route}>
+    <span class="name">{planner.city_name(city)}</span>
+    if @is_on_route {
+      <span class="chance">
+        "{planner.chance(score.city_score(planner.trip, city, planner.springs))}%"
+      </span>
+    }
+  </li>
+}
+
+view Backdrop() {
+  <svg
+    viewBox="{@shown.first} 0 {@shown.length()} {@lanes.size}"
+    preserveAspectRatio="none"
+    aria-hidden="true"
+  >
+    for day in @shown.first + 1..=@shown.last {
+      <path class="rule" class.new-month={season.date_of(day) == 1} d="M{day} 0V{@lanes.size}"/>
+    }
+    for lane, city in @lanes key city {
+      <path class="cloud" d={chart.cloud_path(planner.springs, city, lane, @shown)}/>
+    }
+    <path class="route" d={chart.route_path(planner.trip, @lanes)}/>
+  </svg>
+}
