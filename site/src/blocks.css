@@ -3,20 +3,29 @@
   height: 1.4rem;
   translate: 0 -50%;
 }
+.stay { z-index: 2 }
+.whole { bottom: 0.25rem; height: 1.15rem }
 
-.stay button, .journey {
+button {
   display: flex;
   align-items: center;
   justify-content: center;
-  gap: 0;
+  gap: 0.4rem;
+  overflow: hidden;
+  width: 100%;
+  height: 100%;
   min-height: 0;
   padding: 0;
   border-radius: 0.4rem;
+  white-space: nowrap;
+  cursor: grab;
+  touch-action: none;
 }
+button:active { cursor: grabbing }
+button.selected { outline: 2px solid var(--pollen); outline-offset: 1px }
+button :global(svg) { flex: none; width: 0.8rem; height: 0.8rem }
 
 .stay button {
-  width: 100%;
-  height: 100%;
   background: color-mix(in srgb, var(--indigo) 88%, transparent);
   color: var(--on-indigo);
   font-size: 0.82rem;
@@ -24,5 +33,38 @@
 }
 .stay small { color: inherit; font-size: 0.68rem; opacity: 0.8 }
 
-.journey { border: 1.5px solid var(--indigo); background: var(--card); color: var(--indigo) }
-.journey :global(svg) { width: 0.8rem; height: 0.8rem }
+.journey button { border: 1.5px solid var(--indigo); background: var(--card); color: var(--indigo) }
+
+.whole button {
+  background: color-mix(in srgb, var(--indigo) 12%, var(--card));
+  color: var(--indigo);
+  font-size: 0.72rem;
+}
+
+/* A handle leaves the middle of even a one-day stay free to be dragged. */
+.handle {
+  position: absolute;
+  inset-block: -0.3rem;
+  width: calc(0.25rem + min(0.65rem, 22%));
+  cursor: ew-resize;
+  touch-action: none;
+}
+.at-start { left: -0.25rem }
+.at-end { right: -0.25rem }
+.handle::after {
+  position: absolute;
+  inset-block: 0.65rem;
+  width: 2px;
+  border-radius: 1px;
+  background: var(--on-indigo);
+  opacity: 0.45;
+  content: "";
+}
+.at-start::after { left: 0.4rem }
+.at-end::after { right: 0.4rem }
+.handle:hover::after { opacity: 1 }
+
+@media (pointer: coarse) {
+  .stay, .journey { height: 1.75rem }
+  .handle { width: calc(0.25rem + min(1.1rem, 25%)) }
+}

@@ -1,6 +1,8 @@
-// The pieces of the trip, as they're drawn on the calendar.
+// The pieces of the trip, as they're drawn on the calendar and dragged across it.
 import icons { Icon }
+import ./changes { Grip }
 import ./chart
+import ./dragging
 import ./planner
 import ./score
 import ./trip { City, Trip }
@@ -18,8 +20,8 @@ pub view Stay(trip: Trip, at: Size, lanes: [City]) {
     style.--length={block.days.length()}
     style.--lane={chart.lane_of(trip, at, lanes)}
   >
-    <button
-      class="plain"
+    <Draggable
+      grip={:middle(at)}
       id="block-{at}"
       aria-label="{planner.city_name(city)}, {block.days.label()}, catches {words.out_of(caught, total)}"
     >
@@ -27,7 +29,17 @@ pub view Stay(trip: Trip, at: Size, lanes: [City]) {
       <span>
         <b>"{caught}"</b> if block.days.length() > 2 { <small>"/{total}"</small> }
       </span>
-    </button>
+    </Draggable>
+    <span
+      class="handle at-start"
+      on.pointerdown={dragging.grab(:start(at), event)}
+      on.pointermove={}
+    ></span>
+    <span
+      class="handle at-end"
+      on.pointerdown={dragging.grab(:end(at), event)}
+      on.pointermove={}
+    ></span>
   </div>
 }
 
@@ -36,14 +48,58 @@ pub view Journey(trip: Trip, at: Size, lanes: [City]) {
   block = trip.blocks.get(at) else return
   (from, to) = chart.journey_lanes(trip, at, lanes)
 
-  <button
-    class="journey placed plain"
-    id="block-{at}"
-    aria-label="Travel to {planner.city_name(lanes[to])}, {block.days.label()}"
+  <div
+    class="journey placed"
     style.--first={block.days.first}
     style.--length={block.days.length()}
     style.--lane={F64(to) + F64((from - to).clamp(-1, 1)) / 2.0}
   >
-    <Icon name={icons.train_front}/>
+    <Draggable
+      grip={:middle(at)}
+      id="block-{at}"
+      aria-label="Travel to {planner.city_name(lanes[to])}, {block.days.label()}"
+    >
+      <Icon name={icons.train_front}/>
+    </Draggable>
+  </div>
+}
+
+pub view WholeTrip(trip: Trip) {
+  days = trip.days() else return
+
+  <div class="whole placed" style.--first={days.first} style.--length={days.length()}>
+    <Draggable grip={:whole} id="whole-trip" aria-label="Whole trip, {days.label()}">
+      <Icon name={icons.move_horizontal}/>
+      <span>"{days.label()} · {words.day_count(days)}"</span>
+    </Draggable>
+  </div>
+}
+
+// The arrow keys move it by a day. With Shift, they move only its last day.
+view Draggable(grip: Grip, children: view(), ...button) {
+  fn press(event: KeyEvent) {
+    if event.alt or event.ctrl or event.meta { return }
+    days = match event.key {
+      "ArrowLeft" => -1
+      "ArrowRight" => 1
+      else => return
+    }
+
+    event.prevent_default()
+    planner.select(grip.position())
+    planner.move(if event.shift and grip is :middle(at) { :end(at) } else { grip }, days)
+  }
+
+  <button
+    class="plain"
+    class.selected={planner.selected is not none and planner.selected == grip.position()}
+    on.pointerdown={dragging.grab(grip, event)}
+    // An element needs this handler to keep hold of the pointer. The calendar follows its moves.
+    on.pointermove={}
+    on.click={planner.select(grip.position())}
+    on.keydown={press(event)}
+    ...
+  >
+    children()
   </button>
 }

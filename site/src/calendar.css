@@ -17,7 +17,8 @@
 
 .corner, .ruler, .cities { position: sticky; background: var(--card) }
 .corner { z-index: 6; top: 0; left: 0; border-right: 1px solid var(--border) }
-.ruler { z-index: 5; top: 0; height: 2.9rem }
+.ruler { z-index: 5; top: 0; height: 4.4rem }
+.corner { display: flex; align-items: end; padding: 0.25rem 1rem; color: var(--muted-foreground); font-size: 0.78rem }
 .corner, .ruler { border-bottom: 1px solid var(--border) }
 
 .month {
@@ -37,6 +38,8 @@
   line-height: 1.2rem;
   text-align: center;
 }
+
+.date.selected { background: var(--indigo); color: var(--on-indigo) }
 
 .cities { z-index: 4; left: 0; margin: 0; padding: 0; border-right: 1px solid var(--border) }
 .cities li {

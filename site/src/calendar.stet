@@ -1,6 +1,7 @@
 // The calendar: a lane for each city, with its blooms behind and the trip in front.
-import ./blocks { Journey, Stay }
+import ./blocks { Journey, Stay, WholeTrip }
 import ./chart
+import ./dragging
 import ./planner
 import ./score
 import ./season { Month, Span }
@@ -8,7 +9,13 @@ import ./trip { City }
 
 // The last city to bloom is at the top, so the front climbs the page as it does the map.
 live lanes = planner.forecast.cities_along_front().reversed()
-live shown = chart.days_to_show(planner.springs, planner.trip)
+live shown = dragging.shown_days
+
+live selected_days = if planner.selected is some(at) {
+  dragging.trip.blocks.get(at)?.days
+} else {
+  none
+}
 
 pub view Calendar() {
   <div class="calendar">
@@ -17,19 +24,23 @@ pub view Calendar() {
       style.--first-day={@shown.first}
       style.--day-count={@shown.length()}
       style.--lane-count={@lanes.size}
+      class.dragging={dragging.is_dragging}
+      on.pointermove={dragging.follow(event)}
+      on.pointerup={dragging.let_go(event)}
+      on.pointercancel={dragging.cancel()}
     >
-      <div class="corner"></div>
+      <div class="corner">"Whole trip"</div>
       <Ruler/>
       <ul class="cities">
         for city in @lanes { <CityLabel city={city}/> }
       </ul>
       <div class="field" id="field">
         <Backdrop/>
-        for at, block in planner.trip.blocks key at {
+        for at, block in dragging.trip.blocks key at {
           if block.activity == :travel {
-            <Journey trip={planner.trip} at={at} lanes={@lanes}/>
+            <Journey trip={dragging.trip} at={at} lanes={@lanes}/>
           } else {
-            <Stay trip={planner.trip} at={at} lanes={@lanes}/>
+            <Stay trip={dragging.trip} at={at} lanes={@lanes}/>
           }
         }
       </div>
@@ -49,19 +60,26 @@ view Ruler() {
       }
     }
     for day in @shown.first..=@shown.last {
-      <span class="date placed" style.--first={day}>"{season.date_of(day)}"</span>
+      <span
+        class="date placed"
+        class.selected={@selected_days?.has(day) else false}
+        style.--first={day}
+      >
+        "{season.date_of(day)}"
+      </span>
     }
+    <WholeTrip trip={dragging.trip}/>
   </div>
 }
 
 view CityLabel(city: City) {
-  live is_on_route = planner.trip.cities().has(city)
+  live is_on_route = dragging.trip.cities().has(city)
 
   <li class.on-route={@is_on_route}>
     <span class="name">{planner.city_name(city)}</span>
     if @is_on_route {
       <span class="chance">
-        "{planner.chance(score.city_score(planner.trip, city, planner.springs))}%"
+        "{planner.chance(score.city_score(dragging.trip, city, planner.springs))}%"
       </span>
     }
   </li>
@@ -79,6 +97,6 @@ view Backdrop() {
     for lane, city in @lanes key city {
       <path class="cloud" d={chart.cloud_path(planner.springs, city, lane, @shown)}/>
     }
-    <path class="route" d={chart.route_path(planner.trip, @lanes)}/>
+    <path class="route" d={chart.route_path(dragging.trip, @lanes)}/>
   </svg>
 }

@@ -1,18 +1,63 @@
-// The plan that's on the page, which is saved in the browser.
+// The plan that's on the page, which is saved in the browser, and its history.
 import storage
+import extra/undo
+import ./changes { Grip }
+import ./plan { Plan }
 import ./sample { sample_plan }
 import ./score
-import ./trip { City }
+import ./trip { City, Trip }
 
-live store = storage.slot("plan", sample_plan)
+live store = storage.slot("plan", sample_plan, on.outside_change: forget_history())
+
+var history = undo.History<Plan>.new(max_steps: 100)
+
+// The position of the stay or the journey that's selected.
+pub var selected: Size? = none
 
 pub live plan = @store.value
 pub live forecast = @plan.forecast
 pub live trip = @plan.trip
 pub live springs = @forecast.springs()
 pub live is_sample = @forecast.rows == sample_plan.forecast.rows
+pub live can_undo = @history.can_undo()
+pub live can_redo = @history.can_redo()
 
 pub fn city_name(city: City) -> Text { @forecast.cities[city] }
 
 // A number of springs as a percentage of them all.
 pub fn chance(count: Int) -> Int { score.percent(count, @springs.size) }
+
+pub fn select(at: Size?) { @selected = at }
+
+pub fn move(grip: Grip, days: Int) { set_trip(changes.drag(@trip, grip, days)) }
+
+pub fn set_trip(trip: Trip) { set_plan(Plan { ..@plan, trip }) }
+
+// Each change is one step to undo.
+pub fn set_plan(plan: Plan) {
+  if plan == @plan { return }
+  @history.record(@plan)
+  save(plan)
+}
+
+pub fn undo() {
+  var restored = copy @plan
+  if @history.undo(edit restored) { save(restored) }
+}
+
+pub fn redo() {
+  var restored = copy @plan
+  if @history.redo(edit restored) { save(restored) }
+}
+
+fn save(plan: Plan) {
+  // Once a stay comes or goes, the selected position may belong to another.
+  if plan.trip.blocks.size != @trip.blocks.size { @selected = none }
+  @store.set(plan)
+}
+
+// After another tab has changed the plan, an Undo here would erase that tab's work.
+fn forget_history() {
+  @history.clear()
+  @selected = none
+}

@@ -1,0 +1,23 @@
+// The keyboard's shortcuts.
+import widgets/shortcuts { Command }
+import ./dragging
+import ./planner
+
+pub type Action = undo | redo | escape
+
+pub const commands: List<Command<Action>> = [
+  Command { id: Action.undo, label: "Undo", keys: "mod+z" },
+  Command { id: Action.redo, label: "Redo", keys: "mod+shift+z" },
+  Command { id: Action.escape, label: "Call off a drag, or clear the selection", keys: "escape" },
+]
+
+var listener = shortcuts.Listener()
+
+pub fn press(event: KeyEvent) {
+  chosen = @listener.press(event, commands) else return
+  match chosen {
+    :undo => planner.undo()
+    :redo => planner.redo()
+    :escape => if dragging.is_dragging { dragging.cancel() } else { planner.select(none) }
+  }
+}

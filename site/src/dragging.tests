@@ -1,0 +1,95 @@
+import test_tabs { css, open_tab }
+import ./page_helpers { blocks, drag_by, pull }
+
+with test_tabs
+
+const hirosaki = "Hirosaki, 28 Apr – 1 May, catches 25 of 40 springs"
+
+test "a stay is scored as it's dragged, and the drag is one step to undo" {
+  tab = open_tab("/")
+  pull(tab, hirosaki, -2.8)
+  expect blocks(tab)[6] == "Hirosaki, 25–28 Apr, catches 36 of 40 springs"
+  expect tab.texts(css(".date.selected")) == ["25", "26", "27", "28"]
+  expect tab.is_disabled("Undo")
+  tab.pointer_up()
+  tab.click("Undo")
+  expect blocks(tab)[6] == hirosaki and tab.is_disabled("Undo")
+  tab.click("Redo")
+  tab.reload()
+  expect blocks(tab)[6] == "Hirosaki, 25–28 Apr, catches 36 of 40 springs"
+}
+
+test "each end of a stay can be dragged" {
+  tab = open_tab("/")
+  drag_by(tab, css(".stay:has(#block-6) .at-start"), -2.0)
+  drag_by(tab, css(".stay:has(#block-6) .at-end"), 2.0)
+  expect blocks(tab)[6].starts_with("Hirosaki, 26 Apr – 3 May")
+  expect blocks(tab)[7] == "Travel to Hakodate, 4 May"
+}
+
+test "dragging a travel day trades days between two stays" {
+  tab = open_tab("/")
+  drag_by(tab, "Travel to Kyoto, 3 Apr", -2.0)
+  expect blocks(tab)[0].starts_with("Fukuoka, 30–31 Mar")
+    and blocks(tab)[2].starts_with("Kyoto, 2–8 Apr")
+}
+
+test "the whole trip can be dragged" {
+  tab = open_tab("/")
+  drag_by(tab, "Whole trip, 30 Mar – 8 May", -2.0)
+  expect tab.texts(css(".stay")) == ["31/40", "33/40", "36/40", "35/40", "35/40"]
+  expect tab.texts(css(".whole")) == ["28 Mar – 6 May · 40 days"]
+}
+
+test "Escape calls off a drag, and a click alone changes nothing" {
+  tab = open_tab("/")
+  before = blocks(tab)
+  pull(tab, hirosaki, -9.0)
+  expect blocks(tab) != before
+  tab.press("escape")
+  tab.pointer_up()
+  tab.click(hirosaki)
+  expect blocks(tab) == before and tab.is_disabled("Undo")
+}
+
+test "an Undo in the middle of a drag ends it" {
+  tab = open_tab("/")
+  before = blocks(tab)
+  drag_by(tab, hirosaki, -1.0)
+  pull(tab, css("#block-0"), -3.0)
+  tab.press("ctrl+z")
+  tab.pointer_up()
+  expect blocks(tab) == before
+}
+
+test "a second finger is ignored, and an interrupted touch is put back" {
+  tab = open_tab("/")
+  before = blocks(tab)
+  tab.finger_down(css("#block-6"), 35.0, 10.0)
+  tab.finger_down(css("#block-0"), 35.0, 10.0, finger: 2)
+  tab.finger_move(css("#field"), 20.0, 300.0, finger: 2)
+  expect blocks(tab) == before
+  tab.finger_move(css("#field"), 900.0, 90.0)
+  expect blocks(tab)[6] != before[6]
+  tab.cancel_touch()
+  expect blocks(tab) == before
+}
+
+test "the arrow keys move a stay, and with Shift they change its length" {
+  tab = open_tab("/")
+  tab.press_in(hirosaki, "left")
+  expect blocks(tab)[6] == "Hirosaki, 27–30 Apr, catches 33 of 40 springs"
+  tab.press("shift+left")
+  expect blocks(tab)[6].starts_with("Hirosaki, 27–29 Apr")
+}
+
+test "a change in another tab shows here, and can't be undone from here" {
+  (here, there) = (open_tab("/"), open_tab("/"))
+  here.press_in(hirosaki, "left")
+  pull(here, css("#block-4"), 2.0)
+  there.press_in(css("#block-0"), "left")
+  here.pointer_up()
+  expect blocks(here) == blocks(there) and here.is_disabled("Undo")
+  expect blocks(here)[0].starts_with("Fukuoka, 29 Mar")
+    and blocks(here)[6].starts_with("Hirosaki, 27")
+}

@@ -1,0 +1,21 @@
+import test_tabs { BrowserTab, css }
+
+// What each stay and journey is called, in the order of the trip.
+pub fn blocks(tab: BrowserTab) -> List<Text> {
+  List.filled_by(tab.count(css("[id^=block-]")), at => tab.name_of(css("#block-{at}")))
+}
+
+// Presses the middle of a target, and moves it by some days without letting go.
+pub fn pull(tab: BrowserTab, target: Str, days: F64) {
+  box = tab.bounding_box(target)
+  day_width = tab.bounding_boxes(css(".date"))[0].width
+  field = tab.bounding_box(css("#field"))
+  tab.point_at(target, box.width / 2.0, box.height / 2.0)
+  tab.pointer_down()
+  tab.point_at(css("#field"), box.x + box.width / 2.0 + days * day_width - field.x, 5.0)
+}
+
+pub fn drag_by(tab: BrowserTab, target: Str, days: F64) {
+  pull(tab, target, days)
+  tab.pointer_up()
+}
