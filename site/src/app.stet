@@ -1,7 +1,9 @@
 import icons { Icon }
+import widgets/toasts
 import widgets/tooltips
 import ./calendar { Calendar }
 import ./commands
+import ./inspector { Inspector }
 import ./planner
 
 view Page() {
@@ -34,7 +36,9 @@ view Page() {
     </header>
     <section class="panel planner" aria-label="Calendar">
       <Calendar/>
+      <Inspector/>
     </section>
+    <toasts.ToastList/>
     <tooltips.Tooltips/>
   </main>
 }

@@ -42,19 +42,6 @@
 .date.selected { background: var(--indigo); color: var(--on-indigo) }
 
 .cities { z-index: 4; left: 0; margin: 0; padding: 0; border-right: 1px solid var(--border) }
-.cities li {
-  display: flex;
-  align-items: center;
-  justify-content: space-between;
-  gap: 0.4rem;
-  height: var(--lane-height);
-  margin: 0;
-  padding-inline: 1rem 0.6rem;
-  color: var(--muted-foreground);
-}
-.cities .on-route { color: var(--foreground) }
-.name { overflow: hidden; font: 1.05rem var(--font-heading); text-overflow: ellipsis; white-space: nowrap }
-.chance { color: var(--primary-text); font-size: 0.8rem; font-weight: 600 }
 
 .field { position: relative; overflow: clip; height: calc(var(--lane-count) * var(--lane-height)) }
 .field > svg { position: absolute; width: 100%; height: 100%; pointer-events: none }
@@ -66,8 +53,6 @@
 
 @media (max-width: 40rem) {
   .sheet { --label-width: 7.2rem }
-  .cities li { padding-inline: 0.5rem 0.3rem }
-  .name { font-size: 0.9rem }
 }
 
 @media (pointer: coarse) {

@@ -2,10 +2,9 @@
 import ./blocks { Journey, Stay, WholeTrip }
 import ./chart
 import ./dragging
+import ./lanes { CityLabel, Lane }
 import ./planner
-import ./score
 import ./season { Month, Span }
-import ./trip { City }
 
 // The last city to bloom is at the top, so the front climbs the page as it does the map.
 live lanes = planner.forecast.cities_along_front().reversed()
@@ -24,7 +23,6 @@ pub view Calendar() {
       style.--first-day={@shown.first}
       style.--day-count={@shown.length()}
       style.--lane-count={@lanes.size}
-      class.dragging={dragging.is_dragging}
       on.pointermove={dragging.follow(event)}
       on.pointerup={dragging.let_go(event)}
       on.pointercancel={dragging.cancel()}
@@ -36,6 +34,7 @@ pub view Calendar() {
       </ul>
       <div class="field" id="field">
         <Backdrop/>
+        for city in @lanes { <Lane city={city}/> }
         for at, block in dragging.trip.blocks key at {
           if block.activity == :travel {
             <Journey trip={dragging.trip} at={at} lanes={@lanes}/>
@@ -70,19 +69,6 @@ view Ruler() {
     }
     <WholeTrip trip={dragging.trip}/>
   </div>
-}
-
-view CityLabel(city: City) {
-  live is_on_route = dragging.trip.cities().has(city)
-
-  <li class.on-route={@is_on_route}>
-    <span class="name">{planner.city_name(city)}</span>
-    if @is_on_route {
-      <span class="chance">
-        "{planner.chance(score.city_score(dragging.trip, city, planner.springs))}%"
-      </span>
-    }
-  </li>
 }
 
 view Backdrop() {

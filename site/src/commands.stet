@@ -3,11 +3,12 @@ import widgets/shortcuts { Command }
 import ./dragging
 import ./planner
 
-pub type Action = undo | redo | escape
+pub type Action = undo | redo | remove | escape
 
 pub const commands: List<Command<Action>> = [
   Command { id: Action.undo, label: "Undo", keys: "mod+z" },
   Command { id: Action.redo, label: "Redo", keys: "mod+shift+z" },
+  Command { id: Action.remove, label: "Remove the selected stay", keys: "delete" },
   Command { id: Action.escape, label: "Call off a drag, or clear the selection", keys: "escape" },
 ]
 
@@ -18,6 +19,12 @@ pub fn press(event: KeyEvent) {
   match chosen {
     :undo => planner.undo()
     :redo => planner.redo()
+    :remove => remove_selected_stay()
     :escape => if dragging.is_dragging { dragging.cancel() } else { planner.select(none) }
   }
+}
+
+fn remove_selected_stay() {
+  at = planner.selected else return
+  if planner.trip.blocks[at].activity != :travel { planner.remove_stay(at) }
 }

@@ -1,10 +1,12 @@
 // The plan that's on the page, which is saved in the browser, and its history.
 import storage
 import extra/undo
+import widgets/toasts
 import ./changes { Grip }
 import ./plan { Plan }
 import ./sample { sample_plan }
 import ./score
+import ./season { Span }
 import ./trip { City, Trip }
 
 live store = storage.slot("plan", sample_plan, on.outside_change: forget_history())
@@ -30,6 +32,19 @@ pub fn chance(count: Int) -> Int { score.percent(count, @springs.size) }
 pub fn select(at: Size?) { @selected = at }
 
 pub fn move(grip: Grip, days: Int) { set_trip(changes.drag(@trip, grip, days)) }
+
+pub fn add_stay(city: City, days: Span) {
+  (longer, at) = changes.add_stay(@trip, city, days) else return toasts.show(
+    "There's no room for that stay between January and June.",
+    kind: :warning,
+  )
+
+  set_trip(longer)
+  @selected = at
+  Window.focus("block-{at}")
+}
+
+pub fn remove_stay(at: Size) { set_trip(changes.remove_stay(@trip, at)) }
 
 pub fn set_trip(trip: Trip) { set_plan(Plan { ..@plan, trip }) }
 

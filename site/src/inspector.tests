@@ -1,0 +1,63 @@
+import test_tabs { css, open_tab }
+import ./page_helpers { blocks }
+
+with test_tabs
+
+test "the buttons change the selected stay, down to a single day" {
+  tab = open_tab("/")
+  tab.click(css("#block-6"))
+  expect tab.texts(css(".selection")) == ["Hirosaki 4 days, catching 25 of 40 springs"]
+  tab.click("First day earlier")
+  tab.click("Last day earlier")
+  expect tab.texts(css("output")) == ["27 Apr", "30 Apr"]
+  expect tab.texts(css(".selection")) == ["Hirosaki 4 days, catching 33 of 40 springs"]
+  for _ in 0..3 { tab.click("First day later") }
+  expect tab.is_disabled("First day later") and tab.is_disabled("Last day earlier")
+}
+
+test "a longer journey pushes the next stay, and a journey can't be removed" {
+  tab = open_tab("/")
+  tab.click("Travel to Kyoto, 3 Apr")
+  tab.click("Last day later")
+  expect tab.texts(css(".selection")) == ["Travel 2 days, with no observing"]
+  expect blocks(tab)[2].starts_with("Kyoto, 5–9 Apr")
+  tab.press("delete")
+  expect not tab.is_visible("Remove stay") and blocks(tab).size == 9
+}
+
+test "Delete removes one stay, even if it's pressed twice" {
+  tab = open_tab("/")
+  tab.click(css("#block-2"))
+  tab.press("delete")
+  tab.press("delete")
+  expect tab.texts(css(".stay")) == ["30/40", "31/40", "25/40", "33/40"]
+  expect tab.is_visible("Add a stay in Kyoto")
+}
+
+test "every stay can be removed, and a trip begun again" {
+  tab = open_tab("/")
+  for _ in 0..5 {
+    tab.click(css("#block-0"))
+    tab.click("Remove stay")
+  }
+
+  expect tab.has_text(css(".inspector"), "She has nowhere to go yet.")
+  tab.click("Add a stay in Akita")
+  expect blocks(tab) == ["Akita, 21–23 Apr, catches 34 of 40 springs"]
+  expect tab.is_focused(css("#block-0"))
+}
+
+test "a click on an empty day adds the stay that was shown there" {
+  tab = open_tab("/")
+  kanazawa = css(".lane:nth-of-type(5)")
+  day_width = tab.bounding_boxes(css(".date"))[0].width
+  tab.point_at(kanazawa, 23.5 * day_width, 28.0)
+  expect tab.texts(css(".new-stay")) == ["11 Apr: 55% in bloom"]
+  tab.pointer_down()
+  tab.pointer_up()
+  expect blocks(tab)[3..6] == [
+    "Travel to Kanazawa, 9 Apr",
+    "Kanazawa, 10–12 Apr, catches 31 of 40 springs",
+    "Travel to Sendai, 13 Apr",
+  ]
+}

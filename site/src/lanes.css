@@ -1,0 +1,35 @@
+li {
+  display: flex;
+  align-items: center;
+  justify-content: space-between;
+  gap: 0.4rem;
+  height: var(--lane-height);
+  margin: 0;
+  padding-inline: 1rem 0.6rem;
+  color: var(--muted-foreground);
+}
+.on-route { color: var(--foreground) }
+.name { overflow: hidden; font: 1.05rem var(--font-heading); text-overflow: ellipsis; white-space: nowrap }
+.chance { color: var(--primary-text); font-size: 0.8rem; font-weight: 600 }
+li button { flex: none; border-radius: 50% }
+
+.lane { position: relative; height: var(--lane-height); cursor: copy }
+.lane:hover { background: color-mix(in srgb, var(--indigo) 3%, transparent) }
+
+.new-stay {
+  top: 50%;
+  display: grid;
+  place-items: center;
+  height: 1.4rem;
+  translate: 0 -50%;
+  border: 1.5px dashed var(--indigo);
+  border-radius: 0.4rem;
+  color: var(--indigo);
+  pointer-events: none;
+}
+.new-stay small { position: absolute; bottom: 100%; color: inherit; font-size: 0.68rem; white-space: nowrap }
+
+@media (max-width: 40rem) {
+  li { padding-inline: 0.5rem 0.3rem }
+  .name { font-size: 0.9rem }
+}

@@ -1,0 +1,66 @@
+// Each city's name and its lane of days, either of which can add a stay there.
+import icons { Icon }
+import ./advice
+import ./dragging
+import ./forecast { count_in_bloom }
+import ./planner
+import ./score
+import ./season { Span }
+import ./trip { City }
+
+const new_stay_days = 3
+
+pub view CityLabel(city: City) {
+  live name = planner.city_name(city)
+  live is_on_route = dragging.trip.cities().has(city)
+
+  <li class.on-route={@is_on_route}>
+    <span class="name" title={@name}>{@name}</span>
+    if @is_on_route {
+      <span class="chance">
+        "{planner.chance(score.city_score(dragging.trip, city, planner.springs))}%"
+      </span>
+    } else {
+      <button
+        class="icon small"
+        aria-label="Add a stay in {@name}"
+        data-tip="Add a stay on the likeliest days"
+        on.click={planner.add_stay(city, advice.best_days(planner.springs, city, new_stay_days))}
+      >
+        <Icon name={icons.plus}/>
+      </button>
+    }
+  </li>
+}
+
+// Under the pointer, it shows the stay that a click would add.
+pub view Lane(city: City) {
+  var pointed_at: Int? = none
+
+  <div
+    class="lane"
+    on.pointermove={@pointed_at = if event.touch { none } else { whole_day_under(event) }}
+    on.pointerleave={@pointed_at = none}
+    on.click={planner.add_stay(city, stay_around(whole_day_under(event)))}
+  >
+    if @pointed_at is some(day) {
+      days = stay_around(day)
+      in_bloom = planner.chance(count_in_bloom(planner.springs, city, day))
+      <div class="new-stay placed" style.--first={days.first} style.--length={days.length()}>
+        <Icon name={icons.plus}/>
+        <small>"{season.label(day)}: {in_bloom}% in bloom"</small>
+      </div>
+    }
+  </div>
+}
+
+fn whole_day_under(event: PointerEvent) -> Int {
+  dragging.day_under(event)
+    .floor()
+    .to_int_clamped(dragging.shown_days.first, dragging.shown_days.last)
+}
+
+fn stay_around(day: Int) -> Span {
+  first = (day - new_stay_days / 2).clamp(0, season.last_day + 1 - new_stay_days)
+  Span { first, last: first + new_stay_days - 1 }
+}
