@@ -38,6 +38,7 @@ main {
   background: var(--card);
 }
 .panel h2 { margin: 0; font-size: 1.1rem; font-weight: 600; letter-spacing: 0 }
+.cards { display: grid; grid-template-columns: 1.6fr 1.15fr 1fr; gap: 0.9rem }
 .planner { overflow: clip; padding: 0 }
 
 /* Whatever is placed on the calendar gives its first day, and its length if that's over a day. */

@@ -5,6 +5,7 @@ import ./calendar { Calendar }
 import ./commands
 import ./inspector { Inspector }
 import ./planner
+import ./summary { Summary }
 
 view Page() {
   <main on.keydown={commands.press(event)}>
@@ -34,6 +35,9 @@ view Page() {
         </button>
       </div>
     </header>
+    <div class="cards">
+      <Summary/>
+    </div>
     <section class="panel planner" aria-label="Calendar">
       <Calendar/>
       <Inspector/>

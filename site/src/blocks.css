@@ -31,6 +31,7 @@ button :global(svg) { flex: none; width: 0.8rem; height: 0.8rem }
   font-size: 0.82rem;
   box-shadow: 0 1px 3px #0004;
 }
+.missed button { border: 1.5px dashed var(--indigo); background: var(--card); color: var(--indigo); box-shadow: none }
 .stay small { color: inherit; font-size: 0.68rem; opacity: 0.8 }
 
 .journey button { border: 1.5px solid var(--indigo); background: var(--card); color: var(--indigo) }

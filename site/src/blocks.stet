@@ -5,6 +5,7 @@ import ./chart
 import ./dragging
 import ./planner
 import ./score
+import ./spotlight
 import ./trip { City, Trip }
 import ./words
 
@@ -16,6 +17,7 @@ pub view Stay(trip: Trip, at: Size, lanes: [City]) {
 
   <div
     class="stay placed"
+    class.missed={spotlight.spring is some(spring) and not score.catches(block, spring)}
     style.--first={block.days.first}
     style.--length={block.days.length()}
     style.--lane={chart.lane_of(trip, at, lanes)}

@@ -48,7 +48,8 @@
 .field > svg path { vector-effect: non-scaling-stroke }
 .rule { stroke: var(--border); stroke-opacity: 0.4 }
 .rule.new-month { stroke-opacity: 1 }
-.cloud { fill: var(--petal); fill-opacity: 0.85 }
+.cloud { fill: var(--petal); fill-opacity: 0.85; transition: fill-opacity 0.2s }
+.cloud.faint { fill-opacity: 0.25 }
 .route { fill: none; stroke: var(--indigo); stroke-width: 1.5; stroke-dasharray: 1 4; stroke-linecap: round }
 
 @media (max-width: 40rem) {

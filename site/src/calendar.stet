@@ -5,6 +5,7 @@ import ./dragging
 import ./lanes { CityLabel, Lane }
 import ./planner
 import ./season { Month, Span }
+import ./spotlight
 
 // The last city to bloom is at the top, so the front climbs the page as it does the map.
 live lanes = planner.forecast.cities_along_front().reversed()
@@ -81,7 +82,11 @@ view Backdrop() {
       <path class="rule" class.new-month={season.date_of(day) == 1} d="M{day} 0V{@lanes.size}"/>
     }
     for lane, city in @lanes key city {
-      <path class="cloud" d={chart.cloud_path(planner.springs, city, lane, @shown)}/>
+      <path
+        class="cloud"
+        class.faint={spotlight.spring is not none}
+        d={chart.cloud_path(planner.springs, city, lane, @shown)}
+      />
     }
     <path class="route" d={chart.route_path(dragging.trip, @lanes)}/>
   </svg>

@@ -128,7 +128,7 @@ fn travel_day(day: Int) -> Block {
 }
 
 // Removes a stay and the journey to it, or the journey from it if it's the first. Nothing moves.
-pub fn remove_stay(trip: Trip, at: Size) -> Trip {
+pub fn remove_stay(take trip: Trip, at: Size) -> Trip {
   require at < trip.blocks.size and trip.blocks[at].activity != :travel
 
   var blocks = trip.blocks

@@ -2,13 +2,16 @@
 import widgets/shortcuts { Command }
 import ./dragging
 import ./planner
+import ./spotlight
 
-pub type Action = undo | redo | remove | escape
+pub type Action = undo | redo | remove | earlier_spring | later_spring | escape
 
 pub const commands: List<Command<Action>> = [
   Command { id: Action.undo, label: "Undo", keys: "mod+z" },
   Command { id: Action.redo, label: "Redo", keys: "mod+shift+z" },
   Command { id: Action.remove, label: "Remove the selected stay", keys: "delete" },
+  Command { id: Action.earlier_spring, label: "Show an earlier spring", keys: "[" },
+  Command { id: Action.later_spring, label: "Show a later spring", keys: "]" },
   Command { id: Action.escape, label: "Call off a drag, or clear the selection", keys: "escape" },
 ]
 
@@ -20,11 +23,19 @@ pub fn press(event: KeyEvent) {
     :undo => planner.undo()
     :redo => planner.redo()
     :remove => remove_selected_stay()
-    :escape => if dragging.is_dragging { dragging.cancel() } else { planner.select(none) }
+    :earlier_spring => spotlight.step(-1)
+    :later_spring => spotlight.step(1)
+    :escape => back_out()
   }
 }
 
 fn remove_selected_stay() {
   at = planner.selected else return
   if planner.trip.blocks[at].activity != :travel { planner.remove_stay(at) }
+}
+
+fn back_out() {
+  if dragging.is_dragging { return dragging.cancel() }
+  planner.select(none)
+  spotlight.clear()
 }

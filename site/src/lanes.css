@@ -11,10 +11,17 @@ li {
 .on-route { color: var(--foreground) }
 .name { overflow: hidden; font: 1.05rem var(--font-heading); text-overflow: ellipsis; white-space: nowrap }
 .chance { color: var(--primary-text); font-size: 0.8rem; font-weight: 600 }
+.missed { color: var(--muted-foreground); font-size: 0.75rem }
 li button { flex: none; border-radius: 50% }
 
 .lane { position: relative; height: var(--lane-height); cursor: copy }
 .lane:hover { background: color-mix(in srgb, var(--indigo) 3%, transparent) }
+
+.bloom { inset-block: 0.45rem; border-radius: 0.7rem; background: var(--deep-petal); opacity: 0.75 }
+
+@media (prefers-reduced-motion: no-preference) {
+  .bloom { transition: left 0.2s, width 0.2s }
+}
 
 .new-stay {
   top: 50%;

@@ -6,6 +6,7 @@ import ./forecast { count_in_bloom }
 import ./planner
 import ./score
 import ./season { Span }
+import ./spotlight
 import ./trip { City }
 
 const new_stay_days = 3
@@ -16,7 +17,13 @@ pub view CityLabel(city: City) {
 
   <li class.on-route={@is_on_route}>
     <span class="name" title={@name}>{@name}</span>
-    if @is_on_route {
+    if @is_on_route and spotlight.spring is some(spring) {
+      if score.sees(dragging.trip, city, spring) {
+        <span class="chance">"seen"</span>
+      } else {
+        <span class="missed">"missed"</span>
+      }
+    } else if @is_on_route {
       <span class="chance">
         "{planner.chance(score.city_score(dragging.trip, city, planner.springs))}%"
       </span>
@@ -39,10 +46,14 @@ pub view Lane(city: City) {
 
   <div
     class="lane"
+    role="presentation"
     on.pointermove={@pointed_at = if event.touch { none } else { whole_day_under(event) }}
     on.pointerleave={@pointed_at = none}
     on.click={planner.add_stay(city, stay_around(whole_day_under(event)))}
   >
+    if spotlight.spring is some(spring) and spring.blooms.get(city) is some(bloom) {
+      <div class="bloom placed" style.--first={bloom.first} style.--length={bloom.length()}></div>
+    }
     if @pointed_at is some(day) {
       days = stay_around(day)
       in_bloom = planner.chance(count_in_bloom(planner.springs, city, day))

@@ -3,6 +3,7 @@ import storage
 import extra/undo
 import widgets/toasts
 import ./changes { Grip }
+import ./forecast
 import ./plan { Plan }
 import ./sample { sample_plan }
 import ./score
@@ -20,6 +21,7 @@ pub live plan = @store.value
 pub live forecast = @plan.forecast
 pub live trip = @plan.trip
 pub live springs = @forecast.springs()
+pub live days_late = forecast.days_late(@springs)
 pub live is_sample = @forecast.rows == sample_plan.forecast.rows
 pub live can_undo = @history.can_undo()
 pub live can_redo = @history.can_redo()

@@ -51,7 +51,8 @@ pub fn trip_score(trip: Trip, springs: [Spring]) -> Score {
   }
 }
 
-fn sees_all(trip: Trip, cities: [City], spring: Spring) -> Bool {
+// The caller passes the trip's cities, so that they're found just once for all the springs.
+pub fn sees_all(trip: Trip, cities: [City], spring: Spring) -> Bool {
   claim if cities == trip.cities() { result == completes(trip, spring) }
 
   prove if trip.blocks.first() is some(block) {

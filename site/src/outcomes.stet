@@ -1,0 +1,27 @@
+// How the trip turns out in each spring, one spring at a time.
+import ./forecast { Spring }
+import ./score { completes, sees, sees_all }
+import ./trip { Trip }
+
+// `seen` has an answer for each city on the route, in the route's order.
+pub data Outcome { seen: List<Bool>, is_complete: Bool }
+
+pub fn outcome(trip: Trip, spring: Spring) -> Outcome {
+  claim result.is_complete == completes(trip, spring)
+
+  cities = trip.cities()
+  Outcome {
+    seen: cities.map(city => sees(trip, city, spring)),
+    is_complete: sees_all(trip, cities, spring),
+  }
+}
+
+// The names of the cities that she misses, given the names of all those on the route.
+pub fn Outcome.missed(self, route: [Text]) -> List<Text> {
+  var names = List<Text>()
+  for i, is_seen in @seen {
+    if not is_seen { names.push(route[i]) }
+  }
+
+  names
+}

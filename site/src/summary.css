@@ -1,0 +1,23 @@
+.summary { display: flex; flex-direction: column; justify-content: space-between; gap: 0.4rem; padding-bottom: 0.4rem }
+p { margin: 0; color: var(--muted-foreground); font-size: 0.85rem }
+
+.headline { display: flex; align-items: center; gap: 0.8rem }
+.headline h2 { font-size: 1.25rem }
+.odds { min-width: 5.4rem; color: var(--primary-text); font: 600 3.3rem/1 var(--font-heading); font-variant-numeric: lining-nums }
+.odds small { color: inherit; font-size: 1.6rem }
+
+.blossoms { display: grid; grid-template-columns: repeat(var(--across, 20), 1fr) }
+.crowded { --across: 32 }
+.packed { --across: 50 }
+.blossoms button { display: block; min-width: 0; min-height: 0; padding: 5%; border-radius: 50%; transition: scale 0.15s }
+.blossoms button:hover { scale: 1.3 }
+.blossoms [aria-pressed="true"] { background: none; outline: 2px solid var(--indigo) }
+
+/* It's tall enough for two lines, so that pointing at a blossom doesn't move the page. */
+.caption { display: flex; align-items: center; height: 2rem; outline: 0 }
+.caption p { flex: 1; overflow: hidden; max-height: 100%; font-size: 0.78rem; line-height: 1rem }
+.caption b { color: var(--foreground) }
+
+@media (max-width: 30rem) {
+  .blossoms:not(.crowded) { --across: 10 }
+}
