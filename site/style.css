@@ -37,8 +37,19 @@ main {
   border-radius: 0.9rem;
   background: var(--card);
 }
-.panel h2 { margin: 0; font-size: 1.1rem; font-weight: 600; letter-spacing: 0 }
+.panel h2 { margin: 0; font: 600 1.15rem/1.3 var(--font-heading); letter-spacing: 0 }
 .cards { display: grid; grid-template-columns: 1.6fr 1.15fr 1fr; gap: 0.9rem }
+@media (max-width: 68rem) {
+  .cards { grid-template-columns: 1fr 1fr }
+  .cards > :first-child { grid-column: 1 / -1 }
+}
+
+/* On a phone, the calendar comes straight after the score, and the advice follows. */
+@media (max-width: 40rem) {
+  .cards { display: contents }
+  .cards > :not(:first-child), .details { order: 1 }
+}
+
 .planner { overflow: clip; padding: 0 }
 
 /* Whatever is placed on the calendar gives its first day, and its length if that's over a day. */

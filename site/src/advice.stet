@@ -92,6 +92,17 @@ spec fn is_listed(
   }
 }
 
+// How many other stays an extra day would push along.
+pub fn stays_pushed(trip: Trip, extra: Suggestion) -> Int {
+  after = changes.drag(trip, extra.grip, extra.days)
+  var changed = 0
+  for at, block in trip.blocks {
+    if block.activity != :travel and block != after.blocks[at] { changed += 1 }
+  }
+
+  changed - 1
+}
+
 // The earliest stay of this length that catches the most springs in a city.
 pub fn best_days(springs: [Spring], city: City, length: Int) -> Span {
   require 1 <= length <= season.last_day

@@ -5,6 +5,7 @@ import ./calendar { Calendar }
 import ./commands
 import ./inspector { Inspector }
 import ./planner
+import ./suggestions { ExtraDayCard, ShiftCard }
 import ./summary { Summary }
 
 view Page() {
@@ -37,6 +38,8 @@ view Page() {
     </header>
     <div class="cards">
       <Summary/>
+      <ExtraDayCard/>
+      <ShiftCard/>
     </div>
     <section class="panel planner" aria-label="Calendar">
       <Calendar/>

@@ -22,7 +22,7 @@ button {
   touch-action: none;
 }
 button:active { cursor: grabbing }
-button.selected { outline: 2px solid var(--pollen); outline-offset: 1px }
+button.selected { outline: 2px solid var(--indigo); outline-offset: 2px }
 button :global(svg) { flex: none; width: 0.8rem; height: 0.8rem }
 
 .stay button {
@@ -63,6 +63,7 @@ button :global(svg) { flex: none; width: 0.8rem; height: 0.8rem }
 }
 .at-start::after { left: 0.4rem }
 .at-end::after { right: 0.4rem }
+.missed .handle::after { background: var(--indigo) }
 .handle:hover::after { opacity: 1 }
 
 @media (pointer: coarse) {

@@ -6,6 +6,7 @@ import ./lanes { CityLabel, Lane }
 import ./planner
 import ./season { Month, Span }
 import ./spotlight
+import ./suggestions { ExtraDayMark }
 
 // The last city to bloom is at the top, so the front climbs the page as it does the map.
 live lanes = planner.forecast.cities_along_front().reversed()
@@ -36,6 +37,7 @@ pub view Calendar() {
       <div class="field" id="field">
         <Backdrop/>
         for city in @lanes { <Lane city={city}/> }
+        <ExtraDayMark lanes={@lanes}/>
         for at, block in dragging.trip.blocks key at {
           if block.activity == :travel {
             <Journey trip={dragging.trip} at={at} lanes={@lanes}/>

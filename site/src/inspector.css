@@ -25,3 +25,4 @@ output { min-width: 3.3rem; color: var(--foreground); font-weight: 600; text-ali
 .key i { width: 1.3rem; height: 0.65rem }
 .bloom { border-radius: 50%; background: var(--petal) }
 .caught { border-radius: 0.2rem; background: var(--indigo) }
+.key .extra { width: 0.65rem; border-radius: 0.2rem; background: var(--pollen) }

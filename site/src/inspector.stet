@@ -18,6 +18,7 @@ pub view Inspector() {
       <ul class="key">
         <li><i class="bloom"></i>"Share of springs in full bloom"</li>
         <li><i class="caught"></i>"Springs that a stay catches"</li>
+        <li><i class="extra"></i>"Best extra day"</li>
         <li><Icon name={icons.train_front}/>"Travel"</li>
       </ul>
     }

@@ -2,7 +2,7 @@
 p { margin: 0; color: var(--muted-foreground); font-size: 0.85rem }
 
 .headline { display: flex; align-items: center; gap: 0.8rem }
-.headline h2 { font-size: 1.25rem }
+.summary .headline h2 { font-size: 1.35rem }
 .odds { min-width: 5.4rem; color: var(--primary-text); font: 600 3.3rem/1 var(--font-heading); font-variant-numeric: lining-nums }
 .odds small { color: inherit; font-size: 1.6rem }
 

@@ -40,7 +40,7 @@ view Headline() {
         <p>
           "in {words.out_of(@result.complete, @total)}."
           if @route.size > 1 {
-            " On average she catches {(F64(@result.sightings) / F64(@total)).to_fixed(1)}."
+            " On average she sees {(F64(@result.sightings) / F64(@total)).to_fixed(1)} cities."
           }
         </p>
       }

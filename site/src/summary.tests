@@ -8,7 +8,7 @@ test "the whole trip counts complete springs, and each has a full blossom" {
 
   // Multiplying the five stays' chances would give 24%.
   expect tab.texts(css(".headline"))
-    == ["48% Full bloom in all 5 cities in 19 of 40 springs. On average she catches 3.8."]
+    == ["48% Full bloom in all 5 cities in 19 of 40 springs. On average she sees 3.8 cities."]
   expect tab.count(css(".blossoms .flower")) == 40 and tab.count(css(".blossoms .complete")) == 19
   expect tab.count(css(".blossoms .seen")) == 30 + 32 + 31 + 25 + 33
 }

@@ -28,3 +28,8 @@ pub fn timing(days_late: Int) -> Text {
 pub fn verdict(missed: [Text]) -> Text {
   if missed.is_empty() { "She catches every city." } else { "She misses {listed(missed)}." }
 }
+
+pub fn shift(days: Int) -> Text {
+  if days == 0 { return "As planned" }
+  "{days.abs().with_noun("day", "days")} {if days < 0 { "earlier" } else { "later" }}"
+}

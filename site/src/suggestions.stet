@@ -1,0 +1,134 @@
+// The two cards of advice, and the mark on the calendar for the best extra day.
+import ./advice { Suggestion }
+import ./chart
+import ./dragging
+import ./planner
+import ./score
+import ./season
+import ./trip { City }
+import ./words
+
+const extra_days_listed = 3
+const shift_days_charted = 7
+
+// Advice is about the saved trip. It takes many scorings, so it waits for a drag to be let go.
+live now = score.trip_score(planner.trip, planner.springs)
+live extra_days = advice.extra_days(planner.trip, planner.springs)
+live best_shift = advice.best_shift(planner.trip, planner.springs)
+live is_stale = dragging.trip != planner.trip
+
+pub view ExtraDayCard() {
+  <section class="panel advice" class.stale={@is_stale} id="extra-day" tabindex="-1">
+    <h2>"One extra day"</h2>
+    if @extra_days.is_empty() {
+      <p class="nothing">{why_not("No single extra day would catch any more.")}</p>
+    } else {
+      <ol>
+        for rank, extra in @extra_days[..min(@extra_days.size, extra_days_listed)] key rank {
+          <li><ExtraDay extra={extra}/></li>
+        }
+      </ol>
+    }
+  </section>
+}
+
+view ExtraDay(extra: Suggestion) {
+  at = extra.grip.position() else return
+  city = planner.trip.blocks.get(at)?.city() else return
+  pushed = advice.stays_pushed(planner.trip, extra)
+
+  <button class="plain extra" on.click={planner.move(extra.grip, extra.days)}>
+    <span>
+      <b>{planner.city_name(city)}</b>
+      if extra.days < 0 { ", arrive a day earlier" } else { ", leave a day later" }
+      <small>
+        "Adds {season.label(added_day(extra))}"
+        if pushed > 0 {
+          ", and moves {pushed.with_noun("other stay", "other stays")}"
+        }
+      </small>
+    </span>
+    <span class="gain">{gain(extra)}</span>
+  </button>
+}
+
+pub view ExtraDayMark(lanes: [City]) {
+  best = @extra_days.first() else return
+  at = best.grip.position() else return
+
+  if @is_stale { return }
+
+  <button
+    class="plain mark placed"
+    aria-label="Add the best extra day"
+    data-tip="The best extra day: {gain(best)}"
+    style.--first={added_day(best)}
+    style.--lane={chart.lane_of(planner.trip, at, lanes)}
+    on.click={planner.move(best.grip, best.days)}
+  >
+    "+"
+  </button>
+}
+
+pub view ShiftCard() {
+  <section class="panel advice" class.stale={@is_stale} id="shift" tabindex="-1">
+    <h2>"Shift everything"</h2>
+    if not planner.trip.blocks.is_empty() { <ShiftChart/> }
+    if @best_shift is some(best) {
+      <button class="plain extra best" on.click={planner.move(:whole, best.days)}>
+        <span>"Go " <b>{words.shift(best.days)}</b></span>
+        <span class="gain">{gain(best)}</span>
+      </button>
+    } else {
+      <p class="nothing">{why_not("No earlier or later start does better.")}</p>
+    }
+  </section>
+}
+
+view ShiftChart() {
+  <div class="shifts" role="group" aria-label="The whole trip's chance if it's shifted">
+    for days in -shift_days_charted..=shift_days_charted { <ShiftBar days={days}/> }
+  </div>
+}
+
+view ShiftBar(days: Int) {
+  shift = advice.consider(planner.trip, planner.springs, :whole, days)
+  chance = planner.chance(shift?.score.complete else 0)
+  label = "{words.shift(days)}: {if shift is none { "outside the season" } else { "{chance}%" }}"
+
+  <button
+    class="plain"
+    class.now={days == 0}
+    class.best={@best_shift?.days == days}
+    aria-label={label}
+    data-tip={label}
+    disabled={shift is none}
+    on.click={planner.move(:whole, days)}
+  >
+    <span class="track"><i style.height="{chance}%"></i></span>
+    <small>
+      if days < 0 { "−{-days}" } else if days > 0 { "+{days}" } else { "0" }
+    </small>
+  </button>
+}
+
+fn added_day(extra: Suggestion) -> Int {
+  match extra.grip {
+    :start(at) => planner.trip.blocks[at].days.first - 1
+    :end(at) => planner.trip.blocks[at].days.last + 1
+    else => panic("an extra day is at one end of a stay")
+  }
+}
+
+// A change that completes no more springs is still suggested if she'd see more cities in the rest.
+fn gain(suggestion: Suggestion) -> Text {
+  springs = suggestion.score.complete - @now.complete
+  if springs > 0 { return "+{springs.with_noun("spring", "springs")}" }
+  "+{(suggestion.score.sightings - @now.sightings).with_noun("sighting", "sightings")}"
+}
+
+fn why_not(otherwise: Str) -> Text {
+  if planner.trip.blocks.is_empty() { return "Add a stay first." }
+  if @now.complete == planner.springs.size { return "She already catches every spring." }
+  otherwise
+}

@@ -1,0 +1,43 @@
+import test_tabs { css, open_tab }
+import ./page_helpers { blocks }
+
+with test_tabs
+
+test "the best extra days are listed, and taking one gains what it said" {
+  tab = open_tab("/")
+  expect tab.texts(css("#extra-day li")) == [
+    "Hirosaki, arrive a day earlier Adds 27 Apr +5 springs",
+    "Kyoto, leave a day later Adds 9 Apr +1 spring",
+    "Fukuoka, leave a day later Adds 3 Apr, and moves 1 other stay +1 spring",
+  ]
+  tab.click(css("#extra-day li:first-child button"))
+  expect tab.has_text(css(".headline"), "in 24 of 40 springs")
+  expect blocks(tab)[6] == "Hirosaki, 27 Apr – 1 May, catches 33 of 40 springs"
+}
+
+test "the best extra day is marked on the calendar, next to its stay" {
+  tab = open_tab("/")
+  (mark, stay) = (tab.bounding_box("Add the best extra day"), tab.bounding_box(css("#block-6")))
+  expect (mark.x + mark.width - stay.x).abs() < 1.0 and (mark.y - stay.y).abs() < 1.0
+  tab.click("Add the best extra day")
+  expect tab.texts(css(".odds")) == ["60%"]
+}
+
+test "the chart has the chance for each shift, and the best is offered until it's taken" {
+  tab = open_tab("/")
+  chances = [18, 40, 53, 58, 65, 65, 63, 48, 40, 30, 15, 13, 3, 3, 3]
+  for i, chance in chances {
+    bar = ".shifts button:nth-child({i + 1})"
+    expect tab.name_of(css(bar)).ends_with(": {chance}%")
+    (drawn, track) = (tab.bounding_box(css("{bar} i")), tab.bounding_box(css("{bar} .track")))
+    expect drawn.width > 5.0 and (100.0 * drawn.height / track.height - F64(chance)).abs() < 1.0
+  }
+
+  // Three days earlier completes as many springs, but she sees fewer cities in the others.
+  expect tab.texts(css("#shift .extra")) == ["Go 2 days earlier +7 springs"]
+  tab.click(css("#shift .extra"))
+  expect tab.has_text(css(".headline"), "in 26 of 40 springs")
+  expect tab.is_visible("No earlier or later start does better.")
+  tab.click("4 days later: 30%")
+  expect tab.is_visible("Whole trip, 1 Apr – 10 May")
+}
