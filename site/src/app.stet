@@ -1,40 +1,25 @@
-import icons { Icon }
 import widgets/toasts
 import widgets/tooltips
 import ./calendar { Calendar }
 import ./commands
 import ./inspector { Inspector }
+import ./paste_dialog { PasteDialog }
 import ./planner
+import ./toolbar { Toolbar }
 import ./suggestions { ExtraDayCard, ShiftCard }
 import ./summary { Summary }
 
 view Page() {
-  <main on.keydown={commands.press(event)}>
+  <main on.keydown={commands.press(event)} on.paste={paste_dialog.catch_paste(event)}>
     <header class="masthead">
       <hgroup>
         <h1>"Chasing the Blossom Front"</h1>
-        <p>"Plan one trip north, and see how it fares in every spring that might come."</p>
+        <p>
+          "Plan one trip north, and try it in every spring that might come."
+          if planner.is_sample { " " <span class="badge">"Made-up sample"</span> }
+        </p>
       </hgroup>
-      <div class="row">
-        <button
-          class="ghost icon"
-          aria-label="Undo"
-          data-tip="Undo"
-          disabled={not planner.can_undo}
-          on.click={planner.undo()}
-        >
-          <Icon name={icons.undo_2}/>
-        </button>
-        <button
-          class="ghost icon"
-          aria-label="Redo"
-          data-tip="Redo"
-          disabled={not planner.can_redo}
-          on.click={planner.redo()}
-        >
-          <Icon name={icons.redo_2}/>
-        </button>
-      </div>
+      <Toolbar/>
     </header>
     <div class="cards">
       <Summary/>
@@ -45,6 +30,7 @@ view Page() {
       <Calendar/>
       <Inspector/>
     </section>
+    if paste_dialog.is_open { <PasteDialog/> }
     <toasts.ToastList/>
     <tooltips.Tooltips/>
   </main>

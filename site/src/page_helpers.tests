@@ -19,3 +19,9 @@ pub fn drag_by(tab: BrowserTab, target: Str, days: F64) {
   pull(tab, target, days)
   tab.pointer_up()
 }
+
+pub fn use_springs(tab: BrowserTab, table: Str) {
+  tab.click("Paste springs")
+  tab.paste("Table of springs", table)
+  tab.click("Use these springs")
+}

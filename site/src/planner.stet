@@ -3,7 +3,7 @@ import storage
 import extra/undo
 import widgets/toasts
 import ./changes { Grip }
-import ./forecast
+import ./forecast { BloomDays, Forecast }
 import ./plan { Plan }
 import ./sample { sample_plan }
 import ./score
@@ -47,6 +47,10 @@ pub fn add_stay(city: City, days: Span) {
 }
 
 pub fn remove_stay(at: Size) { set_trip(changes.remove_stay(@trip, at)) }
+
+pub fn set_bloom_days(bloom_days: BloomDays) {
+  set_plan(Plan { ..@plan, forecast: Forecast { ..@forecast, bloom_days } })
+}
 
 pub fn set_trip(trip: Trip) { set_plan(Plan { ..@plan, trip }) }
 

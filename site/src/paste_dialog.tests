@@ -1,0 +1,84 @@
+import test_tabs { css, open_tab, role }
+import ./page_helpers { blocks, use_springs }
+
+with test_tabs
+
+// The sample trip is in Kyoto on 4–8 April, and in Sendai on 15–18 April. Each stay catches two of
+// these springs, but only "Usual" is caught by both.
+const three_springs = """
+  Spring,Sendai,Nara,Kyoto
+  Cold,4/18,4/10,4/9
+  Warm,4/10,3/30,3/31
+  Usual,4/13,4/5,4/4
+  """
+
+test "pasted springs score the stays that are kept, and Undo brings back the rest" {
+  tab = open_tab("/")
+  tab.click("Paste springs")
+  expect tab.is_disabled("Use these springs")
+  tab.paste("Table of springs", three_springs)
+  expect tab.texts(css(".verdict p")) == [
+    "Found 3 springs in 3 cities, in bloom 30 Mar – 22 Apr: Sendai, Nara and Kyoto.",
+    "There are no dates for Fukuoka, Hirosaki and Hakodate, so she'll no longer stay there.",
+  ]
+  tab.click("Use these springs")
+  expect tab.texts(css(".cities li")) == ["Sendai 67%", "Nara", "Kyoto 67%"]
+  expect tab.texts(css(".headline"))
+    == ["33% Full bloom in both cities in 1 of 3 springs. On average she sees 1.3 cities."]
+  expect not tab.is_visible("Made-up sample")
+  tab.click("Undo")
+  expect blocks(tab).size == 9 and tab.is_visible("Made-up sample")
+}
+
+test "a bad table is explained and can't be used, and closing the dialog keeps it" {
+  tab = open_tab("/")
+  tab.click("Paste springs")
+  tab.paste("Table of springs", "Spring,Kyoto\nA,\nB,b\nC,c\nD,d\nE,e\nF,f")
+  problems = tab.texts(css(".verdict li"))
+  expect problems[0] == "A, Kyoto: the date is missing." and problems[4..] == ["And 2 more."]
+  expect tab.is_disabled("Use these springs")
+  tab.press("escape")
+  expect tab.count(role(:dialog)) == 0 and tab.is_disabled("Undo")
+  tab.click("Paste springs")
+  expect tab.value("Table of springs").starts_with("Spring,Kyoto\nA,")
+}
+
+test "a table can be pasted anywhere on the page, or dropped as a file" {
+  tab = open_tab("/")
+  tab.paste(css("h1"), three_springs)
+  expect tab.value("Table of springs") == three_springs
+  tab.add_file("old.csv", "text/csv", [0x8b, 0x9e, 0x93, 0x73])
+  tab.drop_files(css(".drop-zone"), ["old.csv"])
+  expect tab.has_text(css(".verdict"), "That file isn't UTF-8 text.")
+  tab.add_file("new.csv", "text/csv", "京都\n4月1日".bytes)
+  tab.drop_files(css(".drop-zone"), ["new.csv"])
+  expect tab.texts(css(".verdict p"))[0] == "Found 1 spring in 1 city, in bloom 1–5 Apr: 京都."
+}
+
+test "the current springs can be edited after a reload, and the sample brought back" {
+  tab = open_tab("/")
+  use_springs(tab, "Spring,Kyoto\nWarm,3/30-4/4")
+  tab.reload()
+  tab.click("Paste springs")
+  tab.click("Edit the current springs")
+  expect tab.value("Table of springs") == "Spring,Kyoto\nWarm,30 Mar to 4 Apr\n"
+  tab.click("Start over with the sample")
+  expect tab.texts(css(".odds")) == ["48%"]
+}
+
+test "new springs put away the spring that was on show" {
+  tab = open_tab("/")
+  tab.click("Show Spring 5")
+  use_springs(tab, three_springs)
+  expect tab.has_text(css(".caption"), "Each blossom is a spring")
+}
+
+test "the length of full bloom changes the scores, unless every bloom has its own last day" {
+  tab = open_tab("/")
+  tab.type("Full bloom lasts", "3")
+  expect tab.texts(css(".stay")) == ["17/40", "24/40", "16/40", "15/40", "19/40"]
+  expect tab.has_text(css(".headline"), "in 11 of 40 springs")
+  use_springs(tab, "Kyoto\n3/28-4/4")
+  expect tab.texts(css(".stay")) == ["1/1"] and not tab.is_visible("Full bloom lasts")
+  expect tab.count(css(".nothing", text: "She already catches every spring.")) == 2
+}
