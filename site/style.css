@@ -39,7 +39,12 @@ main {
 }
 .panel h2 { margin: 0; font: 600 1.15rem/1.3 var(--font-heading); letter-spacing: 0 }
 .cards { display: grid; grid-template-columns: 1.6fr 1.15fr 1fr; gap: 0.9rem }
+.details { display: grid; grid-template-columns: 1fr 2fr; align-items: start; gap: 0.9rem }
+.details .panel > header { display: flex; align-items: start; justify-content: space-between; gap: 1rem; margin-bottom: 0.7rem }
+.details hgroup p { margin: 0; font-size: 0.85rem }
+
 @media (max-width: 68rem) {
+  .details { grid-template-columns: minmax(0, 1fr) }
   .cards { grid-template-columns: 1fr 1fr }
   .cards > :first-child { grid-column: 1 / -1 }
 }

@@ -3,6 +3,7 @@ import widgets/tooltips
 import ./calendar { Calendar }
 import ./commands
 import ./inspector { Inspector }
+import ./itinerary_panel { ItineraryPanel }
 import ./paste_dialog { PasteDialog }
 import ./planner
 import ./toolbar { Toolbar }
@@ -30,6 +31,9 @@ view Page() {
       <Calendar/>
       <Inspector/>
     </section>
+    <div class="details">
+      <ItineraryPanel/>
+    </div>
     if paste_dialog.is_open { <PasteDialog/> }
     <toasts.ToastList/>
     <tooltips.Tooltips/>

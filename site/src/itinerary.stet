@@ -1,0 +1,63 @@
+// The trip written out, with a line for each stay, each journey and each run of free days.
+import ./forecast { Spring }
+import ./score
+import ./season { Span }
+import ./trip { Trip }
+import ./words
+
+pub type Kind = stay | travel | free
+
+// `caught` is how many springs a stay catches.
+pub data Line { kind: Kind, days: Span, title: Text, caught: Int? = none }
+
+pub fn lines(trip: Trip, cities: [Text], springs: [Spring]) -> List<Line> {
+  var written = List<Line>()
+  for at, block in trip.blocks {
+    if written.last()?.days.last is some(done) and done + 1 < block.days.first {
+      written.push(Line {
+        kind: :free,
+        days: Span { first: done + 1, last: block.days.first - 1 },
+        title: "Free",
+      })
+    }
+
+    written.push(match block.activity {
+      :stay(city) => Line {
+        kind: :stay,
+        days: block.days,
+        title: cities[city],
+        caught: score.stay_score(block, springs),
+      }
+      :travel => {
+        next = trip.blocks[at + 1].city() else panic("a journey leads to a stay")
+        Line { kind: :travel, days: block.days, title: "Travel to {cities[next]}" }
+      }
+    })
+  }
+
+  written
+}
+
+pub fn totals(lines: [Line]) -> Text {
+  observing = count_days(lines, :stay).with_noun("day", "days")
+  "{observing} observing, {count_days(lines, :travel)} traveling and {count_days(lines, :free)} free."
+}
+
+fn count_days(lines: [Line], kind: Kind) -> Int {
+  lines.filter(line => line.kind == kind).sum(line => line.days.length())
+}
+
+pub fn plain_text(trip: Trip, cities: [Text], springs: [Spring]) -> Text {
+  var text = ""
+  for line in lines(trip, cities, springs) {
+    text.add("{line.days.label()}: {line.title}")
+    if line.caught is some(caught) {
+      text.add(" (full bloom in {words.out_of(caught, springs.size)})")
+    }
+
+    text.add("\n")
+  }
+
+  complete = score.trip_score(trip, springs).complete
+  text + "Full bloom in every city in {words.out_of(complete, springs.size)}.\n"
+}

@@ -1,0 +1,18 @@
+ol { margin: 0; padding: 0; list-style: none }
+
+li {
+  display: grid;
+  grid-template-columns: 7.2rem minmax(0, 1fr) auto;
+  margin: 0;
+  color: var(--muted-foreground);
+  font-size: 0.82rem;
+  line-height: 1.9rem;
+}
+
+/* The titles hang off a line, which is solid for a stay and dotted between stays. */
+.title { padding-left: 0.9rem; border-left: 3px dotted var(--border); overflow-wrap: anywhere }
+
+[data-kind="stay"] { color: var(--foreground); line-height: 2.7rem }
+[data-kind="stay"] .title { border-left: 3px solid var(--indigo); font-family: var(--font-heading); font-size: 1.15rem }
+[data-kind="free"] { font-style: italic }
+.chance { color: var(--primary-text); font-size: 0.9rem; font-weight: 600 }
