@@ -7,6 +7,7 @@ import ./itinerary_panel { ItineraryPanel }
 import ./paste_dialog { PasteDialog }
 import ./planner
 import ./toolbar { Toolbar }
+import ./springs_table { SpringsTable }
 import ./suggestions { ExtraDayCard, ShiftCard }
 import ./summary { Summary }
 
@@ -33,6 +34,7 @@ view Page() {
     </section>
     <div class="details">
       <ItineraryPanel/>
+      <SpringsTable/>
     </div>
     if paste_dialog.is_open { <PasteDialog/> }
     <toasts.ToastList/>

@@ -66,6 +66,16 @@ pub fn city_score(trip: Trip, city: City, springs: [Spring]) -> Int {
   springs.count(spring => sees(trip, city, spring))
 }
 
+// The trip's chance if each city had its own weather. It's shown only to explain why that's wrong.
+pub fn percent_if_unrelated(trip: Trip, springs: [Spring]) -> Int {
+  var chance = 100.0
+  for city in trip.cities() {
+    chance *= F64(city_score(trip, city, springs)) / F64(springs.size)
+  }
+
+  chance.round().to_int_clamped(0, 100)
+}
+
 // Rounds to the nearest whole percent, except that only a certainty reads as 0 or 100.
 pub fn percent(count: Int, total: Int) -> Int {
   require 0 <= count <= total and total > 0

@@ -1,0 +1,21 @@
+import test_tabs { css, open_tab }
+
+with test_tabs
+
+test "each spring is listed with what she misses, and can be shown on the calendar" {
+  tab = open_tab("/")
+  expect tab.has_text(
+    css(".springs hgroup"),
+    "gives 48%, where multiplying the cities' chances would give about 24%.",
+  )
+  expect tab.texts(css(".springs tbody tr"))[..3] == [
+    "Spring 20 5 days early 1 of 5 Fukuoka, Sendai, Hirosaki, Hakodate",
+    "Spring 19 4 days early 1 of 5 Fukuoka, Kyoto, Sendai, Hirosaki",
+    "Spring 34 4 days early 2 of 5 Fukuoka, Hirosaki, Hakodate",
+  ]
+
+  tab.click(css(".springs th button", showing: "Cities seen"))
+  expect tab.texts(css(".springs tbody .link"))[..2] == ["Spring 37", "Spring 5"]
+  tab.click(css(".springs .link", text: "Spring 5"))
+  expect tab.has_text(css(".caption p"), "Spring 5, 8 days late.")
+}
