@@ -2,6 +2,7 @@ import widgets/toasts
 import widgets/tooltips
 import ./calendar { Calendar }
 import ./commands
+import ./help { HelpDialog }
 import ./inspector { Inspector }
 import ./itinerary_panel { ItineraryPanel }
 import ./paste_dialog { PasteDialog }
@@ -37,6 +38,7 @@ view Page() {
       <SpringsTable/>
     </div>
     if paste_dialog.is_open { <PasteDialog/> }
+    if help.is_open { <HelpDialog/> }
     <toasts.ToastList/>
     <tooltips.Tooltips/>
   </main>

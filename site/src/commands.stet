@@ -1,10 +1,11 @@
 // The keyboard's shortcuts.
 import widgets/shortcuts { Command }
 import ./dragging
+import ./help
 import ./planner
 import ./spotlight
 
-pub type Action = undo | redo | remove | earlier_spring | later_spring | escape
+pub type Action = undo | redo | remove | earlier_spring | later_spring | escape | help
 
 pub const commands: List<Command<Action>> = [
   Command { id: Action.undo, label: "Undo", keys: "mod+z" },
@@ -13,6 +14,7 @@ pub const commands: List<Command<Action>> = [
   Command { id: Action.earlier_spring, label: "Show an earlier spring", keys: "[" },
   Command { id: Action.later_spring, label: "Show a later spring", keys: "]" },
   Command { id: Action.escape, label: "Call off a drag, or clear the selection", keys: "escape" },
+  Command { id: Action.help, label: "Show this help", keys: "?" },
 ]
 
 var listener = shortcuts.Listener()
@@ -26,6 +28,7 @@ pub fn press(event: KeyEvent) {
     :earlier_spring => spotlight.step(-1)
     :later_spring => spotlight.step(1)
     :escape => back_out()
+    :help => help.open()
   }
 }
 

@@ -1,6 +1,7 @@
 // The controls at the top of the page.
 import icons { Icon }
 import ./forecast { BloomDays, max_bloom_days }
+import ./help
 import ./paste_dialog
 import ./planner
 
@@ -10,29 +11,24 @@ pub view Toolbar() {
       <BloomLength/>
     }
     <div class="tools">
-      <button
-        class="ghost icon"
-        aria-label="Undo"
-        data-tip="Undo"
-        disabled={not planner.can_undo}
-        on.click={planner.undo()}
-      >
+      <Tool label="Undo" disabled={not planner.can_undo} on.click={planner.undo()}>
         <Icon name={icons.undo_2}/>
-      </button>
-      <button
-        class="ghost icon"
-        aria-label="Redo"
-        data-tip="Redo"
-        disabled={not planner.can_redo}
-        on.click={planner.redo()}
-      >
+      </Tool>
+      <Tool label="Redo" disabled={not planner.can_redo} on.click={planner.redo()}>
         <Icon name={icons.redo_2}/>
-      </button>
+      </Tool>
+      <Tool label="How it works" on.click={help.open()}>
+        <Icon name={icons.circle_question_mark}/>
+      </Tool>
     </div>
     <button class="primary" on.click={paste_dialog.open()}>
       <Icon name={icons.clipboard_paste}/>"Paste springs"
     </button>
   </div>
+}
+
+view Tool(label: Str, children: view(), ...button) {
+  <button class="ghost icon" aria-label={label} data-tip={label} ...>children()</button>
 }
 
 view BloomLength() {
