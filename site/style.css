@@ -1,10 +1,10 @@
 @import "stet/look";
 
-@palette { color: #c2366b; gray: warm }
+@palette { color: #c2366b }
 
 :root {
   --font-heading: "Hiragino Mincho ProN", "Iowan Old Style", "Palatino Linotype", Georgia, "Liberation Serif", serif;
-  --paper: light-dark(#fbf6f1, #17141a);
+  --paper: light-dark(#fbf6f1, #130f12);
   --petal: light-dark(#f6b3c8, #a04a6d);
   --deep-petal: light-dark(#e2608f, #f48fb4);
   --pollen: light-dark(#e0a020, #f5cb5c);

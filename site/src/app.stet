@@ -19,11 +19,16 @@ view Page() {
         <h1>"Chasing the Blossom Front"</h1>
         <p>
           "Plan one trip north, and try it in every spring that might come."
-          if planner.is_sample { " " <span class="badge">"Made-up sample"</span> }
+          if planner.is_sample { " " <span class="badge primary">"Made-up sample"</span> }
         </p>
       </hgroup>
       <Toolbar/>
     </header>
+    if planner.is_unreadable {
+      <p class="alert warning" role="alert">
+        "The plan that was saved in this browser can't be read, so this is the sample."
+      </p>
+    }
     <div class="cards">
       <Summary/>
       <ExtraDayCard/>

@@ -98,6 +98,7 @@ view Draggable(grip: Grip, children: view(), ...button) {
     on.pointerdown={dragging.grab(grip, event)}
     // An element needs this handler to keep hold of the pointer. The calendar follows its moves.
     on.pointermove={}
+    on.focus={planner.select(grip.position())}
     on.click={planner.select(grip.position())}
     on.keydown={press(event)}
     ...

@@ -1,4 +1,5 @@
 // The calendar: a lane for each city, with its blooms behind and the trip in front.
+import page
 import ./blocks { Journey, Stay, WholeTrip }
 import ./chart
 import ./dragging
@@ -19,7 +20,14 @@ live selected_days = if planner.selected is some(at) {
 }
 
 pub view Calendar() {
-  <div class="calendar">
+  // On a narrow screen, the first days of the season would show nothing but empty lanes.
+  task scroll_to_trip {
+    await next_draw()
+    (first_stay, field) = (page.rect("#block-0") else return, page.rect("#field") else return)
+    Window.scroll("calendar", (first_stay.x - field.x - 24.0).to_int_clamped(0, 10_000), 0)
+  }
+
+  <div class="calendar" id="calendar">
     <div
       class="sheet"
       style.--first-day={@shown.first}

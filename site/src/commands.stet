@@ -20,6 +20,8 @@ pub const commands: List<Command<Action>> = [
 var listener = shortcuts.Listener()
 
 pub fn press(event: KeyEvent) {
+  // This is the key that a Mac calls Delete.
+  if event.key == "Backspace" and not event.in_text_field { return remove_selected_stay() }
   chosen = @listener.press(event, commands) else return
   match chosen {
     :undo => planner.undo()

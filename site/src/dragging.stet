@@ -49,10 +49,13 @@ pub fn follow(event: PointerEvent) {
 }
 
 pub fn let_go(event: PointerEvent) {
-  if @held?.pointer != event.id { return }
-  dropped = @trip
+  drag = @held else return
+  if drag.pointer != event.id { return }
   @held = none
-  planner.set_trip(dropped)
+  planner.move(drag.grip, drag.days)
+
+  // The arrow keys carry on from the drag, even if it was by a handle, which takes no focus.
+  if drag.grip.position() is some(at) { planner.go_to(at) }
 }
 
 pub fn cancel() { @held = none }

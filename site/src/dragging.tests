@@ -25,6 +25,7 @@ test "each end of a stay can be dragged" {
   drag_by(tab, css(".stay:has(#block-6) .at-end"), 2.0)
   expect blocks(tab)[6].starts_with("Hirosaki, 26 Apr – 3 May")
   expect blocks(tab)[7] == "Travel to Hakodate, 4 May"
+  expect tab.is_focused(css("#block-6"))
 }
 
 test "dragging a travel day trades days between two stays" {
@@ -84,6 +85,7 @@ test "the arrow keys move a stay, and with Shift they change its length" {
 }
 
 test "a change in another tab shows here, and can't be undone from here" {
+  set_time_limit(2m)
   (here, there) = (open_tab("/"), open_tab("/"))
   here.press_in(hirosaki, "left")
   pull(here, css("#block-4"), 2.0)

@@ -1,5 +1,5 @@
 import test_tabs { css, open_tab }
-import ./page_helpers { blocks }
+import ./page_helpers { blocks, use_springs }
 
 with test_tabs
 
@@ -60,4 +60,20 @@ test "a click on an empty day adds the stay that was shown there" {
     "Kanazawa, 10–12 Apr, catches 31 of 40 springs",
     "Travel to Sendai, 13 Apr",
   ]
+}
+
+test "Delete removes the stay that has the focus, and not one that was clicked before" {
+  tab = open_tab("/")
+  tab.click(css("#block-0"))
+  tab.press_in(css("#block-4"), "backspace")
+  expect tab.texts(css(".stay")) == ["30/40", "32/40", "25/40", "33/40"]
+}
+
+test "a stay that would push the trip out of the season is refused" {
+  tab = open_tab("/")
+  use_springs(tab, "Naha,Nago\n1/1,1/4")
+  tab.click("Add a stay in Naha")
+  tab.click("Add a stay in Nago")
+  expect tab.is_visible("There's no room for that stay between January and June.")
+  expect blocks(tab) == ["Naha, 1–3 Jan, catches 1 of 1 spring"]
 }

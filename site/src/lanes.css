@@ -12,7 +12,8 @@ li {
 .name { overflow: hidden; font: 1.05rem var(--font-heading); text-overflow: ellipsis; white-space: nowrap }
 .chance { color: var(--primary-text); font-size: 0.8rem; font-weight: 600 }
 .missed { color: var(--muted-foreground); font-size: 0.75rem }
-li button { flex: none; border-radius: 50% }
+button.name { display: block; min-width: 0; width: auto; padding: 0.5rem 0 }
+li .icon { flex: none; border-radius: 50% }
 
 .lane { position: relative; height: var(--lane-height); cursor: copy }
 .lane:hover { background: color-mix(in srgb, var(--indigo) 3%, transparent) }
@@ -25,6 +26,7 @@ li button { flex: none; border-radius: 50% }
 
 .new-stay {
   top: 50%;
+  z-index: 1;
   display: grid;
   place-items: center;
   height: 1.4rem;
@@ -34,7 +36,17 @@ li button { flex: none; border-radius: 50% }
   color: var(--indigo);
   pointer-events: none;
 }
-.new-stay small { position: absolute; bottom: 100%; color: inherit; font-size: 0.68rem; white-space: nowrap }
+.new-stay small {
+  position: absolute;
+  bottom: calc(100% + 2px);
+  padding-inline: 0.3rem;
+  border-radius: 0.3rem;
+  background: var(--card);
+  color: inherit;
+  font-size: 0.68rem;
+  line-height: 0.9rem;
+  white-space: nowrap;
+}
 
 @media (max-width: 40rem) {
   li { padding-inline: 0.5rem 0.3rem }

@@ -13,10 +13,22 @@ const new_stay_days = 3
 
 pub view CityLabel(city: City) {
   live name = planner.city_name(city)
-  live is_on_route = dragging.trip.cities().has(city)
+  live first_stay = dragging.trip.blocks.find_where(block => block.city() == city)
+  live is_on_route = @first_stay is not none
 
   <li class.on-route={@is_on_route}>
-    <span class="name" title={@name}>{@name}</span>
+    if @first_stay is some(at) {
+      <button
+        class="plain name"
+        aria-label="Go to the stay in {@name}"
+        title={@name}
+        on.click={planner.go_to(at)}
+      >
+        {@name}
+      </button>
+    } else {
+      <span class="name" title={@name}>{@name}</span>
+    }
     if @is_on_route and spotlight.spring is some(spring) {
       if score.sees(dragging.trip, city, spring) {
         <span class="chance">"seen"</span>

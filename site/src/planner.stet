@@ -23,6 +23,7 @@ pub live trip = @plan.trip
 pub live springs = @forecast.springs()
 pub live days_late = forecast.days_late(@springs)
 pub live is_sample = @forecast.rows == sample_plan.forecast.rows
+pub live is_unreadable = @store.is_unreadable
 pub live can_undo = @history.can_undo()
 pub live can_redo = @history.can_redo()
 
@@ -33,6 +34,12 @@ pub fn chance(count: Int) -> Int { score.percent(count, @springs.size) }
 
 pub fn select(at: Size?) { @selected = at }
 
+// Selects a block and gives it the focus, which also scrolls it into view.
+pub fn go_to(at: Size) {
+  @selected = at
+  Window.focus("block-{at}")
+}
+
 pub fn move(grip: Grip, days: Int) { set_trip(changes.drag(@trip, grip, days)) }
 
 pub fn add_stay(city: City, days: Span) {
@@ -42,8 +49,7 @@ pub fn add_stay(city: City, days: Span) {
   )
 
   set_trip(longer)
-  @selected = at
-  Window.focus("block-{at}")
+  go_to(at)
 }
 
 pub fn remove_stay(at: Size) { set_trip(changes.remove_stay(@trip, at)) }
@@ -52,7 +58,7 @@ pub fn set_bloom_days(bloom_days: BloomDays) {
   set_plan(Plan { ..@plan, forecast: Forecast { ..@forecast, bloom_days } })
 }
 
-pub fn set_trip(trip: Trip) { set_plan(Plan { ..@plan, trip }) }
+fn set_trip(trip: Trip) { set_plan(Plan { ..@plan, trip }) }
 
 // Each change is one step to undo.
 pub fn set_plan(plan: Plan) {

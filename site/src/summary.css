@@ -7,6 +7,7 @@ p { margin: 0; color: var(--muted-foreground); font-size: 0.85rem }
 .odds small { color: inherit; font-size: 1.6rem }
 
 .blossoms { display: grid; grid-template-columns: repeat(var(--across, 20), 1fr) }
+.few { --across: 12 }
 .crowded { --across: 32 }
 .packed { --across: 50 }
 .blossoms button { display: block; min-width: 0; min-height: 0; padding: 5%; border-radius: 50%; transition: scale 0.15s }

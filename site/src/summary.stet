@@ -18,6 +18,7 @@ pub view Summary() {
     <Headline/>
     <div
       class="blossoms"
+      class.few={@total <= 12}
       class.crowded={@total > 60}
       class.packed={@total > 160}
       on.pointerleave={spotlight.point_at(none)}

@@ -1,0 +1,35 @@
+import test_tabs { css, open_blank_tab, open_tab, role }
+import ./page_helpers { blocks }
+
+with test_tabs
+
+test "on a phone, the page fits, and a city's name scrolls the calendar to its stay" {
+  tab = open_blank_tab()
+  tab.resize(390, 800)
+  tab.visit("/")
+  expect not tab.overflows_horizontally(css("html"))
+  expect tab.bounding_box(css("#block-0")).x < 200.0
+  tab.click("Go to the stay in Hakodate")
+  stay = tab.bounding_box(css("#block-8"))
+  expect 120.0 < stay.x and stay.x + stay.width < 390.0
+}
+
+test "a saved plan that can't be read is reported" {
+  tab = open_blank_tab()
+  tab.store(:local, "plan", `{"trip": "north"}`)
+  tab.visit("/")
+  expect tab.has_text(role(:alert), "can't be read") and blocks(tab).size == 9
+}
+
+test "the page keeps working when the browser can't save" {
+  tab = open_tab("/")
+  tab.set_storage_full(true)
+  tab.click("Add the best extra day")
+  expect tab.texts(css(".odds")) == ["60%"]
+}
+
+test "random use never breaks the page" {
+  set_time_limit(2m)
+  tab = open_tab("/")
+  tab.run_random_steps(80)
+}
