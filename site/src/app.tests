@@ -1,5 +1,6 @@
 import test_tabs { css, open_blank_tab, open_tab, role }
-import ./page_helpers { blocks }
+import ./page_helpers { blocks, drag_by, use_springs }
+import ./season
 
 with test_tabs
 
@@ -32,4 +33,29 @@ test "random use never breaks the page" {
   set_time_limit(2m)
   tab = open_tab("/")
   tab.run_random_steps(80)
+}
+
+// The front moves a day north for each city, and the springs run up to ten days late.
+fn largest_table() -> Text {
+  var table = "Spring," + List.filled_by(60, city => "City {city}").join(",")
+  for spring in 0..500 {
+    table.add("\nRun {spring},")
+    table.add(List.filled_by(60, city => season.label(70 + city + spring % 10)).join(","))
+  }
+
+  table
+}
+
+test "the largest table can be planned with, and saved" {
+  set_time_limit(3m)
+  tab = open_tab("/")
+  use_springs(tab, largest_table())
+  for stop in 0..12 { tab.click("Add a stay in City {stop * 5}") }
+
+  // Three days meet a five-day bloom in seven of the ten timings, and the same seven everywhere.
+  expect tab.texts(css(".stay")) == List.filled(12, "350")
+  drag_by(tab, css("#whole-trip"), -1.0)
+  tab.reload()
+  expect tab.has_text(css(".headline"), "in 300 of 500 springs")
+  expect tab.count(css(".dot")) == 500 and tab.count(css(".dot.complete")) == 300
 }

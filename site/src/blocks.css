@@ -34,9 +34,15 @@ button :global(svg) { flex: none; width: 0.8rem; height: 0.8rem }
 .missed button { border: 1.5px dashed var(--indigo); background: var(--card); color: var(--indigo); box-shadow: none }
 .stay small { color: inherit; font-size: 0.68rem; opacity: 0.8 }
 
+/* One day is too narrow for a number, which goes above it. */
+.one-day button { overflow: visible }
+.one-day button span { position: absolute; bottom: 100%; color: var(--indigo); font-size: 0.75rem; line-height: 1.2 }
+
 .journey button { border: 1.5px solid var(--indigo); background: var(--card); color: var(--indigo) }
 
+.whole button span { position: sticky; inset-inline: calc(var(--label-width) + 0.5rem) 0.5rem }
 .whole button {
+  overflow: clip;
   background: color-mix(in srgb, var(--indigo) 12%, var(--card));
   color: var(--indigo);
   font-size: 0.72rem;

@@ -17,6 +17,7 @@ pub view Stay(trip: Trip, at: Size, lanes: [City]) {
 
   <div
     class="stay placed"
+    class.one-day={block.days.length() == 1}
     class.missed={spotlight.spring is some(spring) and not score.catches(block, spring)}
     style.--first={block.days.first}
     style.--length={block.days.length()}
@@ -29,7 +30,9 @@ pub view Stay(trip: Trip, at: Size, lanes: [City]) {
     >
       // A short stay has room for its count, but not for the total.
       <span>
-        <b>"{caught}"</b> if block.days.length() > 2 { <small>"/{total}"</small> }
+        <b>"{caught}"</b> if block.days.length() > max(2, "{total}".size) {
+          <small>"/{total}"</small>
+        }
       </span>
     </Draggable>
     <span

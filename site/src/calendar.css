@@ -15,6 +15,8 @@
   user-select: none;
 }
 
+.sheet.many-lanes { --lane-height: 3rem }
+
 .corner, .ruler, .cities { position: sticky; background: var(--card) }
 .corner { z-index: 6; top: 0; left: 0; border-right: 1px solid var(--border) }
 .ruler { z-index: 5; top: 0; height: 4.4rem }
@@ -53,7 +55,7 @@
 .route { fill: none; stroke: var(--indigo); stroke-width: 1.5; stroke-dasharray: 1 4; stroke-linecap: round }
 
 @media (max-width: 40rem) {
-  .sheet { --label-width: 7.2rem }
+  .sheet { --label-width: 7.9rem }
 }
 
 @media (pointer: coarse) {

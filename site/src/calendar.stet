@@ -30,6 +30,7 @@ pub view Calendar() {
   <div class="calendar" id="calendar">
     <div
       class="sheet"
+      class.many-lanes={@lanes.size > 9}
       style.--first-day={@shown.first}
       style.--day-count={@shown.length()}
       style.--lane-count={@lanes.size}

@@ -5,6 +5,9 @@ import ./trip { City, Trip }
 
 const margin_days = 3
 
+// A cloud stops short of its lane's edges, even on a day when every spring is in bloom.
+const widest_reach = 0.46
+
 // The days to draw: every bloom and the whole trip, with a little room to drag into.
 pub fn days_to_show(springs: [Spring], trip: Trip) -> Span {
   blooms = bloom_season(springs)
@@ -26,7 +29,7 @@ pub fn cloud_path(springs: [Spring], city: City, lane: Int, shown: Span) -> Text
     middle = F64(lane) + 0.5
     var points: List<Point> = [Point { x: F64(shown.first + from), y: middle }]
     for i in from..=to {
-      reach = 0.5 * F64(counts[i]) / F64(springs.size)
+      reach = widest_reach * F64(counts[i]) / F64(springs.size)
       points.push(Point { x: F64(shown.first + i) + 0.5, y: middle + side * reach })
     }
 

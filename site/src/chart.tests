@@ -10,7 +10,7 @@ test "a cloud is as thick on each day as the share of springs in bloom" {
   path =
     cloud_path([spring_from([0, 20]), spring_from([0, 22])], 1, 2, Span { first: 17, last: 35 })
   expect path.starts_with("M20.00 2.500")
-  for point in ["20.50 2.250S", "22.50 2.000S", "22.50 3.000S", "24.50 2.750S", "25.00 2.500Z"] {
+  for point in ["20.50 2.270S", "22.50 2.040S", "22.50 2.960S", "24.50 2.730S", "25.00 2.500Z"] {
     expect path.contains(" {point}")
   }
 }

@@ -3,7 +3,9 @@
 import ./outcomes { Outcome }
 
 pub view Flower(outcome: Outcome) {
-  petals = outcome.seen.size
+  // Before there's a route, it's the outline of a plain cherry blossom.
+  seen = if outcome.seen.is_empty() { List.filled(5, false) } else { outcome.seen }
+  petals = seen.size
 
   <svg
     class="flower"
@@ -11,7 +13,7 @@ pub view Flower(outcome: Outcome) {
     viewBox="-10 -10 20 20"
     aria-hidden="true"
   >
-    for i, is_seen in outcome.seen key i {
+    for i, is_seen in seen key i {
       // A cherry has five petals, so any more have to be narrower.
       <path
         class.seen={is_seen}

@@ -9,10 +9,11 @@ pub fn blocks(tab: BrowserTab) -> List<Text> {
 pub fn pull(tab: BrowserTab, target: Str, days: F64) {
   box = tab.bounding_box(target)
   day_width = tab.bounding_boxes(css(".date"))[0].width
-  field = tab.bounding_box(css("#field"))
+  calendar = tab.bounding_box(css("#calendar"))
   tab.point_at(target, box.width / 2.0, box.height / 2.0)
   tab.pointer_down()
-  tab.point_at(css("#field"), box.x + box.width / 2.0 + days * day_width - field.x, 5.0)
+  x = box.x + box.width / 2.0 + days * day_width
+  tab.point_at(css("#calendar"), x - calendar.x, box.y - calendar.y)
 }
 
 pub fn drag_by(tab: BrowserTab, target: Str, days: F64) {

@@ -1,4 +1,4 @@
-.summary { display: flex; flex-direction: column; justify-content: space-between; gap: 0.4rem; padding-bottom: 0.4rem }
+.summary { display: flex; flex-direction: column; justify-content: space-between; gap: 0.4rem; min-height: 11.5rem; padding-bottom: 0.4rem }
 p { margin: 0; color: var(--muted-foreground); font-size: 0.85rem }
 
 .headline { display: flex; align-items: center; gap: 0.8rem }
@@ -10,7 +10,9 @@ p { margin: 0; color: var(--muted-foreground); font-size: 0.85rem }
 .few { --across: 12 }
 .crowded { --across: 32 }
 .packed { --across: 50 }
-.blossoms button { display: block; min-width: 0; min-height: 0; padding: 5%; border-radius: 50%; transition: scale 0.15s }
+.blossoms button { display: block; min-width: 0; min-height: 0; padding: 1px; border-radius: 50%; transition: scale 0.15s }
+.dot { display: block; margin: 8%; aspect-ratio: 1; border-radius: 50%; background: var(--accent) }
+.dot.complete { background: var(--deep-petal) }
 .blossoms button:hover { scale: 1.3 }
 .blossoms [aria-pressed="true"] { background: none; outline: 2px solid var(--indigo) }
 

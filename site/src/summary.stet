@@ -13,6 +13,9 @@ live result = score.trip_score(dragging.trip, planner.springs)
 live route = dragging.trip.cities().map(planner.city_name)
 live all_outcomes = planner.springs.map(spring => outcomes.outcome(dragging.trip, spring))
 
+// With this many springs, petals would be too small to see and slow to draw.
+live is_packed = @total > 160
+
 pub view Summary() {
   <section class="panel summary" id="summary" aria-label="The whole trip">
     <Headline/>
@@ -20,7 +23,7 @@ pub view Summary() {
       class="blossoms"
       class.few={@total <= 12}
       class.crowded={@total > 60}
-      class.packed={@total > 160}
+      class.packed={@is_packed}
       on.pointerleave={spotlight.point_at(none)}
     >
       for at, outcome in @all_outcomes key at { <SpringButton at={at} outcome={outcome}/> }
@@ -59,7 +62,11 @@ view SpringButton(at: Size, outcome: Outcome) {
     on.pointerenter={if not event.touch { spotlight.point_at(at) }}
     on.click={spotlight.toggle(at)}
   >
-    <Flower outcome={outcome}/>
+    if @is_packed {
+      <i class="dot" class.complete={outcome.is_complete}></i>
+    } else {
+      <Flower outcome={outcome}/>
+    }
   </button>
 }
 
@@ -71,6 +78,8 @@ view Caption() {
         ", {words.timing(planner.days_late[at])}. "
         if not @route.is_empty() { {words.verdict(@all_outcomes[at].missed(@route))} }
       </p>
+    } else if @is_packed {
+      <p>"Each dot is a spring, from early to late, in pink if it's caught. Pick one to see it."</p>
     } else {
       <p>
         "Each blossom is a spring, from early to late. Each petal is a city. Pick one to see it."
