@@ -54,6 +54,10 @@ pub fn extra_days(trip: Trip, springs: [Spring]) -> List<Suggestion> {
   }
 
   claim every extra in result {
+    (extra.grip is :start(_) and extra.days == -1) or (extra.grip is :end(_) and extra.days == 1)
+  }
+
+  claim every extra in result {
     extra.score.beats(trip_score(trip, springs))
       and consider(trip, springs, extra.grip, extra.days) == extra
   }

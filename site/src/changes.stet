@@ -40,6 +40,10 @@ fn span(first: Int, last: Int) -> Span? {
 }
 
 pub fn shift(trip: Trip, days: Int) -> Trip? {
+  claim (result is none) == any block in trip.blocks {
+    block.days.first + days < 0 or block.days.last + days > season.last_day
+  }
+
   claim if result is some(moved) {
     moved.blocks.size == trip.blocks.size and every i, block in trip.blocks {
       moved.blocks[i] == Block { ..block, days: block.days.shifted(days) }

@@ -85,3 +85,32 @@ pub proof fn pulling_an_end_never_lowers_its_score(
     stay_score(after.blocks[at], springs) >= stay_score(trip.blocks[at], springs)
   }
 }
+
+// And if the days that it takes are free, the stay does get them, and nothing else moves.
+pub proof fn a_stay_grows_into_free_days(trip: Trip, at: Size, days: Day) {
+  require at < trip.blocks.size
+
+  spec block = trip.blocks[at]
+  spec (first, last) = (block.days.first, block.days.last)
+  claim if last + days < (trip.blocks.get(at + 1)?.days.first else (season.last_day + 1)) {
+    changes.move(trip, :end(at), days) is some(after)
+      and only_changes(trip, after, at, first, last + days)
+  }
+
+  claim if first - days > (if at == 0 { -1 } else { trip.blocks[at - 1].days.last }) {
+    changes.move(trip, :start(at), -days) is some(after)
+      and only_changes(trip, after, at, first - days, last)
+  }
+}
+
+spec fn only_changes(before: Trip, after: Trip, at: Size, first: Int, last: Int) -> Bool {
+  after.blocks.size == before.blocks.size and every i, block in after.blocks {
+    if i == at {
+      block.activity == before.blocks[i].activity
+        and block.days.first == first
+        and block.days.last == last
+    } else {
+      block == before.blocks[i]
+    }
+  }
+}

@@ -23,6 +23,11 @@ pub fn stay_score(block: Block, springs: [Spring]) -> Int {
 
 // If she stays in a city twice, either stay will do.
 pub fn sees(trip: Trip, city: City, spring: Spring) -> Bool {
+  claim result == any block in trip.blocks {
+    block.activity == :stay(city)
+      and any day in block.days.first..=block.days.last { spring.is_in_bloom(city, day) }
+  }
+
   trip.blocks.any(block => block.activity == :stay(city) and catches(block, spring))
 }
 
