@@ -28,6 +28,8 @@ pub fn best_shift(trip: Trip, springs: [Spring]) -> Suggestion? {
   var to_beat = trip_score(trip, springs)
   for days in -season.last_day..=season.last_day {
     invariant to_beat == (best?.score else trip_score(trip, springs))
+
+    // No shift that's been tried so far beats the one that's kept.
     invariant every tried in -season.last_day..days {
       if consider(trip, springs, :whole, tried) is some(other) { not other.score.beats(to_beat) }
     }
@@ -111,8 +113,8 @@ pub fn stays_pushed(trip: Trip, extra: Suggestion) -> Int {
 pub fn best_days(springs: [Spring], city: City, length: Int) -> Span {
   require 1 <= length <= season.last_day
 
-  List
-      .filled_by(season.last_day + 2 - length, first => Span { first, last: first + length - 1 })
-      .min_by(days => -stay_score(Block { activity: :stay(city), days }, springs))
-    else panic("a stay of this length fits the season")
+  starts = season.last_day + 2 - length
+  choices = List.filled_by(starts, first => Span { first, last: first + length - 1 })
+  best = choices.min_by(days => -stay_score(Block { activity: :stay(city), days }, springs))
+  best else panic("a stay of this length fits the season")
 }

@@ -7,10 +7,10 @@ import ./inspector { Inspector }
 import ./itinerary_panel { ItineraryPanel }
 import ./paste_dialog { PasteDialog }
 import ./planner
-import ./toolbar { Toolbar }
 import ./springs_table { SpringsTable }
 import ./suggestions { ExtraDayCard, ShiftCard }
 import ./summary { Summary }
+import ./toolbar { Toolbar }
 
 view Page() {
   <main on.keydown={commands.press(event)} on.paste={paste_dialog.catch_paste(event)}>

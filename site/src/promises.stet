@@ -53,18 +53,6 @@ pub proof fn longer_stays_never_lower_the_trip(before: Trip, after: Trip, spring
 
   prove every spring in springs {
     if completes(before, spring) { completes(after, spring) }
-  } by {
-    longer_stays_lose_no_spring(before, after, spring)
-  }
-}
-
-proof fn longer_stays_lose_no_spring(before: Trip, after: Trip, spring: Spring) {
-  require after.blocks.size == before.blocks.size
-  require every i, block in before.blocks { is_lengthened(block, after.blocks[i]) }
-  claim if completes(before, spring) { completes(after, spring) }
-
-  prove every city: City {
-    if sees(before, city, spring) { sees(after, city, spring) }
   }
 }
 

@@ -60,10 +60,6 @@ pub fn trip_score(trip: Trip, springs: [Spring]) -> Score {
 pub fn sees_all(trip: Trip, cities: [City], spring: Spring) -> Bool {
   claim if cities == trip.cities() { result == completes(trip, spring) }
 
-  prove if trip.blocks.first() is some(block) {
-    block.activity is :stay(city) and trip.cities().has(city)
-  }
-
   not cities.is_empty() and cities.all(city => sees(trip, city, spring))
 }
 
