@@ -25,3 +25,23 @@ test "a stay is drawn under its dates and beside its city" {
   expect (kyoto.x - dates[16].x).abs() < 1.0 and (kyoto.x + kyoto.width - dates[21].x).abs() < 1.0
   expect label.y < kyoto.y and kyoto.y + kyoto.height < label.y + label.height
 }
+
+test "a city's cloud runs from its earliest day in bloom to its latest" {
+  tab = open_tab("/")
+  (clouds, dates) = (tab.bounding_boxes(css(".cloud")), tab.bounding_boxes(css(".date")))
+
+  // Hakodate's is from 25 April to 14 May, and Fukuoka's from 22 March to 10 April.
+  for (lane, first, last) in [(0, 37, 56), (6, 3, 22)] {
+    cloud = clouds[lane]
+    expect (cloud.x - dates[first].x).abs() < 2.0
+    expect (cloud.x + cloud.width - dates[last + 1].x).abs() < 2.0
+  }
+}
+
+test "a journey is drawn under its date, on the edge of the lane that it leads to" {
+  tab = open_tab("/")
+  journey = tab.bounding_box("Travel to Sendai, 12 Apr")
+  sendai = tab.bounding_box(css(".cities li", showing: "Sendai"))
+  expect (journey.x - tab.bounding_boxes(css(".date"))[24].x).abs() < 1.0
+  expect (journey.y + journey.height / 2.0 - sendai.y - sendai.height).abs() < 1.0
+}

@@ -10,6 +10,8 @@ test "a stay is scored as it's dragged, and the drag is one step to undo" {
   pull(tab, hirosaki, -2.8)
   expect blocks(tab)[6] == "Hirosaki, 25–28 Apr, catches 36 of 40 springs"
   expect tab.texts(css(".date.selected")) == ["25", "26", "27", "28"]
+  expect tab.texts(css(".cities li"))[1] == "Hirosaki 90%"
+  expect (tab.attribute(css(".route"), "d") else "").contains("V1.5H114M118 1.5")
   expect tab.is_disabled("Undo")
   tab.pointer_up()
   tab.click("Undo")

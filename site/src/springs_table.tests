@@ -14,6 +14,7 @@ test "each spring is listed with what she misses, and can be shown on the calend
     "Spring 34 4 days early 2 of 5 Fukuoka, Hirosaki, Hakodate",
   ]
 
+  expect tab.count(css(".springs tbody tr:nth-child(3) .seen")) == 2
   tab.click(css(".springs th button", showing: "Cities seen"))
   expect tab.texts(css(".springs tbody .link"))[..2] == ["Spring 37", "Spring 5"]
   tab.click(css(".springs .link", text: "Spring 5"))

@@ -1,5 +1,5 @@
 import test_tabs { css, open_tab }
-import ./page_helpers { blocks }
+import ./page_helpers { blocks, use_springs }
 
 with test_tabs
 
@@ -35,9 +35,17 @@ test "the chart has the chance for each shift, and the best is offered until it'
 
   // Three days earlier completes as many springs, but she sees fewer cities in the others.
   expect tab.texts(css("#shift .extra")) == ["Go 2 days earlier +7 springs"]
+  expect tab.texts(css(".shifts .best")) == ["−2"] and tab.texts(css(".shifts .now")) == ["0"]
   tab.click(css("#shift .extra"))
   expect tab.has_text(css(".headline"), "in 26 of 40 springs")
   expect tab.is_visible("No earlier or later start does better.")
   tab.click("4 days later: 30%")
   expect tab.is_visible("Whole trip, 1 Apr – 10 May")
+}
+
+test "when no spring can be completed, the advice is for seeing more" {
+  tab = open_tab("/")
+  use_springs(tab, "Kyoto,Sendai\n4/9,5/20\n4/4,5/20")
+  expect tab.texts(css("#extra-day li")) == ["Kyoto, leave a day later Adds 9 Apr +1 sighting"]
+  expect tab.texts(css("#shift .extra")) == ["Go 1 day later +1 sighting"]
 }
