@@ -62,8 +62,8 @@ The brief's three rules are in [promises.stet](site/src/promises.stet).
 ## What's only tested
 
 - Reading a pasted table, turning its dates into each spring's blooms, and carrying stays over to it.
-- Counting sightings, just how far a change pushes other stays, moving a journey, and adding or
-  removing a stay. Whatever those do, it's proved that the trip's days don't overlap.
+- Counting sightings, pushing other stays along (as an extra day may), moving a journey, and adding
+  or removing a stay. Whatever those do, it's proved that the trip's days don't overlap.
 - All that the page draws and does: its figures and charts, dragging, undo, saving and two open tabs.
   The sample's expected scores were worked out apart from this program.
 

@@ -9,6 +9,17 @@ import ./trip { Block, City, Trip }
 pub data Suggestion { grip: Grip, days: Int, score: Score }
 
 pub fn consider(trip: Trip, springs: [Spring], grip: Grip, days: Int) -> Suggestion? {
+  spec moved = if grip == :whole {
+    changes.shift(trip, days)
+  } else {
+    changes.move(trip, grip, days)
+  }
+
+  claim (result is none) == (moved is none)
+  claim if result is some(it) and moved is some(after) {
+    it.grip == grip and it.days == days and it.score == trip_score(after, springs)
+  }
+
   Suggestion { grip, days, score: trip_score(try changes.move(trip, grip, days), springs) }
 }
 
@@ -71,6 +82,14 @@ pub fn extra_days(trip: Trip, springs: [Spring]) -> List<Suggestion> {
   now = trip_score(trip, springs)
   var helpful = List<Suggestion>()
   for at, block in trip.blocks {
+    // Both ends of each stay so far have been tried.
+    invariant every done in 0..at {
+      if trip.blocks[done].activity != :travel {
+        is_listed(helpful, trip, springs, :start(done), -1)
+          and is_listed(helpful, trip, springs, :end(done), 1)
+      }
+    }
+
     if block.activity == :travel { continue }
     if consider(trip, springs, :start(at), -1) is some(extra) and extra.score.beats(now) {
       helpful.push(extra)
@@ -81,7 +100,12 @@ pub fn extra_days(trip: Trip, springs: [Spring]) -> List<Suggestion> {
     }
   }
 
-  helpful.sorted_by(extra => (-extra.score.complete, -extra.score.sightings))
+  spec unranked = helpful
+  ranked = helpful.sorted_by(extra => (-extra.score.complete, -extra.score.sightings))
+
+  // Sorting loses none of them.
+  prove every extra in unranked { ranked.has(extra) }
+  ranked
 }
 
 // Whether this move is among the suggestions, if it can be made and would help.

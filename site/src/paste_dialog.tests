@@ -82,3 +82,9 @@ test "the length of full bloom changes the scores, unless every bloom has its ow
   expect tab.texts(css(".stay")) == ["1/1"] and not tab.is_visible("Full bloom lasts")
   expect tab.count(css(".nothing", text: "She already catches every spring.")) == 2
 }
+
+test "the example in the empty box can be used as it is" {
+  tab = open_tab("/")
+  use_springs(tab, example)
+  expect tab.texts(css(".stay")) == ["2/3", "2/3", "2/3"]
+}

@@ -18,6 +18,8 @@ pub fn catches(block: Block, spring: Spring) -> Bool {
 }
 
 pub fn stay_score(block: Block, springs: [Spring]) -> Int {
+  claim result == springs.filter(spring => catches(block, spring)).size
+
   springs.count(spring => catches(block, spring))
 }
 
@@ -43,6 +45,9 @@ pub spec fn completes(trip: Trip, spring: Spring) -> Bool {
 pub data Score { complete: Int, sightings: Int }
 
 pub fn Score.beats(self, other: Score) -> Bool {
+  // No number of sightings makes up for a complete spring.
+  claim if @complete != other.complete { result == (@complete > other.complete) }
+
   @complete > other.complete or (@complete == other.complete and @sightings > other.sightings)
 }
 
