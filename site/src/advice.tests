@@ -1,4 +1,4 @@
-import ./helpers { Firsts, Stops, spring_from, springs_from, stay, travel, trip_of, trip_through }
+import ./helpers { Scene, spring_from, stay, travel, trip_of }
 
 fn two_stays() -> Trip { trip_of([stay(0, 10, 11), travel(12, 12), stay(1, 13, 14)]) }
 
@@ -26,9 +26,9 @@ expect best_shift(two_stays(), [spring_from([10, 13])]) is none
 expect best_shift(Trip.empty(), [spring_from([10])]) is none
 expect extra_days(Trip.empty(), [spring_from([10])]).is_empty()
 
-test "each extra day that's suggested adds just one day in a city" (stops: Stops, firsts: Firsts) {
-  trip = trip_through(stops)
-  for extra in extra_days(trip, springs_from(firsts)) {
+test "each extra day that's suggested adds just one day in a city" (scene: Scene) {
+  trip = scene.trip()
+  for extra in extra_days(trip, scene.springs()) {
     longer = changes.drag(trip, extra.grip, extra.days)
     for at, block in trip.blocks {
       added = longer.blocks[at].days.length() - block.days.length()

@@ -1,4 +1,4 @@
-import ./helpers { FewDays, SomeCity, SomeDay, Stops, stay, travel, trip_of, trip_through }
+import ./helpers { FewDays, Scene, SomeCity, SomeDay, stay, travel, trip_of }
 
 // She leaves the first city at once, and has two free days before the second.
 fn two_stays() -> Trip { trip_of([stay(0, 10, 12), travel(13, 13), stay(1, 16, 18)]) }
@@ -60,9 +60,9 @@ test "a new stay takes its place in the route by its dates" {
 
 expect add_stay(trip_of([stay(0, 0, 3)]), 1, Span { first: 2, last: 4 }) is none
 
-test "removing a stay leaves the others where they were" (stops: Stops) {
-  trip = trip_through(stops)
-  for i in 0..stops.size {
+test "removing a stay leaves the others where they were" (scene: Scene) {
+  trip = scene.trip()
+  for i in 0..scene.stops.size {
     var stays = trip.blocks.filter(block => block.activity != :travel)
     _ = stays.remove(i)
     expect remove_stay(trip, 2 * i).blocks.filter(block => block.activity != :travel) == stays
@@ -70,14 +70,20 @@ test "removing a stay leaves the others where they were" (stops: Stops) {
 }
 
 test "adding a stay shortens nothing" (
-  stops: Stops,
+  scene: Scene,
   city: SomeCity,
   first: SomeDay,
   nights: FewDays,
 ) {
-  trip = drag(trip_through(stops), :whole, 50)
-  days = Span { first: 50 + first, last: 50 + first + nights }
-  (longer, at) = add_stay(trip, city, days) else panic("there's room on both sides")
+  (trip, days) = (scene.trip(), scene.span(first, first + nights))
+  (longer, at) = add_stay(trip, city, days) else {
+    // What lies on one side of it, with the new journey, has to be too long to fit there.
+    busy_days = trip.blocks.sum(block => block.days.length()) + 1
+    expect scene.weeks != :in_april and not trip.blocks.is_empty()
+    expect days.first < busy_days or season.last_day - days.last < busy_days
+    return
+  }
+
   expect longer.blocks[at] == Block { activity: :stay(city), days }
   expect remove_stay(longer, at).blocks.map(block => (block.activity, block.days.length()))
     == trip.blocks.map(block => (block.activity, block.days.length()))

@@ -1,4 +1,4 @@
-import ./forecast { Spring }
+import ./forecast { Bloom, BloomDays, Forecast, Row, Spring }
 import ./season { Span }
 import ./trip { Block, City, Trip }
 
@@ -18,30 +18,65 @@ pub fn spring_from(firsts: [Int]) -> Spring {
 }
 
 // Generated tests draw trips and springs from a few weeks and three cities, so that they often
-// meet.
+// meet. Those weeks are at the start of the season, in its middle or at its end.
+pub type Weeks = from_new_year | in_april | until_end_of_june
+
 pub type FewDays = Int where 0 <= it <= 3
 pub type SomeCity = Int where 0 <= it <= 2
 pub type SomeDay = Int where 0 <= it <= 24
 
 pub data Stop { city: SomeCity, wait: FewDays, journey: FewDays, rest: FewDays, nights: FewDays }
 pub type Stops = List<Stop> where it.size <= 5
-pub type Firsts = List<(SomeDay, SomeDay, SomeDay)> where it.size <= 8
 
-pub fn trip_through(stops: [Stop]) -> Trip {
-  var blocks = List<Block>(), day = 0
-  for stop in stops {
-    if not blocks.is_empty() {
-      blocks.push(travel(day + stop.wait, day + stop.wait + stop.journey))
-      day += stop.wait + stop.journey + 1
-    }
+// A bloom with no length of its own lasts the usual time, which may take it past the end of June.
+pub data SomeBloom { day: SomeDay, length: BloomDays? }
+pub type Years = List<(SomeBloom, SomeBloom, SomeBloom)> where 1 <= it.size <= 8
 
-    blocks.push(stay(stop.city, day + stop.rest, day + stop.rest + stop.nights))
-    day += stop.rest + stop.nights + 1
+pub data Scene { weeks: Weeks, stops: Stops, years: Years, usual_length: BloomDays }
+
+// At the end of June days count backward, so that the small ones, which are drawn most, meet it.
+pub fn Scene.day(self, drawn: Int) -> Int {
+  match @weeks {
+    :from_new_year => drawn
+    :in_april => 90 + drawn
+    :until_end_of_june => season.last_day - drawn
   }
-
-  trip_of(blocks)
 }
 
-pub fn springs_from(firsts: Firsts) -> List<Spring> {
-  firsts.map(((a, b, c)) => spring_from([a, b, c]))
+pub fn Scene.span(self, from: Int, to: Int) -> Span {
+  Span { first: min(@day(from), @day(to)), last: max(@day(from), @day(to)) }
+}
+
+pub fn Scene.trip(self) -> Trip {
+  var blocks = List<Block>(), day = 0
+  for stop in @stops {
+    if not blocks.is_empty() {
+      day += stop.wait
+      blocks.push(Block { activity: :travel, days: @span(day, day + stop.journey) })
+      day += stop.journey + 1
+    }
+
+    day += stop.rest
+    blocks.push(Block { activity: :stay(stop.city), days: @span(day, day + stop.nights) })
+    day += stop.nights + 1
+  }
+
+  trip_of(blocks.sorted_by(block => block.days.first))
+}
+
+pub fn Scene.forecast(self) -> Forecast {
+  var rows = List<Row>()
+  for i, (a, b, c) in @years {
+    rows.push(Row { name: "Year {i}", blooms: [@bloom(a), @bloom(b), @bloom(c)] })
+  }
+
+  Forecast { cities: ["Kyoto", "Sendai", "Akita"], rows, bloom_days: @usual_length }
+}
+
+pub fn Scene.springs(self) -> List<Spring> { @forecast().springs() }
+
+fn Scene.bloom(self, drawn: SomeBloom) -> Bloom {
+  length = drawn.length else return Bloom { first: @day(drawn.day) }
+  Span { first, last } = @span(drawn.day, drawn.day + length - 1)
+  Bloom { first, last }
 }

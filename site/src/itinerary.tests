@@ -1,4 +1,4 @@
-import ./helpers { Stops, spring_from, stay, travel, trip_of, trip_through }
+import ./helpers { Scene, spring_from, stay, travel, trip_of }
 
 test "the itinerary is written out with its scores" {
   trip = trip_of([stay(1, 89, 91), travel(92, 93), stay(0, 95, 95)])
@@ -14,8 +14,8 @@ test "the itinerary is written out with its scores" {
     == "4 days observing, 2 traveling and 1 free."
 }
 
-test "every day of the trip is on just one line" (stops: Stops) {
-  trip = trip_through(stops)
+test "every day of the trip is on just one line" (scene: Scene) {
+  trip = scene.trip()
   written = lines(trip, ["A", "B", "C"], [])
   expect written.sum(line => line.days.length()) == (trip.days()?.length() else 0)
   for i in 1..written.size { expect written[i].days.first == written[i - 1].days.last + 1 }

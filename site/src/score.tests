@@ -1,4 +1,5 @@
-import ./helpers { Firsts, Stops, spring_from, springs_from, stay, travel, trip_of, trip_through }
+import ./helpers { Scene, spring_from, stay, travel, trip_of }
+import ./model
 
 test "a stay catches a bloom that it shares one day with, at either end" {
   springs = [7, 8, 12, 13].map(first => spring_from([first]))
@@ -29,21 +30,19 @@ expect trip_score(Trip.empty(), [spring_from([10])]) == Score { complete: 0, sig
 
 expect [0, 1, 187, 188, 499, 500].map(count => percent(count, 500)) == [0, 1, 37, 38, 99, 100]
 
-test "the score agrees with living through each spring day by day" (stops: Stops, firsts: Firsts) {
-  trip = trip_through(stops)
-  route = Set.of(stops.map(stop => stop.city))
-  var complete = 0, sightings = 0
-  for (a, b, c) in firsts {
-    var seen = Set<Int>()
-    for day in 0..=30 {
-      today =
-        trip.blocks.first_where(block => block.days.first <= day <= block.days.last) else continue
-      if today.activity is :stay(city) and 0 <= day - [a, b, c][city] < 3 { seen.add(city) }
-    }
-
-    sightings += seen.size
-    if seen.size == route.size and seen.size > 0 { complete += 1 }
+test "every score agrees with living through each spring day by day" (scene: Scene) {
+  (trip, forecast, springs) = (scene.trip(), scene.forecast(), scene.springs())
+  expect trip_score(trip, springs) == model.score_of(trip.blocks, forecast)
+  for city in 0..forecast.cities.size {
+    expect city_score(trip, city, springs) == model.springs_seen(trip.blocks, forecast, city)
   }
 
-  expect trip_score(trip, springs_from(firsts)) == Score { complete, sightings }
+  for block in trip.blocks {
+    expect stay_score(block, springs) == model.score_of([block], forecast).complete
+  }
+}
+
+test "a stay on 30 June catches a bloom that runs on into July" {
+  springs = [177, 178, 180].map(first => spring_from([first]))
+  expect springs.map(spring => catches(stay(0, 180, 180), spring)) == [false, true, true]
 }
