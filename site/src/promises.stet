@@ -38,7 +38,9 @@ pub proof fn a_trip_is_no_safer_than_its_cities(trip: Trip, city: City, springs:
 }
 
 spec fn is_lengthened(before: Block, after: Block) -> Bool {
-  after.activity == before.activity and after.days.covers(before.days)
+  after.activity == before.activity
+    and after.days.first <= before.days.first
+    and before.days.last <= after.days.last
 }
 
 pub proof fn a_longer_stay_never_scores_less(before: Block, after: Block, springs: [Spring]) {
@@ -50,10 +52,37 @@ pub proof fn longer_stays_never_lower_the_trip(before: Trip, after: Trip, spring
   require after.blocks.size == before.blocks.size
   require every i, block in before.blocks { is_lengthened(block, after.blocks[i]) }
   claim trip_score(after, springs).complete >= trip_score(before, springs).complete
+  claim trip_score(after, springs).sightings >= trip_score(before, springs).sightings
+  claim every city: City {
+    city_score(after, city, springs) >= city_score(before, city, springs)
+  }
 
   prove every spring in springs {
     if completes(before, spring) { completes(after, spring) }
   }
+
+  prove every city: City {
+    city_score(after, city, springs) >= city_score(before, city, springs)
+  } by {
+    prove every spring in springs {
+      if sees(before, city, spring) { sees(after, city, spring) }
+    }
+  }
+
+  // The route is the same, so the sightings are added up over the same cities.
+  prove every city: City { before.cities().has(city) == after.cities().has(city) }
+  prove is_permutation(before.cities(), after.cities())
+
+  permutation_sum(
+    before.cities(),
+    after.cities(),
+    city => springs.count(spring => sees(before, city, spring)),
+  )
+  sum_le(
+    after.cities(),
+    city => springs.count(spring => sees(before, city, spring)),
+    city => springs.count(spring => sees(after, city, spring)),
+  )
 }
 
 // The same holds for what the page does when an end of a stay is pulled outward, even if that

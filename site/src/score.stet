@@ -48,11 +48,16 @@ pub fn Score.beats(self, other: Score) -> Bool {
   // No number of sightings makes up for a complete spring.
   claim if @complete != other.complete { result == (@complete > other.complete) }
 
+  // Sightings break a tie, and a score doesn't beat its equal.
+  claim if @complete == other.complete { result == (@sightings > other.sightings) }
+
   @complete > other.complete or (@complete == other.complete and @sightings > other.sightings)
 }
 
 pub fn trip_score(trip: Trip, springs: [Spring]) -> Score {
   claim result.complete == springs.count(spring => completes(trip, spring))
+  claim result.sightings
+    == trip.cities().sum(city => springs.count(spring => sees(trip, city, spring)))
 
   cities = trip.cities()
   Score {
@@ -69,6 +74,11 @@ pub fn sees_all(trip: Trip, cities: [City], spring: Spring) -> Bool {
 }
 
 pub fn city_score(trip: Trip, city: City, springs: [Spring]) -> Int {
+  // A spring counts once, however many of her stays in the city catch it.
+  claim result == springs.count(spring => any block in trip.blocks {
+    block.activity == :stay(city) and catches(block, spring)
+  })
+
   springs.count(spring => sees(trip, city, spring))
 }
 

@@ -46,3 +46,9 @@ test "a stay on 30 June catches a bloom that runs on into July" {
   springs = [177, 178, 180].map(first => spring_from([first]))
   expect springs.map(spring => catches(stay(0, 180, 180), spring)) == [false, true, true]
 }
+
+test "sightings break a tie, and nothing else" {
+  (few, many) = (Score { complete: 2, sightings: 5 }, Score { complete: 2, sightings: 6 })
+  expect many.beats(few) and not few.beats(many) and not few.beats(few)
+  expect Score { complete: 3, sightings: 3 }.beats(many)
+}

@@ -22,8 +22,6 @@ pub fn Span.length(self) -> Int { @last - @first + 1 }
 
 pub fn Span.has(self, day: Int) -> Bool { @first <= day <= @last }
 
-pub fn Span.covers(self, other: Span) -> Bool { @first <= other.first and other.last <= @last }
-
 pub fn Span.overlaps(self, other: Span) -> Bool { @first <= other.last and other.first <= @last }
 
 pub fn Span.shifted(self, days: Int) -> Span { Span { first: @first + days, last: @last + days } }
