@@ -27,6 +27,9 @@ pub fn Spring.is_in_bloom(self, city: City, day: Int) -> Bool {
   @blooms.get(city) is some(bloom) and bloom.has(day)
 }
 
+// Adds up the first days of full bloom, so it only compares springs that have the same cities.
+fn Spring.lateness(self) -> Int { @blooms.sum(bloom => bloom.first) }
+
 fn Bloom.days(self, usual_length: BloomDays) -> Span {
   claim result.first == @first
   claim if @last is some(last) { result.last == last } else { result.length() == usual_length }
@@ -34,15 +37,38 @@ fn Bloom.days(self, usual_length: BloomDays) -> Span {
   Span { first: @first, last: @last else (@first + usual_length - 1) }
 }
 
+// Whether this row of the table puts a city in full bloom on this day.
+pub spec fn Row.is_in_bloom(self, city: City, day: Int, usual_length: BloomDays) -> Bool {
+  @blooms.get(city) is some(bloom)
+    and bloom.first <= day
+    and if bloom.last is some(last) { day <= last } else { day - bloom.first < usual_length }
+}
+
+pub fn Row.spring(self, usual_length: BloomDays) -> Spring {
+  claim result.name == @name and result.blooms.size == @blooms.size
+  claim every city: City {
+    every day: Int {
+      result.is_in_bloom(city, day) == @is_in_bloom(city, day, usual_length)
+    }
+  }
+
+  Spring { name: @name, blooms: @blooms.map(bloom => bloom.days(usual_length)) }
+}
+
 // The springs, from the earliest to the latest.
 pub fn Forecast.springs(self) -> List<Spring> {
-  @rows
-    .sorted_by(row => row.blooms.sum(bloom => Int(bloom.first)))
-    .map(row => Spring { name: row.name, blooms: row.blooms.map(bloom => bloom.days(@bloom_days)) })
+  // Each row becomes just one spring, so none is lost, repeated or mixed with another.
+  claim is_permutation(result, @rows.map(row => row.spring(@bloom_days)))
+  claim every i in 1..result.size { result[i - 1].lateness() <= result[i].lateness() }
+
+  @rows.map(row => row.spring(@bloom_days)).sorted_by(spring => spring.lateness())
 }
 
 // The cities in the order that the blossom front reaches them, on average.
 pub fn Forecast.cities_along_front(self) -> List<City> {
+  // Each city gets just one lane on the calendar.
+  claim result.size == @cities.size and every city in 0..@cities.size { result.has(City(city)) }
+
   List
     .filled_by(@cities.size, city => City(city))
     .sorted_by(city => @rows.sum(row => Int(row.blooms[city].first)))
@@ -62,7 +88,7 @@ pub fn count_in_bloom(springs: [Spring], city: City, day: Int) -> Int {
 
 // For each spring, how many days later than the average it blooms, over all of its cities.
 pub fn days_late(springs: [Spring]) -> List<Int> {
-  totals = springs.map(spring => spring.blooms.sum(bloom => bloom.first))
+  totals = springs.map(spring => spring.lateness())
   average = F64(totals.sum()) / F64(springs.size)
   cities = F64(springs.first()?.blooms.size else return [])
   totals.map(

@@ -29,3 +29,15 @@ test "a bloom that runs past the end of June doesn't stretch the season" {
   springs = [Spring { name: "cold", blooms: [Span { first: 179, last: 185 }] }]
   expect bloom_season(springs) == Span { first: 179, last: 180 }
 }
+
+test "rows that tie keep their order, and a repeated row counts twice" {
+  (a, b) = (Bloom { first: 90 }, Bloom { first: 95 })
+  rows: List<Row> = [
+    Row { name: "one", blooms: [b, a] },
+    Row { name: "two", blooms: [a, b] },
+    Row { name: "one", blooms: [b, a] },
+  ]
+  springs = Forecast { ..two_springs(), rows }.springs()
+  expect springs.map(spring => (spring.name, spring.blooms[0].first))
+    == [("one", 95), ("two", 90), ("one", 95)]
+}

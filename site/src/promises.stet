@@ -1,6 +1,6 @@
 // The brief's three rules, each stated for every trip and every set of springs. Nothing here runs.
 import ./changes
-import ./forecast { Spring }
+import ./forecast { Forecast, Row, Spring }
 import ./season { Day }
 import ./score { catches, city_score, completes, sees, stay_score, trip_score }
 import ./trip { Block, City, Trip }
@@ -20,6 +20,50 @@ pub proof fn travel_days_never_count(trip: Trip, city: City, spring: Spring) {
   }
 
   claim not sees(trip, city, spring)
+}
+
+// These two speak only of the table's own dates and the days of her stays, and not of the scoring.
+spec fn is_there_in_bloom(trip: Trip, city: City, row: Row, forecast: Forecast) -> Bool {
+  any block in trip.blocks {
+    block.activity == :stay(city) and any day in block.days.first..=block.days.last {
+      row.is_in_bloom(city, day, forecast.bloom_days)
+    }
+  }
+}
+
+spec fn sees_whole_row(trip: Trip, row: Row, forecast: Forecast) -> Bool {
+  not trip.blocks.is_empty() and every block in trip.blocks {
+    if block.activity is :stay(city) { is_there_in_bloom(trip, city, row, forecast) }
+  }
+}
+
+// The trip's score is the number of rows in the table whose own dates she meets in every city.
+pub proof fn scores_count_rows_of_the_table(trip: Trip, forecast: Forecast, city: City) {
+  claim forecast.springs().size == forecast.rows.size
+  claim trip_score(trip, forecast.springs()).complete
+    == forecast.rows.count(row => sees_whole_row(trip, row, forecast))
+  claim city_score(trip, city, forecast.springs())
+    == forecast.rows.count(row => is_there_in_bloom(trip, city, row, forecast))
+
+  spec unsorted = forecast.rows.map(row => row.spring(forecast.bloom_days))
+  prove every i, row in forecast.rows {
+    every each_city: City {
+      sees(trip, each_city, unsorted[i]) == is_there_in_bloom(trip, each_city, row, forecast)
+    }
+  }
+
+  prove every i, row in forecast.rows {
+    completes(trip, unsorted[i]) == sees_whole_row(trip, row, forecast)
+  }
+
+  prove unsorted.count(spring => completes(trip, spring))
+    == forecast.rows.count(row => sees_whole_row(trip, row, forecast))
+  prove unsorted.count(spring => sees(trip, city, spring))
+    == forecast.rows.count(row => is_there_in_bloom(trip, city, row, forecast))
+  prove forecast.springs().count(spring => completes(trip, spring))
+    == unsorted.count(spring => completes(trip, spring))
+  prove forecast.springs().count(spring => sees(trip, city, spring))
+    == unsorted.count(spring => sees(trip, city, spring))
 }
 
 // Catches from different springs are never put together. So if each spring has some city that she
