@@ -1,4 +1,5 @@
 // The ways to change a trip. Each proposes some blocks, and `Trip.of` decides whether they'll do.
+import ./moves { can_move, has_room, is_moved, is_placed, is_pushed_earlier, is_pushed_later }
 import ./season { Span }
 import ./trip { Block, City, Trip, is_possible }
 
@@ -24,6 +25,9 @@ pub fn drag(trip: Trip, grip: Grip, days: Int) -> Trip {
 
 // Moves the grip by exactly `days`, if that can be done.
 pub fn move(trip: Trip, grip: Grip, days: Int) -> Trip? {
+  claim (result is not none) == can_move(trip, grip, days)
+  claim if result is some(moved) { is_moved(trip, moved, grip, days) }
+
   at = grip.position() else return shift(trip, days)
   block = try trip.blocks.get(at)
   Span { first, last } = block.days
@@ -56,10 +60,15 @@ pub fn shift(trip: Trip, days: Int) -> Trip? {
 // Gives one block new days, and pushes the others out of its way.
 fn place(trip: Trip, at: Size, days: Span) -> Trip? {
   require at < trip.blocks.size
+  claim (result is not none) == has_room(trip.blocks, at, days.first, days.last)
+  claim if result is some(placed) {
+    is_placed(trip.blocks, placed.blocks, at, days.first, days.last)
+  }
 
   var blocks = trip.blocks
   blocks[at].days = days
   make_room(edit blocks, at)
+  proof moves.placing_needs_room(trip.blocks, blocks, at, days.first, days.last)
   Trip.of(blocks)
 }
 
@@ -67,27 +76,50 @@ fn place(trip: Trip, at: Size, days: Span) -> Trip? {
 fn make_room(edit blocks: List<Block>, anchor: Size) {
   require anchor < blocks.size
   claim blocks.size == old blocks.size and blocks[anchor] == old blocks[anchor]
-  claim every i, block in old blocks { is_same_but_for_dates(blocks[i], block) }
+  claim is_placed(
+    old blocks,
+    blocks,
+    anchor,
+    old blocks[anchor].days.first,
+    old blocks[anchor].days.last,
+  )
   claim if is_possible(old blocks) { blocks == old blocks }
 
   for i in anchor + 1..blocks.size {
+    invariant every k, block in old blocks {
+      if anchor < k < i {
+        is_pushed_later(block, blocks[k], blocks[k - 1])
+      } else {
+        blocks[k] == block
+      }
+    }
+
     overlap = blocks[i - 1].days.last + 1 - blocks[i].days.first
     if overlap > 0 { blocks[i].days = blocks[i].days.shifted(overlap) }
   }
 
+  spec halfway = blocks
   for i in reverse 0..anchor {
+    invariant every k, block in halfway {
+      if i <= k < anchor {
+        is_pushed_earlier(block, blocks[k], blocks[k + 1])
+      } else {
+        blocks[k] == block
+      }
+    }
+
     overlap = blocks[i].days.last + 1 - blocks[i + 1].days.first
     if overlap > 0 { blocks[i].days = blocks[i].days.shifted(-overlap) }
   }
 }
 
-spec fn is_same_but_for_dates(a: Block, b: Block) -> Bool {
-  a.activity == b.activity and a.days.length() == b.days.length()
-}
-
 // A journey trades days between the stays at its ends. One that it touches follows it, and one that
 // it runs into is shortened, down to a single day.
 fn move_journey(trip: Trip, at: Size, days: Int) -> Trip? {
+  require at < trip.blocks.size and trip.blocks[at].activity == :travel
+  claim (result is not none) == can_move(trip, :middle(at), days)
+  claim if result is some(after) { is_moved(trip, after, :middle(at), days) }
+
   (before, journey, after) =
     (trip.blocks[at - 1].days, trip.blocks[at].days, trip.blocks[at + 1].days)
   moved = journey.shifted(days)

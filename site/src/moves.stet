@@ -1,0 +1,187 @@
+// When each move can be made, and just what it does to a trip, said apart from the code that makes
+// it. Nothing here runs.
+import ./changes { Grip }
+import ./trip { Block, Trip, is_possible }
+import ./season
+
+// A stay or a journey can go anywhere that leaves room for the rest, and its ends can't cross.
+pub spec fn can_move(trip: Trip, grip: Grip, days: Int) -> Bool {
+  blocks = trip.blocks
+  match grip {
+    :whole => every block in blocks {
+      0 <= block.days.first + days and block.days.last + days <= season.last_day
+    }
+    :start(at) =>
+      at < blocks.size and has_room(blocks, at, blocks[at].days.first + days, blocks[at].days.last)
+    :end(at) =>
+      at < blocks.size and has_room(blocks, at, blocks[at].days.first, blocks[at].days.last + days)
+    :middle(at) => {
+      if at >= blocks.size { return false }
+      (first, last) = (blocks[at].days.first + days, blocks[at].days.last + days)
+      if blocks[at].activity != :travel { return has_room(blocks, at, first, last) }
+
+      // A journey has to leave a day of each stay at its ends.
+      blocks[at - 1].days.first < first and last < blocks[at + 1].days.last
+    }
+  }
+}
+
+pub spec fn is_moved(before: Trip, after: Trip, grip: Grip, days: Int) -> Bool {
+  (was, now) = (before.blocks, after.blocks)
+  now.size == was.size and match grip {
+    :whole => every i, block in was {
+      is_redated(block, now[i], block.days.first + days, block.days.last + days)
+    }
+    :start(at) =>
+      at < was.size and is_placed(was, now, at, was[at].days.first + days, was[at].days.last)
+    :end(at) =>
+      at < was.size and is_placed(was, now, at, was[at].days.first, was[at].days.last + days)
+    :middle(at) => {
+      if at >= was.size { return false }
+      (first, last) = (was[at].days.first + days, was[at].days.last + days)
+      if was[at].activity == :travel {
+        is_traded(was, now, at, first, last)
+      } else {
+        is_placed(was, now, at, first, last)
+      }
+    }
+  }
+}
+
+// With no free days between them, the other blocks would fit the season on each side of these days.
+pub spec fn has_room(blocks: [Block], at: Size, first: Int, last: Int) -> Bool {
+  require at < blocks.size
+
+  days_taken(blocks[..at]) <= first
+    and first <= last
+    and last + days_taken(blocks[at + 1..]) <= season.last_day
+}
+
+pub spec fn days_taken(blocks: [Block]) -> Int { blocks.sum(block => length(block)) }
+
+pub spec fn length(block: Block) -> Int { block.days.last - block.days.first + 1 }
+
+// One block gets these days. Each other keeps its length, and its dates too, unless its neighbor
+// has taken some of them. Then it's pushed just clear of that neighbor.
+pub spec fn is_placed(was: [Block], now: [Block], at: Size, first: Int, last: Int) -> Bool {
+  now.size == was.size and every i, block in was {
+    if i == at {
+      is_redated(block, now[i], first, last)
+    } else if i > at {
+      is_pushed_later(block, now[i], now[i - 1])
+    } else {
+      i + 1 < now.size and is_pushed_earlier(block, now[i], now[i + 1])
+    }
+  }
+}
+
+pub spec fn is_pushed_later(was: Block, now: Block, previous: Block) -> Bool {
+  is_alike(was, now) and now.days.first == max(was.days.first, previous.days.last + 1)
+}
+
+pub spec fn is_pushed_earlier(was: Block, now: Block, next: Block) -> Bool {
+  is_alike(was, now) and now.days.last == min(was.days.last, next.days.first - 1)
+}
+
+// A journey gets these days. A stay that it touched still touches it, one that it runs into gives
+// way, and nothing else changes.
+pub spec fn is_traded(was: [Block], now: [Block], at: Size, first: Int, last: Int) -> Bool {
+  require at < was.size
+
+  now.size == was.size and every i, block in was {
+    if i == at {
+      is_redated(block, now[i], first, last)
+    } else if i == at - 1 {
+      touched = block.days.last + 1 == was[at].days.first
+      is_redated(
+        block,
+        now[i],
+        block.days.first,
+        if touched { first - 1 } else { min(block.days.last, first - 1) },
+      )
+    } else if i == at + 1 {
+      touched = was[at].days.last + 1 == block.days.first
+      is_redated(
+        block,
+        now[i],
+        if touched { last + 1 } else { max(block.days.first, last + 1) },
+        block.days.last,
+      )
+    } else {
+      now[i] == block
+    }
+  }
+}
+
+pub spec fn is_redated(was: Block, now: Block, first: Int, last: Int) -> Bool {
+  now.activity == was.activity and now.days.first == first and now.days.last == last
+}
+
+// They differ only in their dates.
+pub spec fn is_alike(a: Block, b: Block) -> Bool {
+  a.activity == b.activity and length(a) == length(b)
+}
+
+// Each block of a trip has room where it is.
+pub proof fn blocks_have_room(blocks: [Block], at: Size) {
+  require is_possible(blocks) and at < blocks.size
+  claim has_room(blocks, at, blocks[at].days.first, blocks[at].days.last)
+
+  room_before(blocks, at)
+  room_after(blocks, at)
+}
+
+proof fn room_before(blocks: [Block], at: Size) {
+  require is_possible(blocks) and at < blocks.size
+  claim days_taken(blocks[..at]) <= blocks[at].days.first
+
+  if at > 0 { room_before(blocks, at - 1) }
+}
+
+proof fn room_after(blocks: [Block], at: Size) {
+  require is_possible(blocks) and at < blocks.size
+  claim blocks[at].days.last + days_taken(blocks[at + 1..]) <= season.last_day
+  decreases blocks.size - at
+
+  if at + 1 < blocks.size { room_after(blocks, at + 1) }
+}
+
+// Pushing the others aside gives a possible trip just when there's room.
+pub proof fn placing_needs_room(was: [Block], now: [Block], at: Size, first: Int, last: Int) {
+  require is_possible(was) and at < was.size and is_placed(was, now, at, first, last)
+  claim is_possible(now) == has_room(was, at, first, last)
+
+  prove days_taken(now[..at]) == days_taken(was[..at])
+  prove days_taken(now[at + 1..]) == days_taken(was[at + 1..])
+
+  if is_possible(now) { blocks_have_room(now, at) }
+  if has_room(was, at, first, last) {
+    prove every i in 0..was.size { has_room(was, i, now[i].days.first, now[i].days.last) } by {
+      pushed_block_has_room(was, now, at, first, last, i)
+    }
+
+    prove every i in 0..was.size { days_taken(was[..i]) >= 0 and days_taken(was[i + 1..]) >= 0 }
+    prove every i in 1..now.size { now[i - 1].days.last < now[i].days.first }
+    prove every later in 0..now.size {
+      every earlier in 0..later { now[earlier].days.last < now[later].days.first }
+    }
+  }
+}
+
+proof fn pushed_block_has_room(
+  was: [Block],
+  now: [Block],
+  at: Size,
+  first: Int,
+  last: Int,
+  i: Size,
+) {
+  require is_possible(was) and at < was.size and is_placed(was, now, at, first, last)
+  require has_room(was, at, first, last) and i < was.size
+  claim has_room(was, i, now[i].days.first, now[i].days.last)
+  decreases (i - at).abs()
+
+  blocks_have_room(was, i)
+  if i > at { pushed_block_has_room(was, now, at, first, last, i - 1) }
+  if i < at { pushed_block_has_room(was, now, at, first, last, i + 1) }
+}
