@@ -1,6 +1,7 @@
 // Where one extra day, or shifting everything, would help most. Every choice is tried and scored.
 import ./changes { Grip }
 import ./forecast { Spring }
+import ./moves { can_move }
 import ./score { Score, stay_score, trip_score }
 import ./season { Span }
 import ./trip { Block, City, Trip }
@@ -9,15 +10,13 @@ import ./trip { Block, City, Trip }
 pub data Suggestion { grip: Grip, days: Int, score: Score }
 
 pub fn consider(trip: Trip, springs: [Spring], grip: Grip, days: Int) -> Suggestion? {
-  spec moved = if grip == :whole {
-    changes.shift(trip, days)
-  } else {
-    changes.move(trip, grip, days)
-  }
+  claim (result is not none) == can_move(trip, grip, days)
 
-  claim (result is none) == (moved is none)
-  claim if result is some(it) and moved is some(after) {
-    it.grip == grip and it.days == days and it.score == trip_score(after, springs)
+  // Taking a suggestion is a drag, so that's what its score has to be true of.
+  claim if result is some(it) {
+    it.grip == grip
+      and it.days == days
+      and it.score == trip_score(changes.drag(trip, grip, days), springs)
   }
 
   Suggestion { grip, days, score: trip_score(try changes.move(trip, grip, days), springs) }

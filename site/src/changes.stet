@@ -1,5 +1,7 @@
 // The ways to change a trip. Each proposes some blocks, and `Trip.of` decides whether they'll do.
-import ./moves { can_move, has_room, is_moved, is_placed, is_pushed_earlier, is_pushed_later }
+import ./moves {
+  can_move, has_room, is_farthest, is_moved, is_placed, is_pushed_earlier, is_pushed_later,
+}
 import ./season { Span }
 import ./trip { Block, City, Trip, is_possible }
 
@@ -15,19 +17,40 @@ pub fn Grip.position(self) -> Size? {
 
 // Moves the grip by `days`, or as near to that as the trip and the season allow.
 pub fn drag(trip: Trip, grip: Grip, days: Int) -> Trip {
-  direction = if days < 0 { -1 } else { 1 }
-  for distance in reverse 1..=days.abs() {
-    if move(trip, grip, direction * distance) is some(moved) { return moved }
+  claim never panics
+  claim if move(trip, grip, days) is some(moved) { result == moved }
+  claim if can_move(trip, grip, days) { is_moved(trip, result, grip, days) }
+
+  // If it stops short, it still goes as far as it can, and never the other way.
+  claim any gone: Int {
+    is_farthest(trip, grip, days, gone)
+      and if gone == 0 { result == trip } else { is_moved(trip, result, grip, gone) }
   }
 
+  direction = if days < 0 { -1 } else { 1 }
+  for distance in reverse 1..=days.clamp(-season.last_day, season.last_day).abs() {
+    invariant every tried in min(days, 0)..=max(days, 0) {
+      tried.abs() <= distance or not can_move(trip, grip, tried)
+    }
+
+    if move(trip, grip, direction * distance) is some(moved) {
+      prove is_farthest(trip, grip, days, direction * distance)
+      return moved
+    }
+  }
+
+  prove is_farthest(trip, grip, days, 0)
+  proof moves.no_move_changes_nothing(trip, move(trip, grip, 0) else trip, grip)
   trip
 }
 
 // Moves the grip by exactly `days`, if that can be done.
 pub fn move(trip: Trip, grip: Grip, days: Int) -> Trip? {
+  claim never panics
   claim (result is not none) == can_move(trip, grip, days)
   claim if result is some(moved) { is_moved(trip, moved, grip, days) }
 
+  if not (-season.last_day <= days <= season.last_day) { return none }
   at = grip.position() else return shift(trip, days)
   block = try trip.blocks.get(at)
   Span { first, last } = block.days
@@ -60,6 +83,8 @@ pub fn shift(trip: Trip, days: Int) -> Trip? {
 // Gives one block new days, and pushes the others out of its way.
 fn place(trip: Trip, at: Size, days: Span) -> Trip? {
   require at < trip.blocks.size
+  proved require is_near_season(days)
+  claim never panics
   claim (result is not none) == has_room(trip.blocks, at, days.first, days.last)
   claim if result is some(placed) {
     is_placed(trip.blocks, placed.blocks, at, days.first, days.last)
@@ -67,6 +92,7 @@ fn place(trip: Trip, at: Size, days: Span) -> Trip? {
 
   var blocks = trip.blocks
   blocks[at].days = days
+  proof moves.trips_are_short(trip.blocks)
   make_room(edit blocks, at)
   proof moves.placing_needs_room(trip.blocks, blocks, at, days.first, days.last)
   Trip.of(blocks)
@@ -75,6 +101,9 @@ fn place(trip: Trip, at: Size, days: Span) -> Trip? {
 // Pushes the blocks on each side of `anchor` outward, each just far enough to clear the one before.
 fn make_room(edit blocks: List<Block>, anchor: Size) {
   require anchor < blocks.size
+  proved require blocks.size <= 2 * season.last_day
+  proved require every block in blocks { is_near_season(block.days) }
+  claim never panics
   claim blocks.size == old blocks.size and blocks[anchor] == old blocks[anchor]
   claim is_placed(
     old blocks,
@@ -94,6 +123,8 @@ fn make_room(edit blocks: List<Block>, anchor: Size) {
       }
     }
 
+    invariant blocks[i - 1].days.last <= i * 4 * season.last_day
+
     overlap = blocks[i - 1].days.last + 1 - blocks[i].days.first
     if overlap > 0 { blocks[i].days = blocks[i].days.shifted(overlap) }
   }
@@ -108,9 +139,16 @@ fn make_room(edit blocks: List<Block>, anchor: Size) {
       }
     }
 
+    invariant blocks[i].days.first >= (i - anchor - 1) * 4 * season.last_day
+
     overlap = blocks[i].days.last + 1 - blocks[i + 1].days.first
     if overlap > 0 { blocks[i].days = blocks[i].days.shifted(-overlap) }
   }
+}
+
+// As far out as a move can ask for. These limits are what keep the pushing from overflowing.
+spec fn is_near_season(days: Span) -> Bool {
+  -season.last_day <= days.first and days.last <= 2 * season.last_day
 }
 
 // A journey trades days between the stays at its ends. One that it touches follows it, and one that
@@ -139,6 +177,8 @@ fn move_journey(trip: Trip, at: Size, days: Int) -> Trip? {
 // Adds a stay, with a day's travel to it, and returns the new trip and the stay's position there.
 // It's none if that would push something out of the season.
 pub fn add_stay(trip: Trip, city: City, days: Span) -> (Trip, Size)? {
+  if days.first < 0 or days.last > season.last_day { return none }
+  proof moves.trips_are_short(trip.blocks)
   stay = Block { activity: :stay(city), days }
   previous =
     trip.blocks.find_last_where(block => block.activity != :travel and is_before(block.days, days))

@@ -1,4 +1,5 @@
 import ./helpers { FewDays, Scene, SomeCity, SomeDay, stay, travel, trip_of }
+import ./model
 
 // She leaves the first city at once, and has two free days before the second.
 fn two_stays() -> Trip { trip_of([stay(0, 10, 12), travel(13, 13), stay(1, 16, 18)]) }
@@ -42,6 +43,25 @@ test "a drag stops at the ends of the season" {
   expect drag(two_stays(), :middle(0), 999).days() == Span { first: 174, last: 180 }
 }
 
+test "a drag of any length is safe, even on a block that's gone" {
+  expect drag(two_stays(), :whole, Int.min_value()).days() == Span { first: 0, last: 8 }
+  expect drag(two_stays(), :end(2), Int.max_value()).days() == Span { first: 10, last: 180 }
+  expect drag(trip_of([stay(0, 0, 0)]), :middle(0), 181).blocks == [stay(0, 180, 180)]
+  expect drag(two_stays(), :middle(3), 1) == two_stays()
+  expect drag(Trip.empty(), :whole, 999) == Trip.empty()
+}
+
+test "every drag agrees with moving a day at a time" (scene: Scene, distance: SomeDay) {
+  trip = scene.trip()
+  var grips: List<Grip> = [:whole]
+  for at in 0..trip.blocks.size { grips.extend([:start(at), :middle(at), :end(at)]) }
+  for grip in grips {
+    for days in [-distance, distance] {
+      expect drag(trip, grip, days).blocks == model.dragged(trip.blocks, grip, days)
+    }
+  }
+}
+
 test "a new stay takes its place in the route by its dates" {
   expect add_stay(Trip.empty(), 2, Span { first: 5, last: 6 }) == (trip_of([stay(2, 5, 6)]), 0)
   expect add_stay(two_stays(), 2, Span { first: 8, last: 9 })
@@ -59,6 +79,7 @@ test "a new stay takes its place in the route by its dates" {
 }
 
 expect add_stay(trip_of([stay(0, 0, 3)]), 1, Span { first: 2, last: 4 }) is none
+expect add_stay(two_stays(), 1, Span { first: 179, last: 181 }) is none
 
 test "removing a stay leaves the others where they were" (scene: Scene) {
   trip = scene.trip()

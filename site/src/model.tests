@@ -1,7 +1,9 @@
 // A slow, plain version of the rules, for tests to compare with. It goes a day at a time, works
 // from the table's own rows, and calls none of the code that it checks.
+import ./changes { Grip }
 import ./forecast { Forecast, Row }
 import ./score { Score }
+import ./season { Span }
 import ./trip { Block, City }
 
 fn is_in_bloom(forecast: Forecast, row: Row, city: City, day: Int) -> Bool {
@@ -42,4 +44,43 @@ pub fn score_of(blocks: [Block], forecast: Forecast) -> Score {
   }
 
   Score { complete, sightings }
+}
+
+// Moves a grip by one day, later if `by` is 1 and earlier if it's -1, if that can be done.
+pub fn nudge(blocks: [Block], grip: Grip, by: Int) -> List<Block>? {
+  var firsts = blocks.map(block => block.days.first), lasts = blocks.map(block => block.days.last)
+  if grip is :middle(at) and blocks[at].activity == :travel {
+    if lasts[at - 1] + 1 == firsts[at] { lasts[at - 1] += by }
+    if lasts[at] + 1 == firsts[at + 1] { firsts[at + 1] += by }
+  }
+
+  for i in 0..blocks.size {
+    if grip == :whole or grip == :middle(i) or grip == :start(i) { firsts[i] += by }
+    if grip == :whole or grip == :middle(i) or grip == :end(i) { lasts[i] += by }
+  }
+
+  // Wherever two share a day, the one in front gives way, until none do.
+  for _ in blocks {
+    for i in 1..blocks.size {
+      if lasts[i - 1] < firsts[i] { continue }
+      in_front = if by > 0 { i } else { i - 1 }
+      firsts[in_front] += by
+      lasts[in_front] += by
+    }
+  }
+
+  var nudged = List<Block>()
+  for i, block in blocks {
+    if not (0 <= firsts[i] <= lasts[i] <= 180) { return none }
+    nudged.push(Block { ..block, days: Span { first: firsts[i], last: lasts[i] } })
+  }
+
+  nudged
+}
+
+// Nudges a grip a day at a time, until it has gone `days` or is stuck.
+pub fn dragged(blocks: [Block], grip: Grip, days: Int) -> List<Block> {
+  var now: List<Block> = blocks
+  for _ in 0..days.abs() { now = nudge(now, grip, if days < 0 { -1 } else { 1 }) else break }
+  now
 }

@@ -6,6 +6,9 @@ import ./season
 
 // A stay or a journey can go anywhere that leaves room for the rest, and its ends can't cross.
 pub spec fn can_move(trip: Trip, grip: Grip, days: Int) -> Bool {
+  // This only matters for an empty trip. The season's ends stop any other sooner.
+  if days.abs() > season.last_day { return false }
+
   blocks = trip.blocks
   match grip {
     :whole => every block in blocks {
@@ -46,6 +49,15 @@ pub spec fn is_moved(before: Trip, after: Trip, grip: Grip, days: Int) -> Bool {
       }
     }
   }
+}
+
+// Whether `gone` is as far as the grip can move on its way to `days`. It can always stay put.
+pub spec fn is_farthest(trip: Trip, grip: Grip, days: Int, gone: Int) -> Bool {
+  min(days, 0) <= gone <= max(days, 0)
+    and (gone == 0 or can_move(trip, grip, gone))
+    and every farther in min(days, gone)..=max(days, gone) {
+      farther == gone or not can_move(trip, grip, farther)
+    }
 }
 
 // With no free days between them, the other blocks would fit the season on each side of these days.
@@ -184,4 +196,59 @@ proof fn pushed_block_has_room(
   blocks_have_room(was, i)
   if i > at { pushed_block_has_room(was, now, at, first, last, i - 1) }
   if i < at { pushed_block_has_room(was, now, at, first, last, i + 1) }
+}
+
+// These days run into neither of the block's neighbors, and are within the season.
+pub spec fn are_free(blocks: [Block], at: Size, first: Int, last: Int) -> Bool {
+  require at < blocks.size
+
+  first > (if at == 0 { -1 } else { blocks[at - 1].days.last })
+    and last < (blocks.get(at + 1)?.days.first else (season.last_day + 1))
+}
+
+pub proof fn free_days_have_room(blocks: [Block], at: Size, first: Int, last: Int) {
+  require is_possible(blocks) and at < blocks.size
+  claim if first <= last and are_free(blocks, at, first, last) { has_room(blocks, at, first, last) }
+
+  if at > 0 { blocks_have_room(blocks, at - 1) }
+  if at + 1 < blocks.size { blocks_have_room(blocks, at + 1) }
+}
+
+pub proof fn free_days_push_nothing(was: [Block], now: [Block], at: Size, first: Int, last: Int) {
+  require is_possible(was) and at < was.size
+  claim if are_free(was, at, first, last) and is_placed(was, now, at, first, last) {
+    every i, block in was { i == at or now[i] == block }
+  }
+
+  if are_free(was, at, first, last) and is_placed(was, now, at, first, last) {
+    prove every i, block in was { i == at or now[i] == block } by {
+      block_is_left(was, now, at, first, last, i)
+    }
+  }
+}
+
+proof fn block_is_left(was: [Block], now: [Block], at: Size, first: Int, last: Int, i: Size) {
+  require is_possible(was) and at < was.size and i < was.size
+  require are_free(was, at, first, last) and is_placed(was, now, at, first, last)
+  claim i == at or now[i] == was[i]
+  decreases (i - at).abs()
+
+  if i > at { block_is_left(was, now, at, first, last, i - 1) }
+  if i < at { block_is_left(was, now, at, first, last, i + 1) }
+}
+
+pub proof fn no_move_changes_nothing(before: Trip, after: Trip, grip: Grip) {
+  claim if is_moved(before, after, grip, 0) { after == before }
+
+  if grip.position() is some(at) and before.blocks.get(at) is some(block) {
+    free_days_push_nothing(before.blocks, after.blocks, at, block.days.first, block.days.last)
+  }
+}
+
+pub proof fn trips_are_short(blocks: [Block]) {
+  require is_possible(blocks)
+  claim blocks.size <= season.last_day + 1
+
+  prove every i in 0..blocks.size { i <= blocks[i].days.first }
+  prove if blocks.size > 0 { blocks.size - 1 <= blocks[blocks.size - 1].days.first }
 }

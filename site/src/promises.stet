@@ -4,6 +4,7 @@ import ./forecast { Forecast, Row, Spring }
 import ./season { Day }
 import ./score { catches, city_score, completes, sees, stay_score, trip_score }
 import ./trip { Block, City, Trip }
+import ./moves
 
 spec fn is_travel_day(trip: Trip, day: Int) -> Bool {
   any block in trip.blocks { block.activity == :travel and block.days.has(day) }
@@ -130,7 +131,7 @@ pub proof fn longer_stays_never_lower_the_trip(before: Trip, after: Trip, spring
 }
 
 // The same holds for what the page does when an end of a stay is pulled outward, even if that
-// pushes other stays along.
+// pushes other stays along, or stops short at the edge of the season.
 pub proof fn pulling_an_end_never_lowers_its_score(
   trip: Trip,
   at: Size,
@@ -138,29 +139,52 @@ pub proof fn pulling_an_end_never_lowers_its_score(
   springs: [Spring],
 ) {
   require at < trip.blocks.size
-  claim if changes.move(trip, :end(at), days) is some(after) {
-    stay_score(after.blocks[at], springs) >= stay_score(trip.blocks[at], springs)
-  }
+  claim stay_score(changes.drag(trip, :end(at), days).blocks[at], springs)
+    >= stay_score(trip.blocks[at], springs)
+  claim stay_score(changes.drag(trip, :start(at), -days).blocks[at], springs)
+    >= stay_score(trip.blocks[at], springs)
 
-  claim if changes.move(trip, :start(at), -days) is some(after) {
-    stay_score(after.blocks[at], springs) >= stay_score(trip.blocks[at], springs)
-  }
+  a_longer_stay_never_scores_less(
+    trip.blocks[at],
+    changes.drag(trip, :end(at), days).blocks[at],
+    springs,
+  )
+  a_longer_stay_never_scores_less(
+    trip.blocks[at],
+    changes.drag(trip, :start(at), -days).blocks[at],
+    springs,
+  )
 }
 
-// And if the days that it takes are free, the stay does get them, and nothing else moves.
-pub proof fn a_stay_grows_into_free_days(trip: Trip, at: Size, days: Day) {
+// And if the days that it takes are free, the stay does get them, nothing else moves, and the whole
+// trip scores no less.
+pub proof fn a_stay_grows_into_free_days(trip: Trip, at: Size, days: Day, springs: [Spring]) {
   require at < trip.blocks.size
 
   spec block = trip.blocks[at]
   spec (first, last) = (block.days.first, block.days.last)
+  spec (later, earlier) =
+    (changes.drag(trip, :end(at), days), changes.drag(trip, :start(at), -days))
   claim if last + days < (trip.blocks.get(at + 1)?.days.first else (season.last_day + 1)) {
-    changes.move(trip, :end(at), days) is some(after)
-      and only_changes(trip, after, at, first, last + days)
+    only_changes(trip, later, at, first, last + days)
+      and not trip_score(trip, springs).beats(trip_score(later, springs))
   }
 
   claim if first - days > (if at == 0 { -1 } else { trip.blocks[at - 1].days.last }) {
-    changes.move(trip, :start(at), -days) is some(after)
-      and only_changes(trip, after, at, first - days, last)
+    only_changes(trip, earlier, at, first - days, last)
+      and not trip_score(trip, springs).beats(trip_score(earlier, springs))
+  }
+
+  moves.free_days_have_room(trip.blocks, at, first, last + days)
+  moves.free_days_push_nothing(trip.blocks, later.blocks, at, first, last + days)
+  moves.free_days_have_room(trip.blocks, at, first - days, last)
+  moves.free_days_push_nothing(trip.blocks, earlier.blocks, at, first - days, last)
+  if only_changes(trip, later, at, first, last + days) {
+    longer_stays_never_lower_the_trip(trip, later, springs)
+  }
+
+  if only_changes(trip, earlier, at, first - days, last) {
+    longer_stays_never_lower_the_trip(trip, earlier, springs)
   }
 }
 
