@@ -25,8 +25,14 @@ pub fn consider(trip: Trip, springs: [Spring], grip: Grip, days: Int) -> Suggest
 // The shift that scores best, or none if no shift would help. Of equals, it's the shortest.
 pub fn best_shift(trip: Trip, springs: [Spring]) -> Suggestion? {
   spec best_score = result?.score else trip_score(trip, springs)
-  claim every days in -season.last_day..=season.last_day {
+  claim every days: Int {
     if consider(trip, springs, :whole, days) is some(other) { not other.score.beats(best_score) }
+  }
+
+  claim every days: Int {
+    if result is some(best) and consider(trip, springs, :whole, days)?.score == best.score {
+      best.days.abs() <= days.abs()
+    }
   }
 
   claim if result is some(best) {
@@ -42,6 +48,12 @@ pub fn best_shift(trip: Trip, springs: [Spring]) -> Suggestion? {
     // No shift that's been tried so far beats the one that's kept.
     invariant every tried in -season.last_day..days {
       if consider(trip, springs, :whole, tried) is some(other) { not other.score.beats(to_beat) }
+    }
+
+    invariant every tried in -season.last_day..days {
+      if best is some(kept) and consider(trip, springs, :whole, tried)?.score == kept.score {
+        kept.days.abs() <= tried.abs()
+      }
     }
 
     shift = consider(trip, springs, :whole, days) else continue
@@ -65,9 +77,8 @@ pub fn extra_days(trip: Trip, springs: [Spring]) -> List<Suggestion> {
     }
   }
 
-  claim every extra in result {
-    (extra.grip is :start(_) and extra.days == -1) or (extra.grip is :end(_) and extra.days == 1)
-  }
+  claim every extra in result { is_extra_day(trip, extra.grip, extra.days) }
+  claim result.all_distinct(extra => extra.grip)
 
   claim every extra in result {
     extra.score.beats(trip_score(trip, springs))
@@ -89,6 +100,16 @@ pub fn extra_days(trip: Trip, springs: [Spring]) -> List<Suggestion> {
       }
     }
 
+    invariant every extra in helpful {
+      is_extra_day(trip, extra.grip, extra.days) and (extra.grip.position() else at) < at
+    }
+
+    invariant every extra in helpful {
+      extra.score.beats(now) and consider(trip, springs, extra.grip, extra.days) == extra
+    }
+
+    invariant helpful.all_distinct(extra => extra.grip)
+
     if block.activity == :travel { continue }
     if consider(trip, springs, :start(at), -1) is some(extra) and extra.score.beats(now) {
       helpful.push(extra)
@@ -105,6 +126,13 @@ pub fn extra_days(trip: Trip, springs: [Spring]) -> List<Suggestion> {
   // Sorting loses none of them.
   prove every extra in unranked { ranked.has(extra) }
   ranked
+}
+
+// One end of a stay goes out by a day. A longer journey is never an extra day.
+pub spec fn is_extra_day(trip: Trip, grip: Grip, days: Int) -> Bool {
+  grip.position() is some(at)
+    and trip.blocks.get(at)?.activity is some(:stay(_))
+    and ((grip == :start(at) and days == -1) or (grip == :end(at) and days == 1))
 }
 
 // Whether this move is among the suggestions, if it can be made and would help.
@@ -135,9 +163,22 @@ pub fn stays_pushed(trip: Trip, extra: Suggestion) -> Int {
 // The earliest stay of this length that catches the most springs in a city.
 pub fn best_days(springs: [Spring], city: City, length: Int) -> Span {
   require 1 <= length <= season.last_day
+  claim result.length() == length and 0 <= result.first and result.last <= season.last_day
+  claim every other: Span {
+    if 0 <= other.first and other.last <= season.last_day and other.length() == length {
+      stay_score(Block { activity: :stay(city), days: other }, springs)
+        <= stay_score(Block { activity: :stay(city), days: result }, springs)
+    }
+  }
 
   starts = season.last_day + 2 - length
   choices = List.filled_by(starts, first => Span { first, last: first + length - 1 })
+  prove every other: Span {
+    if 0 <= other.first and other.last <= season.last_day and other.length() == length {
+      choices[other.first] == other
+    }
+  }
+
   best = choices.min_by(days => -stay_score(Block { activity: :stay(city), days }, springs))
   best else panic("a stay of this length fits the season")
 }

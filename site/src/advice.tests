@@ -1,4 +1,5 @@
 import ./helpers { Scene, spring_from, stay, travel, trip_of }
+import ./model
 
 fn two_stays() -> Trip { trip_of([stay(0, 10, 11), travel(12, 12), stay(1, 13, 14)]) }
 
@@ -41,4 +42,58 @@ test "each extra day that's suggested adds just one day in a city" (scene: Scene
 test "a new stay goes where it catches the most springs" {
   springs = [10, 20, 23, 40].map(first => spring_from([0, first]))
   expect best_days(springs, 1, 2) == Span { first: 22, last: 23 }
+}
+
+test "a new stay takes the earliest of its best days, and ends by 30 June" {
+  expect best_days([spring_from([40])], 0, 3) == Span { first: 38, last: 40 }
+  expect best_days([spring_from([0])], 0, 3) == Span { first: 0, last: 2 }
+  expect best_days([spring_from([180])], 0, 3) == Span { first: 178, last: 180 }
+}
+
+test "of two shifts that are as good and as short, the earlier is offered" {
+  springs = [spring_from([6]), spring_from([12])]
+  expect best_shift(trip_of([stay(0, 10, 10)]), springs)?.days == -2
+}
+
+test "an extra day may push the trip up to 30 June, but not past it" {
+  springs = [spring_from([177, 179])]
+  with_room = trip_of([stay(0, 175, 176), travel(177, 177), stay(1, 178, 179)])
+  expect extra_days(with_room, springs)
+    == [Suggestion { grip: :end(0), days: 1, score: Score { complete: 1, sightings: 2 } }]
+  without = trip_of([stay(0, 175, 176), travel(177, 177), stay(1, 178, 180)])
+  expect extra_days(without, springs).is_empty()
+}
+
+fn rank(score: Score) -> (Int, Int) { (score.complete, score.sightings) }
+
+test "the extra days agree with trying each in the model" (scene: Scene) {
+  (trip, forecast) = (scene.trip(), scene.forecast())
+  var expected = List<Suggestion>()
+  for at in 0..trip.blocks.size by 2 {
+    for (grip, days) in [(Grip.start(at), -1), (Grip.end(at), 1)] {
+      score = model.score_of(model.nudge(trip.blocks, grip, days) else continue, forecast)
+      if rank(score) <= rank(model.score_of(trip.blocks, forecast)) { continue }
+      place = expected.count(other => rank(other.score) >= rank(score))
+      expected.insert(place, Suggestion { grip, days, score })
+    }
+  }
+
+  expect extra_days(trip, scene.springs()) == expected
+}
+
+test "the best shift agrees with walking the model out each way" (scene: Scene) {
+  (trip, forecast) = (scene.trip(), scene.forecast())
+  var expected: Suggestion? = none, to_beat = rank(model.score_of(trip.blocks, forecast))
+  var walked: List<List<Block>?> = [trip.blocks, trip.blocks]
+  for distance in 1..=season.last_day {
+    for side, by in [-1, 1] {
+      walked[side] = model.nudge(walked[side] else continue, :whole, by)
+      score = model.score_of(walked[side] else continue, forecast)
+      if rank(score) > to_beat {
+        (expected, to_beat) = (Suggestion { grip: :whole, days: by * distance, score }, rank(score))
+      }
+    }
+  }
+
+  expect best_shift(trip, scene.springs()) == expected
 }

@@ -24,7 +24,7 @@ pub fn drag(trip: Trip, grip: Grip, days: Int) -> Trip {
   // If it stops short, it still goes as far as it can, and never the other way.
   claim any gone: Int {
     is_farthest(trip, grip, days, gone)
-      and if gone == 0 { result == trip } else { is_moved(trip, result, grip, gone) }
+      and if gone == 0 { result == trip } else { move(trip, grip, gone) == result }
   }
 
   direction = if days < 0 { -1 } else { 1 }

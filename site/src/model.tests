@@ -81,6 +81,9 @@ pub fn nudge(blocks: [Block], grip: Grip, by: Int) -> List<Block>? {
 // Nudges a grip a day at a time, until it has gone `days` or is stuck.
 pub fn dragged(blocks: [Block], grip: Grip, days: Int) -> List<Block> {
   var now: List<Block> = blocks
-  for _ in 0..days.abs() { now = nudge(now, grip, if days < 0 { -1 } else { 1 }) else break }
+  for _ in 0..days.abs() {
+    now = nudge(now, grip, if days < 0 { -1 } else { 1 }) else break
+  }
+
   now
 }

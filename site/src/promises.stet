@@ -1,5 +1,7 @@
-// The brief's three rules, each stated for every trip and every set of springs. Nothing here runs.
-import ./changes
+// The brief's three rules, and what its advice has to do, each stated for every trip and every set
+// of springs. Nothing here runs.
+import ./advice { best_shift, extra_days, is_extra_day }
+import ./changes { Grip }
 import ./forecast { Forecast, Row, Spring }
 import ./season { Day }
 import ./score { catches, city_score, completes, sees, stay_score, trip_score }
@@ -197,5 +199,51 @@ spec fn only_changes(before: Trip, after: Trip, at: Size, first: Int, last: Int)
     } else {
       block == before.blocks[i]
     }
+  }
+}
+
+// If the season has room for an extra day, and dragging it out would help, then one is suggested.
+// Taking the first suggestion does at least as well.
+pub proof fn no_extra_day_beats_the_first(trip: Trip, springs: [Spring], grip: Grip, days: Int) {
+  require is_extra_day(trip, grip, days) and moves.can_move(trip, grip, days)
+
+  spec by_hand = trip_score(changes.drag(trip, grip, days), springs)
+  claim if extra_days(trip, springs).first() is some(best) {
+    not by_hand.beats(trip_score(changes.drag(trip, best.grip, best.days), springs))
+  } else {
+    not by_hand.beats(trip_score(trip, springs))
+  }
+}
+
+// However far the whole trip is dragged, it does no better than by taking the shift that's offered,
+// or by staying put if none is.
+pub proof fn no_drag_beats_the_best_shift(trip: Trip, springs: [Spring], days: Int) {
+  spec advised = changes.drag(trip, :whole, best_shift(trip, springs)?.days else 0)
+  claim not trip_score(changes.drag(trip, :whole, days), springs)
+    .beats(trip_score(advised, springs))
+
+  spec best_score = best_shift(trip, springs)?.score else trip_score(trip, springs)
+  spec by_hand = changes.drag(trip, :whole, days)
+  prove trip_score(advised, springs) == best_score
+  prove every gone: Int {
+    if changes.move(trip, :whole, gone) == by_hand {
+      not trip_score(by_hand, springs).beats(best_score)
+    }
+  } by {
+    prove changes.drag(trip, :whole, gone) == by_hand
+    prove advice.consider(trip, springs, :whole, gone)?.score == trip_score(by_hand, springs)
+  }
+}
+
+// Taking an extra day never costs a complete spring, or a day anywhere else, whatever it pushes.
+pub proof fn an_extra_day_does_no_harm(trip: Trip, springs: [Spring], rank: Size) {
+  require rank < extra_days(trip, springs).size
+
+  spec extra = extra_days(trip, springs)[rank]
+  spec after = changes.drag(trip, extra.grip, extra.days)
+  claim trip_score(after, springs).complete >= trip_score(trip, springs).complete
+  claim after.blocks.size == trip.blocks.size and every i, block in trip.blocks {
+    after.blocks[i].activity == block.activity
+      and moves.length(after.blocks[i]) == moves.length(block) + Int(extra.grip.position() == i)
   }
 }
