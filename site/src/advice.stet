@@ -149,15 +149,39 @@ spec fn is_listed(
   }
 }
 
-// How many other stays an extra day would push along.
-pub fn stays_pushed(trip: Trip, extra: Suggestion) -> Int {
-  after = changes.drag(trip, extra.grip, extra.days)
-  var changed = 0
-  for at, block in trip.blocks {
-    if block.activity != :travel and block != after.blocks[at] { changed += 1 }
+// The day that an extra day adds to its stay.
+pub fn added_day(trip: Trip, extra: Suggestion) -> Int {
+  claim if is_extra_day(trip, extra.grip, extra.days)
+      and can_move(trip, extra.grip, extra.days)
+      and extra.grip.position() is some(at) {
+    changes.drag(trip, extra.grip, extra.days).blocks[at].days.has(result)
+      and not trip.blocks[at].days.has(result)
   }
 
-  changed - 1
+  match extra.grip {
+    :start(at) => trip.blocks[at].days.first - 1
+    :end(at) => trip.blocks[at].days.last + 1
+    else => panic("an extra day is at one end of a stay")
+  }
+}
+
+// How many other stays an extra day would push along.
+pub fn stays_pushed(trip: Trip, extra: Suggestion) -> Int {
+  // If the page mentions no other stay, then none moves.
+  claim (result == 0) == every at, block in trip.blocks {
+    block.activity == :travel
+      or extra.grip.position() == at
+      or changes.drag(trip, extra.grip, extra.days).blocks.get(at) == block
+  }
+
+  after = changes.drag(trip, extra.grip, extra.days)
+  var pushed = 0
+  for at, block in trip.blocks {
+    is_other_stay = block.activity != :travel and extra.grip.position() != at
+    if is_other_stay and block != after.blocks[at] { pushed += 1 }
+  }
+
+  pushed
 }
 
 // The earliest stay of this length that catches the most springs in a city.

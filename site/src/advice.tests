@@ -97,3 +97,16 @@ test "the best shift agrees with walking the model out each way" (scene: Scene) 
 
   expect best_shift(trip, scene.springs()) == expected
 }
+
+test "an extra day names its date, and counts the stays that it pushes but not the journeys" {
+  trip = trip_of([
+    stay(0, 10, 11), travel(12, 12), stay(1, 13, 14), travel(15, 15), stay(2, 16, 16),
+    travel(17, 17), stay(0, 19, 20),
+  ])
+  score = Score { complete: 0, sightings: 0 }
+  extras = [(Grip.end(0), 1), (Grip.end(4), 1), (Grip.start(4), -1), (Grip.start(6), -1)].map(
+    ((grip, days)) => Suggestion { grip, days, score }
+  )
+  expect extras.map(extra => added_day(trip, extra)) == [12, 17, 15, 18]
+  expect extras.map(extra => stays_pushed(trip, extra)) == [2, 0, 2, 0]
+}

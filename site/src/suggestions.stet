@@ -42,7 +42,7 @@ view ExtraDay(extra: Suggestion) {
       <b>{planner.city_name(city)}</b>
       if extra.days < 0 { ", arrive a day earlier" } else { ", leave a day later" }
       <small>
-        "Adds {season.label(added_day(extra))}"
+        "Adds {season.label(advice.added_day(planner.trip, extra))}"
         if pushed > 0 {
           ", and moves {pushed.with_noun("other stay", "other stays")}"
         }
@@ -62,7 +62,7 @@ pub view ExtraDayMark(lanes: [City]) {
     class="plain mark placed"
     aria-label="Add the best extra day"
     data-tip="The best extra day: {gain(best)}"
-    style.--first={added_day(best)}
+    style.--first={advice.added_day(planner.trip, best)}
     style.--lane={chart.lane_of(planner.trip, at, lanes)}
     on.click={planner.move(best.grip, best.days)}
   >
@@ -110,14 +110,6 @@ view ShiftBar(days: Int) {
       if days < 0 { "−{-days}" } else if days > 0 { "+{days}" } else { "0" }
     </small>
   </button>
-}
-
-fn added_day(extra: Suggestion) -> Int {
-  match extra.grip {
-    :start(at) => planner.trip.blocks[at].days.first - 1
-    :end(at) => planner.trip.blocks[at].days.last + 1
-    else => panic("an extra day is at one end of a stay")
-  }
 }
 
 // A change that completes no more springs is still suggested if she'd see more cities in the rest.
