@@ -1,6 +1,7 @@
 // The ways to change a trip. Each proposes some blocks, and `Trip.of` decides whether they'll do.
 import ./moves {
-  can_move, has_room, is_farthest, is_moved, is_placed, is_pushed_earlier, is_pushed_later,
+  can_move, has_room, is_alike, is_farthest, is_moved, is_placed, is_pushed_earlier,
+  is_pushed_later,
 }
 import ./season { Span }
 import ./trip { Block, City, Trip, is_possible }
@@ -177,6 +178,19 @@ fn move_journey(trip: Trip, at: Size, days: Int) -> Trip? {
 // Adds a stay, with a day's travel to it, and returns the new trip and the stay's position there.
 // It's none if that would push something out of the season.
 pub fn add_stay(trip: Trip, city: City, days: Span) -> (Trip, Size)? {
+  claim never panics
+  claim if result is some((longer, at)) {
+    longer.blocks.get(at) == Block { activity: :stay(city), days }
+      and longer.blocks.size == (if trip.blocks.is_empty() { 1 } else { trip.blocks.size + 2 })
+  }
+
+  // The rest of the trip may be pushed along, but none of it is lost, reordered or shortened.
+  claim if result is some((longer, at)) {
+    every i, block in trip.blocks {
+      longer.blocks.get(if i < at - 1 { i } else { i + 2 }) is some(now) and is_alike(block, now)
+    }
+  }
+
   if days.first < 0 or days.last > season.last_day { return none }
   proof moves.trips_are_short(trip.blocks)
   stay = Block { activity: :stay(city), days }
@@ -206,6 +220,13 @@ fn travel_day(day: Int) -> Block {
 // Removes a stay and the journey to it, or the journey from it if it's the first. Nothing moves.
 pub fn remove_stay(take trip: Trip, at: Size) -> Trip {
   require at < trip.blocks.size and trip.blocks[at].activity != :travel
+  claim never panics
+  claim result.blocks
+    == if at == 0 {
+      (old trip).blocks[min(2, (old trip).blocks.size)..]
+    } else {
+      (old trip).blocks[..at - 1] + (old trip).blocks[at + 1..]
+    }
 
   var blocks = trip.blocks
   if at == 0 {

@@ -90,22 +90,27 @@ test "removing a stay leaves the others where they were" (scene: Scene) {
   }
 }
 
-test "adding a stay shortens nothing" (
+test "adding a stay shortens nothing, and is refused only for lack of room" (
   scene: Scene,
   city: SomeCity,
   first: SomeDay,
   nights: FewDays,
 ) {
   (trip, days) = (scene.trip(), scene.span(first, first + nights))
-  (longer, at) = add_stay(trip, city, days) else {
-    // What lies on one side of it, with the new journey, has to be too long to fit there.
-    busy_days = trip.blocks.sum(block => block.days.length()) + 1
-    expect scene.weeks != :in_april and not trip.blocks.is_empty()
-    expect days.first < busy_days or season.last_day - days.last < busy_days
-    return
-  }
+  earlier_stays = trip.blocks.count(
+    block => block.activity != :travel
+      and block.days.first + block.days.last < days.first + days.last
+  )
 
-  expect longer.blocks[at] == Block { activity: :stay(city), days }
+  // The new journey leads to the new stay, unless that's the first.
+  var lengths = trip.blocks.map(block => block.days.length())
+  if not lengths.is_empty() { lengths.insert(max(2 * earlier_stays - 1, 0), 1) }
+  (before, after) = (lengths[..2 * earlier_stays].sum(), lengths[2 * earlier_stays..].sum())
+  added = add_stay(trip, city, days)
+  expect (added is none) == (days.first < before or days.last + after > season.last_day)
+
+  (longer, at) = added else return
+  expect at == 2 * earlier_stays and longer.blocks[at] == Block { activity: :stay(city), days }
   expect remove_stay(longer, at).blocks.map(block => (block.activity, block.days.length()))
     == trip.blocks.map(block => (block.activity, block.days.length()))
 }

@@ -12,8 +12,26 @@ pub Plan is Json
 
 // Keeps the stays in the cities that the new forecast has too, which are matched by name.
 pub fn Plan.with_forecast(self, take forecast: Forecast) -> Plan {
+  claim result.forecast == old forecast
+
+  // No stay is lost while its city is still there, and none changes its dates or its city.
+  claim every block in @trip.blocks {
+    if @carried(block, old forecast) is some(stay) { result.trip.blocks.has(stay) }
+  }
+
+  claim every stay in result.trip.blocks {
+    stay.activity == :travel or any block in @trip.blocks { @carried(block, old forecast) == stay }
+  }
+
   var kept = @trip
   for at, block in reverse @trip.blocks {
+    invariant every i in 0..at {
+      @trip.blocks[i].activity == :travel or kept.blocks.get(i) == @trip.blocks[i]
+    }
+
+    invariant every was in @trip.blocks { @carried(was, forecast) is none or kept.blocks.has(was) }
+    invariant every was in kept.blocks { @trip.blocks.has(was) }
+
     if block.city() is some(city) and find_city(forecast, @forecast.cities[city]) is none {
       kept = changes.remove_stay(kept, at)
     }
@@ -28,13 +46,33 @@ pub fn Plan.with_forecast(self, take forecast: Forecast) -> Plan {
   Plan { forecast, trip: Trip.of(blocks) else panic("no dates have changed") }
 }
 
+// What a stay becomes in a new forecast. It's none for a journey, or if the city is gone.
+spec fn Plan.carried(self, block: Block, forecast: Forecast) -> Block? {
+  name = try @forecast.cities.get(try block.city())
+  Block { activity: :stay(try find_city(forecast, name)), days: block.days }
+}
+
 // The names of the cities on the route that a new forecast leaves out.
 pub fn Plan.cities_missing_from(self, forecast: Forecast) -> List<Text> {
+  // So no stay is dropped without a warning.
+  claim every block in @trip.blocks {
+    if block.city() is some(city) {
+      result.has(@forecast.cities[city]) == (@carried(block, forecast) is none)
+    }
+  }
+
   @trip.cities()
     .map(city => @forecast.cities[city])
     .filter(name => find_city(forecast, name) is none)
 }
 
 fn find_city(forecast: Forecast, name: Str) -> City? {
+  claim (result is none)
+    == every other in forecast.cities { unicode.name_key(other) != unicode.name_key(name) }
+  claim if result is some(city) {
+    city < forecast.cities.size
+      and unicode.name_key(forecast.cities[city]) == unicode.name_key(name)
+  }
+
   forecast.cities.find_where(other => unicode.name_key(other) == unicode.name_key(name))
 }
