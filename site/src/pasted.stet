@@ -2,7 +2,7 @@
 import csv
 import unicode
 import ./forecast { Bloom, BloomDays, Forecast, Row, max_cities, max_springs }
-import ./written_dates { DateProblem, read_bloom, write_bloom }
+import ./written_dates { DateProblem, looks_like_date, read_bloom, write_bloom }
 
 // Every problem that was found, each as a sentence for the person who pasted the table.
 pub data Unreadable { problems: List<Text> }
@@ -67,9 +67,12 @@ fn flipped(grid: Grid) -> Grid {
   List.filled_by(width, column => grid.map(row => Text(row.get(column) else "")))
 }
 
-// The first column names the springs, unless it looks like one more city with its dates.
+// The first column names the springs, unless it looks like one more city. That includes a city
+// whose dates are all bad or missing, which would otherwise be left out without a word.
 fn has_names(grid: Grid) -> Bool {
-  grid[0][0].lower_ascii() is "" | "spring" or not grid[1..].any(row => is_bloom(row[0]))
+  if grid[0][0].lower_ascii() is "" | "spring" { return true }
+  cells = grid[1..].map(row => row[0])
+  has_text(cells) and not cells.any(cell => looks_like_date(cell))
 }
 
 fn is_bloom(cell: Str) -> Bool {

@@ -81,3 +81,15 @@ test "any jumble of cells is either read or explained" (rows: List<List<Cell>>) 
 }
 
 expect read_forecast("City,3/1\nKyoto,3/28", 5).cities == ["Kyoto"]
+
+test "a first city is never taken for the springs' names because its dates are all bad" {
+  cell = each("28/3", "3/28-30", "12/28", "4/2-3/28", "31 Apr", "4/1/27", "")
+  found = problems("Kyoto,Sendai\n{cell},4/10\n{cell},4/15")
+  expect found.size == 2 and found[0].starts_with("Spring 1, Kyoto: ")
+}
+
+test "names that only resemble dates are still names" {
+  name = each("2012", "7", "2012-13", "2026/2027", "May", "Run 3-1")
+  forecast = read_forecast("Year,Kyoto\n{name},3/28", 5)
+  expect forecast.cities == ["Kyoto"] and forecast.rows[0].name == name
+}
