@@ -39,10 +39,23 @@ pub fn read_forecast(text: Str, bloom_days: BloomDays) -> Forecast {
 }
 
 pub fn write_forecast(forecast: Forecast) -> Text {
-  var writer = csv.Writer.for_programs(',', line_ending: :lf)
-  writer.write_row(["Spring"] + forecast.cities)
-  for row in forecast.rows { writer.write_row([row.name] + row.blooms.map(write_bloom)) }
-  writer.take_text()
+  var text = write_row(["Spring"] + forecast.cities)
+  for row in forecast.rows {
+    text.add(write_row([row.name] + row.blooms.map(write_bloom)))
+  }
+
+  text
+}
+
+// The reader guesses the separator, so a cell is quoted if it holds any that could be guessed.
+// csv.Writer would leave a semicolon, a tab or a bar bare.
+const needs_quotes = ascii_set(",;\t|\"\r\n")
+
+fn write_row(cells: [Text]) -> Text { cells.map(cell => write_cell(cell)).join(",") + "\n" }
+
+fn write_cell(cell: Str) -> Text {
+  if cell.bytes.find_in(needs_quotes) is none { return cell }
+  `"` + cell.replace(`"`, `""`) + `"`
 }
 
 fn problem(sentence: Str) -> Unreadable { Unreadable { problems: [sentence] } }

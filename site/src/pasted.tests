@@ -1,3 +1,8 @@
+import sim
+import time
+import zone
+import ./helpers { Scene }
+
 fn two_springs(first_name: Str, second_name: Str) -> Forecast {
   Forecast {
     cities: ["Kyoto", "Sendai"],
@@ -93,3 +98,85 @@ test "names that only resemble dates are still names" {
   forecast = read_forecast("Year,Kyoto\n{name},3/28", 5)
   expect forecast.cities == ["Kyoto"] and forecast.rows[0].name == name
 }
+
+type Layout = cities_across | cities_down | without_names
+type Separator = comma | semicolon | tab
+type Style = slashed | day_first | iso | japanese
+
+// The standard library writes the dates here, so that they don't depend on season.stet.
+fn date_text(day: Int, style: Style) -> Text {
+  date = time.Date.of(2027, 1, 1)?.plus_days(day) else panic("that's a date")
+  match style {
+    :slashed => "{date.month}/{date.day}"
+    :day_first => zone.format("%-d %B", date.start_of_day())
+    :iso => "{date}"
+    :japanese => "{date.month}月{date.day}日"
+  }
+}
+
+fn cell_text(bloom: Bloom, style: Style) -> Text {
+  last = bloom.last else return date_text(bloom.first, style)
+  "{date_text(bloom.first, style)} - {date_text(last, style)}"
+}
+
+fn table_text(cities: [Text], rows: [List<Text>], layout: Layout, separator: Separator) -> Text {
+  var lines: Grid = [if layout == :without_names { cities } else { ["Spring"] + cities }]
+  for i, row in rows {
+    lines.push(if layout == :without_names { row } else { ["Spring {i + 1}"] + row })
+  }
+
+  if layout == :cities_down {
+    lines[0][0] = "City"
+    lines = List.filled_by(cities.size + 1, column => lines.map(line => line[column]))
+  }
+
+  between = match separator {
+    :comma => ","
+    :semicolon => ";"
+    :tab => "\t"
+  }
+
+  lines.map(line => line.join(between)).join("\n")
+}
+
+test "every date lands in its own spring and city, and one bad cell refuses the table" (
+  scene: Scene,
+  layout: Layout,
+  separator: Separator,
+  style: Style,
+) {
+  Forecast { cities, rows, bloom_days } = scene.forecast()
+  cells = rows.map(row => row.blooms.map(bloom => cell_text(bloom, style)))
+  read = read_forecast(table_text(cities, cells, layout, separator), bloom_days)
+  expect read.cities == cities and read.bloom_days == bloom_days
+  expect read.rows.map(row => row.blooms) == rows.map(row => row.blooms)
+  expect read.rows.map(row => row.name) == List.filled_by(rows.size, i => "Spring {i + 1}")
+
+  (spring, city) = (Sim.below(rows.size), Sim.below(cities.size))
+  for bad in ["", "31/4", "7/1"] {
+    var damaged = copy cells
+    damaged[spring][city] = bad
+    found = problems(table_text(cities, damaged, layout, separator))
+    expect found.size == 1 and found[0].starts_with("Spring {spring + 1}, {cities[city]}: ")
+  }
+}
+
+test "a forecast reads back even if its names hold what separates other tables" {
+  mark = each(";", "\t", "|", ",", "\"", "\n")
+  forecast = Forecast {
+    cities: ["Kyoto{mark}Gion"],
+    rows: [Row { name: "warm{mark}wet", blooms: [Bloom { first: 90 }] }],
+    bloom_days: 5,
+  }
+
+  expect read_forecast(write_forecast(forecast), 5) == forecast
+}
+
+fn one_spring_in(count: Int) -> Text {
+  List.filled_by(count, city => "Town {city}").join(",")
+    + "\n"
+    + List.filled(count, "4/1").join(",")
+}
+
+expect problems(one_spring_in(60)).is_empty()
+expect problems(one_spring_in(61)) == ["There are 61 cities, and the page takes up to 60."]
