@@ -1,0 +1,158 @@
+// The whole page, opened on generated plans and compared with the model.
+import json
+import test_tabs { BrowserTab, css, open_blank_tab }
+import ./forecast { Forecast }
+import ./helpers { Scene, stay, travel, trip_of }
+import ./model
+import ./page_helpers { blocks, drag_by }
+import ./pasted { read_forecast }
+import ./plan { Plan }
+import ./score
+import ./trip { Block }
+
+with test_tabs
+
+fn open_with(plan: Plan) -> BrowserTab {
+  tab = open_blank_tab()
+  tab.store(:local, "plan", json.encode(plan))
+  tab.visit("/")
+  tab
+}
+
+// Reads back the dates and the scores that are on the page.
+fn expect_shown(tab: BrowserTab, trip: [Block], forecast: Forecast) {
+  total = forecast.rows.size
+  of_total = "of {total.with_noun("spring", "springs")}"
+  var labels = List<Text>(), chances = Set<Text>()
+  for at, block in trip {
+    if block.activity is :stay(city) {
+      (name, caught) = (forecast.cities[city], model.score_of([block], forecast).complete)
+      labels.push("{name}, {block.days.label()}, catches {caught} {of_total}")
+      chances.add("{name} {score.percent(model.springs_seen(trip, forecast, city), total)}%")
+    } else if trip[at + 1].activity is :stay(next) {
+      labels.push("Travel to {forecast.cities[next]}, {block.days.label()}")
+    }
+  }
+
+  expect blocks(tab) == labels
+  expect Set.of(tab.texts(css(".cities .on-route"))) == chances
+
+  expected = model.score_of(trip, forecast)
+  expect tab.texts(css(".odds")) == ["{score.percent(expected.complete, total)}%"]
+  expect tab.count(css(".blossoms .complete")) == expected.complete
+  expect tab.count(css(".blossoms .seen")) == expected.sightings
+}
+
+// The gain that a suggestion has to name, if taking it turns one trip into the other.
+fn gain(before: [Block], after: [Block], forecast: Forecast) -> Text {
+  (was, now) = (model.score_of(before, forecast), model.score_of(after, forecast))
+  if now.complete != was.complete {
+    return "+{(now.complete - was.complete).with_noun("spring", "springs")}"
+  }
+
+  "+{(now.sightings - was.sightings).with_noun("sighting", "sightings")}"
+}
+
+fn saved_blocks(tab: BrowserTab) -> List<Block> {
+  saved = json.try_decode<Plan>(tab.stored(:local, "plan") else "") else panic("it was saved")
+  saved.trip.blocks
+}
+
+type Way = earlier | later
+
+type Step =
+  | arrow(u8, Way)
+  | shift_arrow(u8, Way)
+  | first_day_button(u8, Way)
+  | whole_trip(Way)
+  | take_advice(is_shift: Bool)
+  | undo
+
+type Steps = List<Step> where it.size <= 6
+
+fn Way.days(self) -> Int {
+  if self == :earlier { -1 } else { 1 }
+}
+
+fn Way.key(self) -> Str {
+  if self == :earlier { "left" } else { "right" }
+}
+
+// Takes a step on the page, and returns the trip that it should leave.
+fn take_step(tab: BrowserTab, step: Step, trip: [Block], forecast: Forecast) -> List<Block> {
+  match step {
+    :arrow(pick, way) => {
+      at = Int(pick) % trip.size
+      tab.press_in(css("#block-{at}"), way.key())
+      model.dragged(trip, :middle(at), way.days())
+    }
+    :shift_arrow(pick, way) => {
+      at = Int(pick) % trip.size
+      tab.press_in(css("#block-{at}"), "shift+{way.key()}")
+      model.dragged(trip, :end(at), way.days())
+    }
+    :first_day_button(pick, way) => {
+      (at, button) = (Int(pick) % trip.size, "First day {way.name}")
+      tab.focus(css("#block-{at}"))
+      nudged = model.nudge(trip, :start(at), way.days())
+      expect tab.is_disabled(button) == (nudged is none)
+      if nudged is not none { tab.click(button) }
+      nudged else trip
+    }
+    :whole_trip(way) => {
+      tab.press_in(css("#whole-trip"), way.key())
+      model.dragged(trip, :whole, way.days())
+    }
+    :take_advice(is_shift) => {
+      button = if is_shift { "#shift .extra" } else { "#extra-day li:first-child button" }
+      promised = tab.texts(css("{button} .gain")).first() else return trip
+      tab.click(css(button))
+      after = saved_blocks(tab)
+      expect gain(trip, after, forecast) == promised
+      after
+    }
+    :undo => {
+      tab.press("ctrl+z")
+      trip
+    }
+  }
+}
+
+test "the page agrees with the model after every key, button and suggestion" (
+  scene: Scene,
+  steps: Steps,
+) {
+  set_time_limit(3m)
+  forecast = scene.forecast()
+  tab = open_with(Plan { forecast, trip: scene.trip() })
+  var trip = scene.trip().blocks, earlier_trips = List<List<Block>>()
+  expect_shown(tab, trip, forecast)
+  if trip.is_empty() { return }
+
+  for step in steps {
+    after = take_step(tab, step, trip, forecast)
+    if after != trip { earlier_trips.push(trip) }
+    trip = if step == :undo { earlier_trips.pop() else trip } else { after }
+    expect_shown(tab, trip, forecast)
+  }
+
+  expect saved_blocks(tab) == trip
+}
+
+test "an end that's dragged too far pushes the trip up to 30 June, and stops there" {
+  forecast = read_forecast("Nemuro,Wakkanai\n6/22-6/22,6/30\n6/26,6/20-6/28\n6/27,6/27", 5)
+  trip = trip_of([stay(0, 170, 172), travel(173, 174), stay(1, 176, 178)])
+  tab = open_with(Plan { forecast, trip })
+  expect tab.has_text(css(".headline"), "in 0 of 3 springs")
+  drag_by(tab, css(".stay:has(#block-0) .at-end"), 7.0)
+  expect blocks(tab) == [
+    "Nemuro, 20–25 Jun, catches 1 of 3 springs",
+    "Travel to Wakkanai, 26–27 Jun",
+    "Wakkanai, 28–30 Jun, catches 3 of 3 springs",
+  ]
+
+  // Nemuro's other two blooms begin while she's on the train, and there's no room for another day.
+  expect tab.has_text(css(".headline"), "in 1 of 3 springs")
+  expect tab.is_visible("No single extra day would catch any more.")
+  expect tab.is_disabled("1 day later: outside the season")
+}
