@@ -1,5 +1,6 @@
 // The trip written out, with a line for each stay, each journey and each run of free days.
 import ./forecast { Spring }
+import ./moves
 import ./score
 import ./season { Span }
 import ./trip { Trip }
@@ -11,6 +12,13 @@ pub type Kind = stay | travel | free
 pub data Line { kind: Kind, days: Span, title: Text, caught: Int? = none }
 
 pub fn lines(trip: Trip, cities: [Text], springs: [Spring]) -> List<Line> {
+  // The days that are given as observing are those of her stays, and never those of a journey.
+  claim days_listed(result, :stay)
+    == moves.days_taken(trip.blocks.filter(block => block.activity != :travel))
+  claim days_listed(result, :travel)
+    == moves.days_taken(trip.blocks.filter(block => block.activity == :travel))
+  claim every line in result { (line.caught is not none) == (line.kind == :stay) }
+
   var written = List<Line>()
   for at, block in trip.blocks {
     if written.last()?.days.last is some(done) and done + 1 < block.days.first {
@@ -38,12 +46,18 @@ pub fn lines(trip: Trip, cities: [Text], springs: [Spring]) -> List<Line> {
   written
 }
 
+spec fn days_listed(lines: [Line], kind: Kind) -> Int {
+  lines.sum(line => if line.kind == kind { line.days.last - line.days.first + 1 } else { 0 })
+}
+
 pub fn totals(lines: [Line]) -> Text {
   observing = count_days(lines, :stay).with_noun("day", "days")
   "{observing} observing, {count_days(lines, :travel)} traveling and {count_days(lines, :free)} free."
 }
 
 fn count_days(lines: [Line], kind: Kind) -> Int {
+  claim result == days_listed(lines, kind)
+
   lines.filter(line => line.kind == kind).sum(line => line.days.length())
 }
 

@@ -17,6 +17,8 @@ var history = undo.History<Plan>.new(max_steps: 100)
 // The position of the stay or the journey that's selected.
 pub var selected: Size? = none
 
+tested claim if @selected is some(at) { at < @trip.blocks.size }
+
 pub live plan = @store.value
 pub live forecast = @plan.forecast
 pub live trip = @plan.trip

@@ -156,3 +156,12 @@ test "an end that's dragged too far pushes the trip up to 30 June, and stops the
   expect tab.is_visible("No single extra day would catch any more.")
   expect tab.is_disabled("1 day later: outside the season")
 }
+
+test "the last 100 changes can be undone, and no more" {
+  set_time_limit(2m)
+  forecast = read_forecast("Naha\n1/2", 5)
+  tab = open_with(Plan { forecast, trip: trip_of([stay(0, 0, 0)]) })
+  for _ in 0..101 { tab.press_in(css("#block-0"), "right") }
+  for _ in 0..100 { tab.press("ctrl+z") }
+  expect blocks(tab) == ["Naha, 2 Jan, catches 1 of 1 spring"] and tab.is_disabled("Undo")
+}
