@@ -104,6 +104,7 @@ pub fn extra_days(trip: Trip, springs: [Spring]) -> List<Suggestion> {
       is_extra_day(trip, extra.grip, extra.days) and (extra.grip.position() else at) < at
     }
 
+    // Each one that's kept helps, and has its true score. The proof is far quicker for saying so.
     invariant every extra in helpful {
       extra.score.beats(now) and consider(trip, springs, extra.grip, extra.days) == extra
     }

@@ -1,8 +1,8 @@
 // When each move can be made, and just what it does to a trip, said apart from the code that makes
 // it. Nothing here runs.
 import ./changes { Grip }
-import ./trip { Block, Trip, is_possible }
 import ./season
+import ./trip { Block, Trip, is_possible }
 
 // A stay or a journey can go anywhere that leaves room for the rest, and its ends can't cross.
 pub spec fn can_move(trip: Trip, grip: Grip, days: Int) -> Bool {
@@ -134,6 +134,8 @@ pub spec fn is_alike(a: Block, b: Block) -> Bool {
   a.activity == b.activity and length(a) == length(b)
 }
 
+// The rest are lemmas, for the proofs in changes.stet and promises.stet.
+
 // Each block of a trip has room where it is.
 pub proof fn blocks_have_room(blocks: [Block], at: Size) {
   require is_possible(blocks) and at < blocks.size
@@ -245,10 +247,10 @@ pub proof fn no_move_changes_nothing(before: Trip, after: Trip, grip: Grip) {
   }
 }
 
+// Each block takes a day of its own.
 pub proof fn trips_are_short(blocks: [Block]) {
   require is_possible(blocks)
   claim blocks.size <= season.last_day + 1
 
   prove every i in 0..blocks.size { i <= blocks[i].days.first }
-  prove if blocks.size > 0 { blocks.size - 1 <= blocks[blocks.size - 1].days.first }
 }

@@ -48,6 +48,7 @@ pub proof fn scores_count_rows_of_the_table(trip: Trip, forecast: Forecast, city
   claim city_score(trip, city, forecast.springs())
     == forecast.rows.count(row => is_there_in_bloom(trip, city, row, forecast))
 
+  // Each row agrees with its own spring, and sorting the springs changes no count.
   spec unsorted = forecast.rows.map(row => row.spring(forecast.bloom_days))
   prove every i, row in forecast.rows {
     every each_city: City {
@@ -55,18 +56,10 @@ pub proof fn scores_count_rows_of_the_table(trip: Trip, forecast: Forecast, city
     }
   }
 
-  prove every i, row in forecast.rows {
-    completes(trip, unsorted[i]) == sees_whole_row(trip, row, forecast)
-  }
-
   prove unsorted.count(spring => completes(trip, spring))
     == forecast.rows.count(row => sees_whole_row(trip, row, forecast))
   prove unsorted.count(spring => sees(trip, city, spring))
     == forecast.rows.count(row => is_there_in_bloom(trip, city, row, forecast))
-  prove forecast.springs().count(spring => completes(trip, spring))
-    == unsorted.count(spring => completes(trip, spring))
-  prove forecast.springs().count(spring => sees(trip, city, spring))
-    == unsorted.count(spring => sees(trip, city, spring))
 }
 
 // Catches from different springs are never put together. So if each spring has some city that she
@@ -108,23 +101,10 @@ pub proof fn longer_stays_never_lower_the_trip(before: Trip, after: Trip, spring
     if completes(before, spring) { completes(after, spring) }
   }
 
-  prove every city: City {
-    city_score(after, city, springs) >= city_score(before, city, springs)
-  } by {
-    prove every spring in springs {
-      if sees(before, city, spring) { sees(after, city, spring) }
-    }
-  }
-
   // The route is the same, so the sightings are added up over the same cities.
   prove every city: City { before.cities().has(city) == after.cities().has(city) }
   prove is_permutation(before.cities(), after.cities())
 
-  permutation_sum(
-    before.cities(),
-    after.cities(),
-    city => springs.count(spring => sees(before, city, spring)),
-  )
   sum_le(
     after.cities(),
     city => springs.count(spring => sees(before, city, spring)),
@@ -145,17 +125,6 @@ pub proof fn pulling_an_end_never_lowers_its_score(
     >= stay_score(trip.blocks[at], springs)
   claim stay_score(changes.drag(trip, :start(at), -days).blocks[at], springs)
     >= stay_score(trip.blocks[at], springs)
-
-  a_longer_stay_never_scores_less(
-    trip.blocks[at],
-    changes.drag(trip, :end(at), days).blocks[at],
-    springs,
-  )
-  a_longer_stay_never_scores_less(
-    trip.blocks[at],
-    changes.drag(trip, :start(at), -days).blocks[at],
-    springs,
-  )
 }
 
 // And if the days that it takes are free, the stay does get them, nothing else moves, and the whole
@@ -222,16 +191,12 @@ pub proof fn no_drag_beats_the_best_shift(trip: Trip, springs: [Spring], days: I
   claim not trip_score(changes.drag(trip, :whole, days), springs)
     .beats(trip_score(advised, springs))
 
-  spec best_score = best_shift(trip, springs)?.score else trip_score(trip, springs)
+  // Wherever the drag stops, that's one of the shifts that were considered.
   spec by_hand = changes.drag(trip, :whole, days)
-  prove trip_score(advised, springs) == best_score
   prove every gone: Int {
     if changes.move(trip, :whole, gone) == by_hand {
-      not trip_score(by_hand, springs).beats(best_score)
+      advice.consider(trip, springs, :whole, gone)?.score == trip_score(by_hand, springs)
     }
-  } by {
-    prove changes.drag(trip, :whole, gone) == by_hand
-    prove advice.consider(trip, springs, :whole, gone)?.score == trip_score(by_hand, springs)
   }
 }
 
