@@ -47,26 +47,56 @@ It opens on 40 made-up springs, which aren't a forecast. The plan is saved in th
 ## What's proved
 
 These hold for every trip and every set of springs, whenever the calculation returns an answer.
-The brief's three rules are in [promises.stet](site/src/promises.stet).
+Dragging, adding a stay and removing one are also proved never to panic. The brief's three rules
+are in [promises.stet](site/src/promises.stet), and the rules for moves are in
+[moves.stet](site/src/moves.stet). A *drag* here is the one calculation behind the pointer, the
+arrow keys, the day buttons and a click on a suggestion.
 
-- **Whole-trip chances count complete springs.** The trip's score is just the number of springs in
-  which she sees every city on the route. Catches from different springs are never put together.
+- **Whole-trip chances count complete springs.** Once a table has been read, each row becomes just
+  one spring, with its own dates in each city. The trip's score is just the number of rows in which
+  she sees every city on the route. Catches from different springs are never put together.
+- **Each city's score** is the number of rows in which she sees it, and the sightings add those up.
+  Each petal says whether she sees its city in that spring.
 - **Travel days never count.** A stay catches a spring just when one of its own days is in full
-  bloom, and no trip has a day that's in both a stay and a journey.
-- **Lengthening a stay never lowers its score,** nor the trip's if nothing else moves. Moving one of
-  its ends out over free days always works, and moves nothing else.
-- **The advice is the best of its kind.** No shift within the season beats the one that's found.
-  Every extra day that would help is found, with the best first. Each suggestion's score is that of
-  the trip it would make.
-- A chance is within one point of the true share, and is 0% or 100% only if that's exact.
+  bloom, and no trip has a day that's in both a stay and a journey. The itinerary counts just as
+  many observing days as her stays have.
+- **Lengthening a stay never lowers its score,** even if that pushes other stays. If nothing else
+  moves, it doesn't lower the trip's score, the sightings or any city's score. Dragging one of its
+  ends out over free days always works, and moves nothing else.
+- **A drag goes as far as it's asked, or else as far as it can.** It's stopped only by the season's
+  ends, or where a stay or a journey would have no days left. What it pushes keeps its length, and
+  goes no further than it has to. Moving a journey changes only the stays at its ends.
+- **The advice is the best of its kind,** by complete springs and then, in a tie, by sightings. No
+  drag of the whole trip beats the shift that's offered, which is the shortest of its equals. Every
+  extra day that fits the season and would help is found, whatever it pushes, with the best first.
+  Each suggestion's score is that of the trip that its drag makes.
+- **An extra day does no harm.** It adds one day to one stay, on the date that it names, shortens
+  nothing, and never lowers the trip's score. It counts no pushed stays only if no other stay moves.
+- **No stay is lost by accident.** Adding a stay loses, reorders and shortens nothing, and removing
+  one takes just it and one journey. With a new table, each stay keeps its dates and its city, and
+  it's dropped only if the table lacks that city, which is then among those to warn of.
+- The days that + asks for catch as many springs as any others of that length.
+- A chance is within one point of the true share, and is 0% or 100% only if that's exact. That
+  leaves out the rough figure for multiplying the cities' chances.
+
+## What's checked as it runs
+
+A plan that's made or loaded has to have a date for every city in every spring, no stay in a city
+that it lacks, and a possible trip. A saved one that doesn't is reported, and the sample is shown.
 
 ## What's only tested
 
-- Reading a pasted table, turning its dates into each spring's blooms, and carrying stays over to it.
-- Counting sightings, pushing other stays along (as an extra day may), moving a journey, and adding
-  or removing a stay. Whatever those do, it's proved that the trip's days don't overlap.
-- All that the page draws and does: its figures and charts, dragging, undo, saving and two open tabs.
-  The sample's expected scores were worked out apart from this program.
+- Reading a pasted table into rows, with its limits, and turning days into dates and back.
+- Where in the route a new stay goes, and that it's refused only for lack of room.
+- The order of suggestions, or of days for +, that are equal in every way above. How many stays an
+  extra day pushes, when it's any. How many days early or late a spring is.
+- All that the page draws and does: which drag each gesture asks for, its figures and charts, a
+  suggestion's gain, the selection, undo, saving and two open tabs. The sample's expected scores
+  were worked out apart from this program.
+
+The scores, drags, advice and page are also compared with a plain version that goes a day at a time,
+in [model.tests](site/src/model.tests). Its trips lie at New Year, in April or against 30 June, and
+its blooms last from 1 to 14 days.
 
 ## The code
 
@@ -76,7 +106,7 @@ It's all in site/src. These files have no vars or views:
 |-|-|
 | season, forecast, trip, plan, sample | Days, springs, trips, and what's saved |
 | score, outcomes, advice, promises | The scores, the suggestions and the brief's rules |
-| changes | Moving, stretching, adding and removing |
+| changes, moves | Moving, stretching, adding and removing, and what each move has to do |
 | pasted, written_dates | Reading a table |
 | chart, itinerary, words | Geometry and wording |
 
