@@ -56,7 +56,7 @@ arrow keys, the day buttons and a click on a suggestion.
   one spring, with its own dates in each city. The trip's score is just the number of rows in which
   she sees every city on the route. Catches from different springs are never put together.
 - **Each city's score** is the number of rows in which she sees it, and the sightings add those up.
-  Each petal says whether she sees its city in that spring.
+  A spring's list of cities seen, from which its petals are drawn, is right for each city.
 - **Travel days never count.** A stay catches a spring just when one of its own days is in full
   bloom, and no trip has a day that's in both a stay and a journey. The itinerary counts just as
   many observing days as her stays have.
@@ -71,7 +71,7 @@ arrow keys, the day buttons and a click on a suggestion.
   extra day that fits the season and would help is found, whatever it pushes, with the best first.
   Each suggestion's score is that of the trip that its drag makes.
 - **An extra day does no harm.** It adds one day to one stay, on the date that it names, shortens
-  nothing, and never lowers the trip's score. It counts no pushed stays only if no other stay moves.
+  nothing, and never lowers the trip's score. Any other stay that it moves is noticed.
 - **No stay is lost by accident.** Adding a stay loses, reorders and shortens nothing, and removing
   one takes just it and one journey. With a new table, each stay keeps its dates and its city, and
   it's dropped only if the table lacks that city, which is then among those to warn of.
