@@ -46,3 +46,8 @@ test "what might be misread is refused" {
 test "a bloom reads back as it was written" (bloom: Bloom) {
   expect read_bloom(write_bloom(bloom)) == bloom
 }
+
+test "a cell that doesn't give the first day of a bloom isn't read as one" {
+  cell = each("〜4/5", "to 4/5", "3月〜4月", "4日〜8日", "4 to 8", "1-5 Apr 27", "3/28 4/10")
+  expect read_bloom(cell) fails :not_a_date
+}
