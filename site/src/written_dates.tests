@@ -51,3 +51,75 @@ test "a cell that doesn't give the first day of a bloom isn't read as one" {
   cell = each("〜4/5", "to 4/5", "3月〜4月", "4日〜8日", "4 to 8", "1-5 Apr 27", "3/28 4/10")
   expect read_bloom(cell) fails :not_a_date
 }
+
+// A way to write one date.
+type Style = slashed | dotted | dashed | iso | with_year | day_first | month_first | japanese
+
+fn written(day: Day, style: Style) -> Text {
+  (month, date) = (Int(season.month_of(day)) + 1, season.date_of(day))
+  name = season.month_of(day).title
+  match style {
+    :slashed => "{month}/{date}"
+    :dotted => "{month}.{date}"
+    :dashed => "{date}-{name.first_bytes(3)}"
+    :iso => "2027-{month.zero_pad(2)}-{date.zero_pad(2)}"
+    :with_year => "{month}/{date}/2027"
+    :day_first => "{date} {name}"
+    :month_first => "{name.first_bytes(3)}. {date}, 2027"
+    :japanese => "{month}月{date}日"
+  }
+}
+
+// A way to say "up to".
+table Link | text: Str {
+  hyphen   | "-"
+  en_dash  | " – "
+  tilde    | "~"
+  wave     | "〜"
+  word     | " to "
+  dots     | ".."
+}
+
+test "a bloom is read as it's meant, however its dates are written and linked" (
+  a: Day,
+  b: Day,
+  styles: (Style, Style),
+  link: Link,
+) {
+  (first, last) = (min(a, b), max(a, b))
+  (from, to) = (written(first, styles.0), written(last, styles.1))
+  expect read_bloom(from) == Bloom { first }
+  expect read_bloom(from + link.text) == Bloom { first }
+  expect read_bloom(from + link.text + to) == Bloom { first, last }
+}
+
+test "a cell that has a bloom's numbers, but says something else, is refused" (
+  a: Day,
+  b: Day,
+  style: Style,
+  link: Link,
+) {
+  (first, last) = (min(a, b), max(a, b))
+  (from, to) = (written(first, style), written(last, style))
+  (month, last_month) = (Int(season.month_of(first)) + 1, Int(season.month_of(last)) + 1)
+  (date, last_date) = (season.date_of(first), season.date_of(last))
+  name = season.month_of(first).title
+  cells: List<Text> = [
+    // Only its end.
+    "{link.text}{to}",
+    // Only its months, or only its days.
+    "{month}月{link.text}{last_month}月",
+    "{month}{link.text}{last_month}月",
+    "{date}日{link.text}{last_date}日",
+    "{date}{link.text}{last_date}日",
+    "{date}〜{last_date}",
+    // One month for both ends, and a year that could pass for a day.
+    "{date}{link.text}{last_date} {name} 27",
+    "{name} {date}{link.text}{last_date}, 27",
+    // Two dates with nothing to say that one leads to the other.
+    "{from} {to}",
+    "{from}, {to}",
+  ]
+
+  for cell in cells { expect read_bloom(cell) fails _ }
+}
