@@ -40,7 +40,9 @@ It opens on 40 made-up springs, which aren't a forecast. The plan is saved in th
   Days that are neither a stay nor travel are free, and she doesn't observe on them.
 - An extra day may push other stays along. Its suggestion says so, and counts the effect.
 - The calendar runs from January to June and has no year. Pasted years are ignored, 29 February is
-  read as the 28th, and 4/5 is 5 April.
+  read as the 28th, and 4/5 and 4-5 are 5 April.
+- A cell has to give the first day of full bloom, so 〜4/5 and 3月〜4月 are refused. Two dates need a
+  dash, 〜 or "to" between them, and each needs its month.
 - A table is taken whole or not at all, and may have up to 500 springs and 60 cities. Stays in cities
   that a new table lacks are dropped, after a warning.
 

@@ -4,8 +4,16 @@ import ./season { Day, Month }
 
 pub type DateProblem = blank | not_a_date | out_of_season | backward
 
-// A number of four digits is a year. It's ignored, so that past springs can stand for this one.
-type Piece = number(Int) | month(Int) | year
+// The marks are kept, since they decide what the numbers mean: 4/8 is a date, and 4〜8 isn't.
+type Piece =
+  | number(Int)
+  | month(Int)
+  | year   // Any four digits. It's ignored, so that past springs can stand for this one.
+  | slash  // It joins the parts of a date.
+  | until  // It joins the ends of a bloom.
+  | dash   // It may do either.
+  | month_sign
+  | day_sign
 
 pub fn read_bloom(cell: Str) -> Bloom {
   if cell.is_blank() { fail DateProblem.blank }
@@ -13,7 +21,12 @@ pub fn read_bloom(cell: Str) -> Bloom {
   if read_date(pieces) is some(date) { return Bloom { first: in_season(date) } }
 
   for cut in 0..pieces.size {
-    if read_date(pieces[..cut]) is some(from) and read_date(pieces[cut..]) is some(to) {
+    // ISO 8601 links two whole dates by a slash.
+    is_link = pieces[cut..] is [:until | :dash, ..]
+      or (pieces[0] == :year and pieces[cut..] is [:slash, :year, ..])
+    if not is_link { continue }
+
+    if read_date(pieces[..cut]) is some(from) and read_date(pieces[cut + 1..]) is some(to) {
       (first, last) = (in_season(from), in_season(to))
       if last < first { fail DateProblem.backward }
       return Bloom { first, last }
@@ -25,7 +38,7 @@ pub fn read_bloom(cell: Str) -> Bloom {
 
 // Whether a cell seems to have a month and a day in it, even if they can't be read.
 pub fn looks_like_date(cell: Str) -> Bool {
-  split_pieces(cell) is some(pieces) and pieces.count(piece => piece != :year) >= 2
+  split_pieces(cell) is some(pieces) and pieces.count(piece => piece is :number(_) | :month(_)) >= 2
 }
 
 pub fn write_bloom(bloom: Bloom) -> Text {
@@ -35,17 +48,24 @@ pub fn write_bloom(bloom: Bloom) -> Text {
 
 // Returns the month and the date. Between two numbers the month comes first, as it does in Japan.
 fn read_date(pieces: [Piece]) -> (Int, Int)? {
-  without_year = match pieces {
-    [:year, _, _] => pieces[1..]
-    [_, _, :year] => pieces[..2]
-    else => pieces
-  }
-
-  match without_year {
-    [:number(month), :number(date)] => (month, date)
-    [:month(month), :number(date)] => (month, date)
-    [:number(date), :month(month)] => (month, date)
+  // A mark after a date changes nothing, as in “28 Mar.” and “3/28〜”. One before it would.
+  last = try pieces.find_last_where(piece => piece is not :slash | :until | :dash)
+  match without_year(pieces[..last + 1]) {
+    [:number(month), :slash | :dash | :month_sign, :number(date)] => (month, date)
+    [:number(month), :month_sign, :number(date), :day_sign] => (month, date)
+    [:month(month), :number(date)] | [:month(month), :slash | :dash, :number(date)] => (month, date)
+    [:number(date), :month(month)] | [:number(date), :slash | :dash, :month(month)] => (month, date)
     else => none
+  }
+}
+
+fn without_year(pieces: [Piece]) -> [Piece] {
+  match pieces {
+    [:year, :slash | :dash, ..] => pieces[2..]
+    [:year, ..] => pieces[1..]
+    [.., :slash | :dash, :year] => pieces[..pieces.size - 2]
+    [.., :year] => pieces[..pieces.size - 1]
+    else => pieces
   }
 }
 
@@ -58,21 +78,21 @@ fn in_season(month_and_date: (Int, Int)) -> Day {
 // Returns none if anything in the cell can't be part of a date.
 fn split_pieces(cell: Str) -> List<Piece>? {
   var spaced = ""
-  for char in cell.chars {
-    if separators.has(char) { spaced.push(' ') } else { spaced.push_char(narrow(char)) }
+  for char in cell.replace("...", "~").replace("..", "~").chars {
+    match char {
+      ',' | '\u{a0}' | '\u{3000}' => spaced.push(' ')
+      '/' | '\u{ff0f}' | '.' | '年' => spaced.add(" / ")
+      '-' | '–' | '—' => spaced.add(" - ")
+      '~' | '〜' | '～' => spaced.add(" to ")
+      '月' | '日' => spaced.add(" {char} ")
+      else => spaced.push_char(narrow(char))
+    }
   }
 
   var pieces = List<Piece>()
-  for word in spaced.lower_ascii().words() {
-    if word != "to" { pieces.push(try read_piece(word)) }
-  }
-
+  for word in spaced.lower_ascii().words() { pieces.push(try read_piece(word)) }
   pieces
 }
-
-const separators: List<Char> = [
-  '-', '/', '.', ',', '~', '–', '—', '〜', '～', '\u{ff0f}', '年', '月', '日', '\u{a0}', '\u{3000}',
-]
 
 // A Japanese keyboard often types full-width digits.
 fn narrow(char: Char) -> Char {
@@ -91,8 +111,15 @@ fn read_piece(word: Str) -> Piece? {
     }
   }
 
-  if word.size < 3 { return none }
-  :month(1 + try month_names.find_where(name => name.starts_with(word)))
+  match word {
+    "/" => :slash
+    "to" => :until
+    "-" => :dash
+    "月" => :month_sign
+    "日" => :day_sign
+    _ if word.size < 3 => none
+    else => :month(1 + try month_names.find_where(name => name.starts_with(word)))
+  }
 }
 
 const month_names: List<Text> = [

@@ -21,6 +21,7 @@ test "two dates are the first and the last day of full bloom" {
   expect read_bloom(cell) == Bloom { first: 86, last: 91 }
 }
 
+expect read_bloom("2027-03-28/2027-04-02") == Bloom { first: 86, last: 91 }
 expect read_bloom("4/5") == Bloom { first: 94 }
 expect read_bloom(" ") fails :blank
 expect read_bloom("4/2 to 3/28") fails :backward
