@@ -88,3 +88,10 @@ test "the example in the empty box can be used as it is" {
   use_springs(tab, example)
   expect tab.texts(css(".stay")) == ["2/3", "2/3", "2/3"]
 }
+
+test "a first city that has no dates yet isn't left out without a word" {
+  tab = open_tab("/")
+  tab.click("Paste springs")
+  tab.paste("Table of springs", "Naha,Kyoto\nTBD,4/1\nTBD,4/4")
+  expect tab.has_text(css(".verdict"), "Naha")
+}
