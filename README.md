@@ -28,7 +28,8 @@ It opens on 40 made-up springs, which aren't a forecast. The plan is saved in th
 
   A single date is the first day of full bloom, which then lasts as long as you choose at the top of
   the page. If the cities are in rows, put `City` in the top left cell. The springs needn't have
-  names. If theirs look like dates, as 1-2 and 0.5 do, put `Spring` there.
+  names. If theirs look like dates, as 1-2 and 0.5 do, put `Spring` there. Under any other heading,
+  a first column with no dates in it is taken as their names, and the preview says so.
 
 ## What was decided where the brief is silent
 

@@ -7,19 +7,28 @@ import ./written_dates { DateProblem, looks_like_date, read_bloom, write_bloom }
 // Every problem that was found, each as a sentence for the person who pasted the table.
 pub data Unreadable { problems: List<Text> }
 
+// `guessed_names` is the heading of the first column, if it was only a guess that it isn't a city.
+pub data Table { forecast: Forecast, guessed_names: Text? }
+
 type Grid = List<List<Text>>
 
-// A table is taken whole or not at all. Leaving out a spring that has a gap would skew the chances.
 pub fn read_forecast(text: Str, bloom_days: BloomDays) -> Forecast {
+  read_table(text, bloom_days).forecast
+}
+
+// A table is taken whole or not at all. Leaving out a spring that has a gap would skew the chances.
+pub fn read_table(text: Str, bloom_days: BloomDays) -> Table {
   var grid = read_grid(text)
   if grid.size < 2 {
     fail problem("Put the cities in the first row, and a spring in each row below.")
   }
 
-  if grid[0][0].lower_ascii() is "city" | "都市" | "地点" {
-    grid = flipped(grid)
-  } else if not has_names(grid) {
-    for edit row in grid { row.insert(0, "") }
+  var guessed_names: Text? = none
+  match grid[0][0].lower_ascii() {
+    "" | "spring" => {}
+    "city" | "都市" | "地点" => grid = flipped(grid)
+    _ if seems_to_have_names(grid) => guessed_names = grid[0][0]
+    else => for edit row in grid { row.insert(0, "") }
   }
 
   cities = grid[0][1..].map(name => name)
@@ -35,7 +44,7 @@ pub fn read_forecast(text: Str, bloom_days: BloomDays) -> Forecast {
   }
 
   if not problems.is_empty() { fail Unreadable { problems } }
-  Forecast { cities, rows, bloom_days }
+  Table { forecast: Forecast { cities, rows, bloom_days }, guessed_names }
 }
 
 pub fn write_forecast(forecast: Forecast) -> Text {
@@ -80,10 +89,9 @@ fn flipped(grid: Grid) -> Grid {
   List.filled_by(width, column => grid.map(row => Text(row.get(column) else "")))
 }
 
-// The first column names the springs, unless it looks like one more city. That includes a city
-// whose dates are all bad or missing, which would otherwise be left out without a word.
-fn has_names(grid: Grid) -> Bool {
-  if grid[0][0].lower_ascii() is "" | "spring" { return true }
+// The first column names the springs, unless it's blank or has something like a date in it. A city
+// that has only words, such as TBD, can't be told from names.
+fn seems_to_have_names(grid: Grid) -> Bool {
   cells = grid[1..].map(row => row[0])
   has_text(cells) and not cells.any(cell => looks_like_date(cell))
 }
