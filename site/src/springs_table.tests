@@ -1,4 +1,5 @@
 import test_tabs { css, open_tab }
+import ./page_helpers { use_springs }
 
 with test_tabs
 
@@ -19,4 +20,13 @@ test "each spring is listed with what she misses, and can be shown on the calend
   expect tab.texts(css(".springs tbody .link"))[..2] == ["Spring 37", "Spring 5"]
   tab.click(css(".springs .link", text: "Spring 5"))
   expect tab.has_text(css(".caption p"), "Spring 5, 8 days late.")
+}
+
+// She's in Kyoto on 4–8 April, and in Sendai on 15–18 April.
+test "multiplying isn't said to differ when only one city is in doubt" {
+  (caught, missed) = each((23, 17), (299, 1))
+  tab = open_tab("/")
+  use_springs(tab, "Kyoto,Sendai" + "\n4/4,4/15".repeat(caught) + "\n4/4,5/15".repeat(missed))
+  expect tab.texts(css(".springs hgroup p"))
+    == ["An early year is early everywhere, so the trip is tried in one whole spring at a time."]
 }
