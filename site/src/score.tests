@@ -52,3 +52,45 @@ test "sightings break a tie, and nothing else" {
   expect many.beats(few) and not few.beats(many) and not few.beats(few)
   expect Score { complete: 3, sightings: 3 }.beats(many)
 }
+
+type SpringCount = Int where 1 <= it <= 500
+type Misses = List<u16> where 1 <= it.size <= 4
+
+// She has a day in each city, and misses it in that many of the springs.
+fn multiplied(total: Int, misses: [Int]) -> Int {
+  var blocks = List<Block>()
+  for city in 0..misses.size {
+    if city > 0 { blocks.push(travel(2 * city - 1, 2 * city - 1)) }
+    blocks.push(stay(city, 2 * city, 2 * city))
+  }
+
+  springs = List.filled_by(total, spring => {
+    spring_from(List.filled_by(misses.size, city => if spring < misses[city] {
+      99
+    } else {
+      2 * city
+    }))
+  })
+
+  percent_if_unrelated(trip_of(blocks), springs)
+}
+
+test "the multiplied chance is rounded as every other chance is" (
+  total: SpringCount,
+  drawn: Misses,
+) {
+  misses = drawn.map(count => Int(count) % (total + 1))
+  (rough, all_ways) = (multiplied(total, misses), total.pow(misses.size))
+  var caught_ways = 1
+  for count in misses { caught_ways *= total - count }
+  expect (rough * all_ways - 100 * caught_ways).abs() < all_ways
+  expect (rough == 0) == (caught_ways == 0) and (rough == 100) == (caught_ways == all_ways)
+
+  // A city that's certain changes nothing.
+  expect multiplied(total, [0, misses[0], 0]) == percent(total - misses[0], total)
+}
+
+test "a multiplied chance that's halfway between two percents goes the same way as any other" {
+  (total, missed) = (200, each(0..=200))
+  expect multiplied(total, [0, missed]) == percent(total - missed, total)
+}
