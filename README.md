@@ -79,8 +79,8 @@ arrow keys, the day buttons and a click on a suggestion.
   one takes just it and one journey. With a new table, each stay keeps its dates and its city, and
   it's dropped only if the table lacks that city, which is then among those to warn of.
 - The days that + asks for catch as many springs as any others of that length.
-- A chance is within one point of the true share, and is 0% or 100% only if that's exact. That
-  leaves out the rough figure for multiplying the cities' chances.
+- A chance is within one point of the true share, and is 0% or 100% only if that's exact. For
+  the figure that multiplies the cities' chances, that's only tested.
 
 ## What's checked as it runs
 

@@ -84,12 +84,16 @@ pub fn city_score(trip: Trip, city: City, springs: [Spring]) -> Int {
 
 // The trip's chance if each city had its own weather. It's shown only to explain why that's wrong.
 pub fn percent_if_unrelated(trip: Trip, springs: [Spring]) -> Int {
-  var chance = 100.0
+  // Multiplying before dividing keeps this exact whenever it's a whole number of springs.
+  total = F64(springs.size)
+  var caught = total
   for city in trip.cities() {
-    chance *= F64(city_score(trip, city, springs)) / F64(springs.size)
+    caught = caught * F64(city_score(trip, city, springs)) / total
   }
 
-  chance.round().to_int_clamped(0, 100)
+  // It's rounded as `percent` rounds, since the page compares the two.
+  nearest = (100.0 * caught / total).round().to_int() else panic("a forecast has a spring")
+  if 0.0 < caught < total { nearest.clamp(1, 99) } else { nearest }
 }
 
 // Rounds to the nearest whole percent, except that only a certainty reads as 0 or 100.
