@@ -13,3 +13,18 @@ test "a double click near the end of the calendar adds just one stay" {
   expect blocks(tab)[9..]
     == ["Travel to Akita, 14 May", "Akita, 15–17 May, catches 0 of 40 springs"]
 }
+
+// The calendar has 60 days. A stay's bar covers only the middle of its lane's height.
+test "anywhere in a lane, a double click does what one click does, in one step to undo" {
+  (day, height) = (each(0.5, 2.5, 30.5, 57.5, 59.5), each(12.0, 28.0))
+  (once, twice) = (open_tab("/"), open_tab("/", browser: "other"))
+  x = day * once.bounding_boxes(css(".date"))[0].width
+  once.point_at(css(akita), x, height)
+  once.pointer_down()
+  once.pointer_up()
+  twice.point_at(css(akita), x, height)
+  twice.double_click(css(akita))
+  expect blocks(twice).size == 11 and blocks(twice) == blocks(once)
+  twice.click("Undo")
+  expect twice.is_disabled("Undo")
+}
