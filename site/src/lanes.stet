@@ -61,7 +61,10 @@ pub view Lane(city: City) {
     role="presentation"
     on.pointermove={@pointed_at = if event.touch { none } else { whole_day_under(event) }}
     on.pointerleave={@pointed_at = none}
-    on.click={planner.add_stay(city, stay_around(whole_day_under(event)))}
+    // A new stay can widen the calendar, so the rest of a double click would land on another day.
+    on.click={
+      if event.click_count <= 1 { planner.add_stay(city, stay_around(whole_day_under(event))) }
+    }
   >
     if spotlight.spring is some(spring) and spring.blooms.get(city) is some(bloom) {
       <div class="bloom placed" style.--first={bloom.first} style.--length={bloom.length()}></div>

@@ -16,15 +16,20 @@ test "a double click near the end of the calendar adds just one stay" {
 
 // The calendar has 60 days. A stay's bar covers only the middle of its lane's height.
 test "anywhere in a lane, a double click does what one click does, in one step to undo" {
-  (day, height) = (each(0.5, 2.5, 30.5, 57.5, 59.5), each(12.0, 28.0))
-  (once, twice) = (open_tab("/"), open_tab("/", browser: "other"))
-  x = day * once.bounding_boxes(css(".date"))[0].width
-  once.point_at(css(akita), x, height)
-  once.pointer_down()
-  once.pointer_up()
-  twice.point_at(css(akita), x, height)
-  twice.double_click(css(akita))
-  expect blocks(twice).size == 11 and blocks(twice) == blocks(once)
-  twice.click("Undo")
-  expect twice.is_disabled("Undo")
+  tab = open_tab("/")
+  day_width = tab.bounding_boxes(css(".date"))[0].width
+  for day in [0.5, 2.5, 30.5, 57.5, 59.5] {
+    for height in [12.0, 28.0] {
+      tab.point_at(css(akita), day * day_width, height)
+      tab.pointer_down()
+      tab.pointer_up()
+      after_one = blocks(tab)
+      tab.click("Undo")
+      tab.point_at(css(akita), day * day_width, height)
+      tab.double_click(css(akita))
+      expect blocks(tab).size == 11 and blocks(tab) == after_one
+      tab.click("Undo")
+      expect tab.is_disabled("Undo")
+    }
+  }
 }
