@@ -165,3 +165,12 @@ test "the last 100 changes can be undone, and no more" {
   for _ in 0..100 { tab.press("ctrl+z") }
   expect blocks(tab) == ["Naha, 2 Jan, catches 1 of 1 spring"] and tab.is_disabled("Undo")
 }
+
+test "a travel day between two stays in one city can be dragged, though it's the best extra day" {
+  forecast = read_forecast("Kyoto,Sendai\n4/1,4/10\n4/3,4/20", 1)
+  trip = trip_of([stay(0, 90, 91), travel(92, 92), stay(0, 93, 96)])
+  tab = open_with(Plan { forecast, trip })
+  expect tab.is_visible("Add the best extra day")
+  drag_by(tab, "Travel to Kyoto, 3 Apr", 2.0)
+  expect saved_blocks(tab) == [stay(0, 90, 93), travel(94, 94), stay(0, 95, 96)]
+}
