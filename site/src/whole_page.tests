@@ -1,6 +1,6 @@
 // The whole page, opened on generated plans and compared with the model.
 import json
-import test_tabs { BrowserTab, css, open_blank_tab }
+import test_tabs { BoundingBox, BrowserTab, css, open_blank_tab }
 import ./forecast { Forecast }
 import ./helpers { Scene, stay, travel, trip_of }
 import ./model
@@ -41,6 +41,15 @@ fn expect_shown(tab: BrowserTab, trip: [Block], forecast: Forecast) {
   expect tab.texts(css(".odds")) == ["{score.percent(expected.complete, total)}%"]
   expect tab.count(css(".blossoms .complete")) == expected.complete
   expect tab.count(css(".blossoms .seen")) == expected.sightings
+}
+
+// No stay, journey or mark lies over the middle of another, which is where it's pressed.
+fn expect_uncovered(tab: BrowserTab) {
+  boxes = tab.bounding_boxes(css("#field button"))
+  for box in boxes {
+    (x, y) = (box.x + box.width / 2.0, box.y + box.height / 2.0)
+    expect boxes.count(other => other.overlaps(BoundingBox { x, y, width: 1.0, height: 1.0 })) == 1
+  }
 }
 
 // The gain that a suggestion has to name, if taking it turns one trip into the other.
@@ -128,12 +137,14 @@ test "the page agrees with the model after every key, button and suggestion" (
   var trip = scene.trip().blocks, earlier_trips = List<List<Block>>()
   expect_shown(tab, trip, forecast)
   if trip.is_empty() { return }
+  expect_uncovered(tab)
 
   for step in steps {
     after = take_step(tab, step, trip, forecast)
     if after != trip { earlier_trips.push(trip) }
     trip = if step == :undo { earlier_trips.pop() else trip } else { after }
     expect_shown(tab, trip, forecast)
+    expect_uncovered(tab)
   }
 
   expect saved_blocks(tab) == trip
