@@ -53,11 +53,14 @@ pub view Journey(trip: Trip, at: Size, lanes: [City]) {
   block = trip.blocks.get(at) else return
   (from, to) = chart.journey_lanes(trip, at, lanes)
 
+  // One within a city keeps off the lane's middle too, where the best extra day may be marked.
+  offset = if from == to { 1.0 / 3.0 } else { F64((from - to).clamp(-1, 1)) / 2.0 }
+
   <div
     class="journey placed"
     style.--first={block.days.first}
     style.--length={block.days.length()}
-    style.--lane={F64(to) + F64((from - to).clamp(-1, 1)) / 2.0}
+    style.--lane={F64(to) + offset}
   >
     <Draggable
       grip={:middle(at)}
