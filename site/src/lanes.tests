@@ -33,3 +33,14 @@ test "anywhere in a lane, a double click does what one click does, in one step t
     }
   }
 }
+
+test "the keyboard can add a second stay in a city" {
+  tab = open_tab("/")
+  tab.focus("Pick days in Kyoto")
+  expect tab.texts(css(".new-stay")) == ["3 Apr: 65% in bloom"]
+  for _ in 0..8 { tab.press("right") }
+  tab.press("enter")
+  expect blocks(tab)[3..5]
+    == ["Travel to Kyoto, 9 Apr", "Kyoto, 10–12 Apr, catches 7 of 40 springs"]
+  expect tab.is_focused(css("#block-4")) and tab.count(css(".new-stay")) == 0
+}
