@@ -44,3 +44,26 @@ test "the keyboard can add a second stay in a city" {
     == ["Travel to Kyoto, 9 Apr", "Kyoto, 10–12 Apr, catches 7 of 40 springs"]
   expect tab.is_focused(css("#block-4")) and tab.count(css(".new-stay")) == 0
 }
+
+test "in every city, the keyboard shows and adds just what the pointer does, at either end" {
+  set_time_limit(2m)
+  tab = open_tab("/")
+  day_width = tab.bounding_boxes(css(".date"))[0].width
+  for lane, city in tab.texts(css(".cities .name")) {
+    (day, key) = if lane % 2 == 0 { (0.5, "left") } else { (59.5, "right") }
+    tab.point_at(css(".lane:nth-of-type({lane + 1})"), day * day_width, 28.0)
+    pointed_at = tab.texts(css(".new-stay"))
+    tab.pointer_down()
+    tab.pointer_up()
+    by_pointer = blocks(tab)
+    tab.click("Undo")
+
+    // That's more presses than it takes, so the day also has to stop at the calendar's edge.
+    tab.focus("Pick days in {city}")
+    for _ in 0..55 { tab.press(key) }
+    expect tab.texts(css(".new-stay")) == pointed_at
+    tab.press("space")
+    expect blocks(tab).size == 11 and blocks(tab) == by_pointer
+    tab.click("Undo")
+  }
+}
