@@ -18,6 +18,7 @@ It opens on 40 made-up springs, which aren't a forecast. The plan is saved in th
   what's in its way, and a travel day trades days between the stays that it touches. The arrow keys
   work too, Escape calls off a drag, and the last 100 changes can be undone.
 - **Add a stay** by clicking an empty day, or press + beside a city for its likeliest three days.
+  From the keyboard, Tab to a city's row, pick the days with the arrow keys and press Enter.
 - **Each blossom is a spring,** with a petal for each city. Pick one to lay it over the calendar.
 - **One extra day** and **Shift everything** say what would help most. Click one to take it.
 - **Paste springs** takes CSV, or cells from a spreadsheet:

@@ -43,7 +43,9 @@ pub view HelpDialog() {
       <kbd>"→"</kbd>
       " move it. With "
       <kbd>"Shift"</kbd>
-      ", they change its length."
+      ", they change its length. In a city's row, they pick days, and "
+      <kbd>"Enter"</kbd>
+      " adds a stay there."
     </p>
     <shortcuts.Sheet commands={commands.commands}/>
   </dialog.Dialog>

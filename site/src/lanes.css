@@ -24,17 +24,20 @@ li .icon { flex: none; border-radius: 50% }
   .bloom { transition: left 0.2s, width 0.2s }
 }
 
-.new-stay {
+.new-stay, .picker {
   top: 50%;
+  height: 1.4rem;
+  translate: 0 -50%;
+  border-radius: 0.4rem;
+  pointer-events: none;
+}
+.picker { z-index: 3; min-height: 0; padding: 0 }
+.new-stay {
   z-index: 1;
   display: grid;
   place-items: center;
-  height: 1.4rem;
-  translate: 0 -50%;
   border: 1.5px dashed var(--indigo);
-  border-radius: 0.4rem;
   color: var(--indigo);
-  pointer-events: none;
 }
 .new-stay small {
   position: absolute;

@@ -44,7 +44,7 @@ pub view CityLabel(city: City) {
         class="icon small"
         aria-label="Add a stay in {@name}"
         data-tip="Add a stay on the likeliest days"
-        on.click={planner.add_stay(city, advice.best_days(planner.springs, city, new_stay_days))}
+        on.click={planner.add_stay(city, likeliest_days(city))}
       >
         <Icon name={icons.plus}/>
       </button>
@@ -69,16 +69,51 @@ pub view Lane(city: City) {
     if spotlight.spring is some(spring) and spring.blooms.get(city) is some(bloom) {
       <div class="bloom placed" style.--first={bloom.first} style.--length={bloom.length()}></div>
     }
-    if @pointed_at is some(day) {
-      days = stay_around(day)
-      in_bloom = planner.chance(count_in_bloom(planner.springs, city, day))
-      <div class="new-stay placed" style.--first={days.first} style.--length={days.length()}>
-        <Icon name={icons.plus}/>
-        <small>"{season.label(day)}: {in_bloom}% in bloom"</small>
-      </div>
-    }
+    if @pointed_at is some(day) { <NewStay city={city} day={day}/> }
+    <DayPicker city={city}/>
   </div>
 }
+
+// The keyboard's way to point at a day. It shows only while it has the focus.
+view DayPicker(city: City) {
+  var picked: Int? = none
+  live days = stay_around(@picked else dragging.shown_days.first)
+  live label = "Pick days in {planner.city_name(city)}"
+
+  fn pick(day: Int) {
+    @picked = day.clamp(dragging.shown_days.first, dragging.shown_days.last)
+    Window.scroll_into_view("picker-{city}")
+  }
+
+  <button
+    class="plain picker placed"
+    id="picker-{city}"
+    aria-label={if @picked is none { @label } else { "{@label}, {@days.label()}" }}
+    style.--first={@days.first}
+    style.--length={@days.length()}
+    on.focus={pick(likeliest_days(city).first + new_stay_days / 2)}
+    on.blur={@picked = none}
+    on.keydown.left.prevent={if @picked is some(day) { pick(day - 1) }}
+    on.keydown.right.prevent={if @picked is some(day) { pick(day + 1) }}
+    on.click={
+      event.stop_propagation()
+      planner.add_stay(city, @days)
+    }
+  ></button>
+  if @picked is some(day) { <NewStay city={city} day={day}/> }
+}
+
+view NewStay(city: City, day: Int) {
+  days = stay_around(day)
+  in_bloom = planner.chance(count_in_bloom(planner.springs, city, day))
+
+  <div class="new-stay placed" style.--first={days.first} style.--length={days.length()}>
+    <Icon name={icons.plus}/>
+    <small>"{season.label(day)}: {in_bloom}% in bloom"</small>
+  </div>
+}
+
+fn likeliest_days(city: City) -> Span { advice.best_days(planner.springs, city, new_stay_days) }
 
 fn whole_day_under(event: PointerEvent) -> Int {
   dragging.day_under(event)

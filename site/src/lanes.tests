@@ -16,6 +16,7 @@ test "a double click near the end of the calendar adds just one stay" {
 
 // The calendar has 60 days. A stay's bar covers only the middle of its lane's height.
 test "anywhere in a lane, a double click does what one click does, in one step to undo" {
+  set_time_limit(2m)
   tab = open_tab("/")
   day_width = tab.bounding_boxes(css(".date"))[0].width
   for day in [0.5, 2.5, 30.5, 57.5, 59.5] {

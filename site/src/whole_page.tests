@@ -45,7 +45,7 @@ fn expect_shown(tab: BrowserTab, trip: [Block], forecast: Forecast) {
 
 // No stay, journey or mark lies over the middle of another, which is where it's pressed.
 fn expect_uncovered(tab: BrowserTab) {
-  boxes = tab.bounding_boxes(css("#field button"))
+  boxes = tab.bounding_boxes(css(".stay button, .journey button, .mark"))
   for box in boxes {
     (x, y) = (box.x + box.width / 2.0, box.y + box.height / 2.0)
     expect boxes.count(other => other.overlaps(BoundingBox { x, y, width: 1.0, height: 1.0 })) == 1
