@@ -10,6 +10,24 @@ tried only in Chromium.
     stet prove --thorough               # proves its claims
     stet test --thorough --scripts      # runs its tests
 
+## Open questions for the owner
+
+- **Should a column of names need a known heading?** Under any heading but `Spring` or none, the page
+  guesses. A first city that has only TBD becomes the names, and names such as 1.1 become a city.
+  The preview shows both. Asking for `Spring` would end the guessing, but refuse more tables.
+- **Should an extra day be suggested if it costs another stay?** It's ranked by the whole trip, so it
+  may push a stay off some of its springs, or owe all its gain to the push. The suggestion says that
+  other stays move, but not what they lose.
+- **Should replacing work ask first?** "Start over with the sample" can be undone only until a reload
+  or a change in another tab. Opening a file, or "Edit the current springs", replaces what's in the
+  paste box for good.
+- **Should two stays in a row in one city be joined?** They keep a travel day between them, on which
+  she doesn't observe.
+- **Does the calendar need a year?** With no 29 February, a stay or a bloom that crosses the end of
+  February in a leap year is counted a day wrong.
+- **Will a trip have more than about 20 stays?** With 500 springs, each change takes about a second
+  at 20 stays, and 7 seconds at 60, as timed in a page test.
+
 ## Using it
 
 It opens on 40 made-up springs, which aren't a forecast. The plan is saved in the browser.
@@ -74,8 +92,9 @@ arrow keys, the day buttons and a click on a suggestion.
   drag of the whole trip beats the shift that's offered, which is the shortest of its equals. Every
   extra day that fits the season and would help is found, whatever it pushes, with the best first.
   Each suggestion's score is that of the trip that its drag makes.
-- **An extra day does no harm.** It adds one day to one stay, on the date that it names, shortens
-  nothing, and never lowers the trip's score. Any other stay that it moves is noticed.
+- **A suggested extra day never lowers the trip's score.** It adds one day to one stay, on the date
+  that it names, and shortens nothing. If it pushes another stay, it says so, but that stay and its
+  city may score less.
 - **No stay is lost by accident.** Adding a stay loses, reorders and shortens nothing, and removing
   one takes just it and one journey. With a new table, each stay keeps its dates and its city, and
   it's dropped only if the table lacks that city, which is then among those to warn of.
@@ -91,7 +110,8 @@ that it lacks, and a possible trip. A saved one that doesn't is reported, and th
 ## What's only tested
 
 - Reading a pasted table into rows, with its limits, and turning days into dates and back.
-- Where in the route a new stay goes, and that it's refused only for lack of room.
+- Where in the route a new stay goes, how far it pushes the others, and that it's refused only for
+  lack of room.
 - The order of suggestions, or of days for +, that are equal in every way above. How many stays an
   extra day pushes, when it's any. How many days early or late a spring is.
 - All that the page draws and does: which drag each gesture asks for, its figures and charts, a
