@@ -15,18 +15,9 @@ tried only in Chromium.
 - **Should a column of names need a known heading?** Under any heading but `Spring` or none, the page
   guesses. A first city that has only TBD becomes the names, and names such as 1.1 become a city.
   The preview shows both. Asking for `Spring` would end the guessing, but refuse more tables.
-- **Should an extra day be suggested if it costs another stay?** It's ranked by the whole trip, so it
-  may push a stay off some of its springs, or owe all its gain to the push. The suggestion says that
-  other stays move, but not what they lose.
 - **Should replacing work ask first?** "Start over with the sample" can be undone only until a reload
   or a change in another tab. Opening a file, or "Edit the current springs", replaces what's in the
   paste box for good.
-- **Should two stays in a row in one city be joined?** They keep a travel day between them, on which
-  she doesn't observe.
-- **Does the calendar need a year?** With no 29 February, a stay or a bloom that crosses the end of
-  February in a leap year is counted a day wrong.
-- **Will a trip have more than about 20 stays?** With 500 springs, each change takes about a second
-  at 20 stays, and 7 seconds at 60, as timed in a page test.
 
 ## Using it
 
@@ -56,15 +47,25 @@ It opens on 40 made-up springs, which aren't a forecast. The plan is saved in th
   she sees every city on her route. If she visits a city twice, either stay will do.
 - Every spring counts equally. Ties between suggestions go to the most *sightings*, where a sighting
   is one city seen in one spring.
-- There's at least one travel day between two stays. The page doesn't know how far apart cities are.
-  Days that are neither a stay nor travel are free, and she doesn't observe on them.
-- An extra day may push other stays along. Its suggestion says so, and counts the effect.
-- The calendar runs from January to June and has no year. Pasted years are ignored, 29 February is
-  read as the 28th, and 4/5 and 4-5 are 5 April.
+- There's at least one travel day between two stays, even two in a row in one city. The page doesn't
+  know how far apart cities are. Days that are neither a stay nor travel are free, and she doesn't
+  observe on them.
+- Adding a stay moves each other stay and journey no further than it has to, and not at all if it
+  isn't in the way. The new stay gets a travel day just before it, or just after if it's the first.
+  The old journey to the next stay has to come after it, so that's in the way if it was earlier.
+- Extra days are suggested and ranked by the whole trip, even where one costs another stay or owes
+  its gain to pushing it. A suggestion says how many other stays it moves, and names each that would
+  catch fewer springs, in the trip's order: "Sendai falls from 2 to 1 of 2 springs". The tip on the
+  yellow + names them too.
+- The calendar runs from January to June, and has no year and no 29 February. So in a leap year, a
+  stay or a bloom that crosses the end of February is a day out. Pasted years are ignored,
+  29 February is read as the 28th, and 4/5 and 4-5 are 5 April.
 - A cell has to give the first day of full bloom, so 〜4/5 and 3月〜4月 are refused. Two dates need a
   dash, 〜 or "to" between them, and each needs its month.
 - A table is taken whole or not at all, and may have up to 500 springs and 60 cities. Stays in cities
   that a new table lacks are dropped, after a warning.
+- A trip of more than 20 stays may be slow. With 500 springs, each change takes about a second at
+  20 stays, and 7 seconds at 60, as timed in a page test.
 
 ## What's proved
 
