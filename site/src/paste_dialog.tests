@@ -116,3 +116,58 @@ test "whatever the first column holds, the verdict accounts for it" {
     }
   }
 }
+
+const hint = "Put Spring at the top left if that column holds the springs' names, or City if the cities are in rows."
+
+test "a first city with no dates that can be read is refused, with a hint" {
+  (upper, lower) = each(("TBD", "TBD"), ("28th Mar", "30th Mar"))
+  tab = open_tab("/")
+  tab.click("Paste springs")
+  tab.paste("Table of springs", "Kyoto,Sendai\n{upper},4/8\n{lower},4/10")
+  expect tab.is_disabled("Use these springs")
+  expect tab.texts(css(".verdict li")) == [
+    "Spring 1, Kyoto: “{upper}” isn't a date such as 3/28 or 28 Mar.",
+    "Spring 2, Kyoto: “{lower}” isn't a date such as 3/28 or 28 Mar.",
+  ]
+  expect tab.texts(css(".verdict p")) == ["“Kyoto” is read as a city. {hint}"]
+  tab.type("Table of springs", "Kyoto,Sendai\n3/28,4/8\n3/30,4/10")
+  expect tab.texts(css(".verdict p"))[0]
+    == "Found 2 springs in 2 cities, in bloom 28 Mar – 14 Apr: Kyoto and Sendai."
+}
+
+test "names under a known heading never become a city, and bring no warning" {
+  tab = open_tab("/")
+  tab.click("Paste springs")
+  tab.type("Table of springs", "member,Kyoto,Sendai\n1.1,3/26,4/8\n1.2,3/30,4/11")
+  expect tab.texts(css(".verdict p")) == [
+    "Found 2 springs in 2 cities, in bloom 26 Mar – 15 Apr: Kyoto and Sendai.",
+    "There are no dates for Fukuoka, Hirosaki and Hakodate, so she'll no longer stay there.",
+  ]
+  tab.click("Use these springs")
+  expect tab.is_visible("Show 1.1") and tab.is_visible("Show 1.2")
+
+  tab.click("Paste springs")
+  tab.type("Table of springs", "地点名,2021,2022\n京都,3/26,3/30\n仙台,3/31,4/11")
+  expect tab.texts(css(".verdict p")) == [
+    "Found 2 springs in 2 cities, in bloom 26 Mar – 15 Apr: 京都 and 仙台.",
+    "There are no dates for Kyoto and Sendai, so she'll no longer stay there.",
+  ]
+  tab.click("Use these springs")
+  expect tab.is_visible("Show 2021") and tab.is_visible("Show 2022")
+}
+
+test "the hint shows however many problems there are, but only for the first column" {
+  rows = "\na,3/26\nb,3/26\nc,3/26\nd,3/26\ne,3/26\nf,3/26"
+  tab = open_tab("/")
+  tab.click("Paste springs")
+  tab.type("Table of springs", "Model,Kyoto{rows}")
+  expect tab.is_disabled("Use these springs")
+  expect tab.texts(css(".verdict li"))[4..] == ["And 2 more."]
+  expect tab.texts(css(".verdict p")) == ["“Model” is read as a city. {hint}"]
+  tab.type("Table of springs", "Spring,Kyoto{rows}")
+  expect tab.texts(css(".verdict p"))[0] == "Found 6 springs in 1 city, in bloom 26–30 Mar: Kyoto."
+  tab.type("Table of springs", "Kyoto,Sendai\n3/28,TBD")
+  expect tab.is_disabled("Use these springs")
+  expect tab.texts(css(".verdict"))
+    == ["Spring 1, Sendai: “TBD” isn't a date such as 3/28 or 28 Mar."]
+}
