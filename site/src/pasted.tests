@@ -99,6 +99,80 @@ test "names that only resemble dates are still names" {
   expect forecast.cities == ["Kyoto"] and forecast.rows[0].name == name
 }
 
+const names_headings: List<Text> = ["", "Spring", "Year", "Member", "Run", "Scenario", "年", "年度"]
+const cities_headings: List<Text> = ["City", "Station", "都市", "地点", "地点名"]
+const other_headings: List<Text> = ["Naha", "Model", "Springs", "Run 1", "New City", "年代", "2012"]
+
+type Case = as_listed | upper | lower
+
+fn Case.of(self, heading: Str) -> Text {
+  match self {
+    :as_listed => heading
+    :upper => heading.upper_ascii()
+    :lower => heading.lower_ascii()
+  }
+}
+
+const dates: List<Text> = ["3/28", "1.1", "1-2", "28 Mar", "3月28日"]
+
+const not_dates: List<Text> = [
+  "", "-", "TBD", "未定", "Warm", "2012", "0.5", "28/3", "12/28", "28th Mar", "3/28(土)",
+]
+
+type FirstCell = Int where 0 <= it < 16
+type FirstCells = List<FirstCell> where 1 <= it.size <= 4
+
+fn first_column(drawn: FirstCells) -> List<Text> { drawn.map(at => (dates + not_dates)[at]) }
+
+fn table_with(heading: Str, column: [Text]) -> Text {
+  "{heading},Kyoto" + column.map(cell => "\n{cell},4/1").join("")
+}
+
+test "under a heading for names, the first column is names, whatever it holds" (
+  drawn: FirstCells,
+  case: Case,
+) {
+  column = first_column(drawn)
+  names =
+    List.filled_by(column.size, i => if column[i] == "" { "Spring {i + 1}" } else { column[i] })
+  for heading in names_headings {
+    forecast = read_forecast(table_with(case.of(heading), column), 5)
+    expect forecast.cities == ["Kyoto"] and forecast.rows.map(row => row.name) == names
+  }
+}
+
+test "under a heading for cities, a table is read as if it were turned, whatever it holds" (
+  drawn: FirstCells,
+  case: Case,
+) {
+  column = first_column(drawn)
+  turned = "Spring,{column.join(",")}\nKyoto" + ",4/1".repeat(column.size)
+  for heading in cities_headings {
+    text = table_with(case.of(heading), column)
+    expect problems(text) == problems(turned)
+    if problems(text).is_empty() { expect read_forecast(text, 5).cities == column }
+  }
+}
+
+test "under any other heading, the first column is a city, and needs a date in every row" (
+  drawn: FirstCells,
+  case: Case,
+) {
+  column = first_column(drawn)
+  for heading in other_headings {
+    city = case.of(heading)
+    found = problems(table_with(city, column))
+    for i, cell in column {
+      expect found.count(it => it.starts_with("Spring {i + 1}, {city}: "))
+        == Int(not dates.has(cell))
+    }
+
+    if column.all(cell => dates.has(cell)) {
+      expect read_forecast(table_with(city, column), 5).cities == [city, "Kyoto"]
+    }
+  }
+}
+
 type Layout = cities_across | cities_down | without_names
 type Separator = comma | semicolon | tab
 type Style = slashed | day_first | iso | japanese
