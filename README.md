@@ -12,9 +12,6 @@ tried only in Chromium.
 
 ## Open questions for the owner
 
-- **Should a column of names need a known heading?** Under any heading but `Spring` or none, the page
-  guesses. A first city that has only TBD becomes the names, and names such as 1.1 become a city.
-  The preview shows both. Asking for `Spring` would end the guessing, but refuse more tables.
 - **Should replacing work ask first?** "Start over with the sample" can be undone only until a reload
   or a change in another tab. Opening a file, or "Edit the current springs", replaces what's in the
   paste box for good.
@@ -37,9 +34,18 @@ It opens on 40 made-up springs, which aren't a forecast. The plan is saved in th
       Cold, 4/8 to 4/14, 18 Apr, 5月1日
 
   A single date is the first day of full bloom, which then lasts as long as you choose at the top of
-  the page. If the cities are in rows, put `City` in the top left cell. The springs needn't have
-  names. If theirs look like dates, as 1-2 and 0.5 do, put `Spring` there. Under any other heading,
-  a first column with no dates in it is taken as their names, and the preview says so.
+  the page. The top left cell alone says what the first column is, in upper or lower case. Wholly
+  empty rows and columns are left out first.
+
+  | Top left cell | The first column is |
+  |-|-|
+  | Blank, `Spring`, `Year`, `Member`, `Run`, `Scenario`, `年` or `年度` | The springs' names, whatever they look like |
+  | `City`, `Station`, `都市`, `地点` or `地点名` | The cities, each with a row of its own |
+  | Anything else | A city, which needs a date in every row |
+
+  So a column of dates under any other heading is a city, even if they were meant as names, such as
+  1.1 under `Model`. If such a column has a cell that isn't a date, the table is refused, with a hint
+  to put `Spring` or `City` at the top left.
 
 ## What was decided where the brief is silent
 
@@ -110,7 +116,8 @@ that it lacks, and a possible trip. A saved one that doesn't is reported, and th
 
 ## What's only tested
 
-- Reading a pasted table into rows, with its limits, and turning days into dates and back.
+- Reading a pasted table into rows, with its headings and limits, and turning days into dates and
+  back.
 - Where in the route a new stay goes, how far it pushes the others, and that it's refused only for
   lack of room.
 - The order of suggestions, or of days for +, that are equal in every way above. How many stays an

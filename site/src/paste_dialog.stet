@@ -4,7 +4,7 @@ import uploads
 import widgets/dialog
 import widgets/toasts
 import ./forecast { Forecast, bloom_season }
-import ./pasted { Table }
+import ./pasted { Unreadable }
 import ./planner
 import ./sample { sample_plan }
 import ./words
@@ -18,7 +18,7 @@ const example = """
   Cold, 4/8 to 4/14, 4/18, 5/1
   """
 
-type Reading = nothing | good(Table) | bad(problems: List<Text>)
+type Reading = nothing | good(Forecast) | bad(Unreadable)
 
 pub var is_open = false
 
@@ -30,8 +30,8 @@ live reading = read(@draft)
 
 fn read(text: Str) -> Reading {
   if text.is_blank() { return :nothing }
-  :good(pasted.read_table(text, planner.forecast.bloom_days) catch unreadable {
-    return :bad(unreadable.problems)
+  :good(pasted.read_forecast(text, planner.forecast.bloom_days) catch unreadable {
+    return :bad(unreadable)
   })
 }
 
@@ -59,7 +59,7 @@ action open_file(file: File) {
 }
 
 fn take_springs() {
-  :good(Table { forecast, .. }) = @reading else return
+  :good(forecast) = @reading else return
   planner.set_plan(planner.plan.with_forecast(forecast))
   (@is_open, @draft) = (false, "")
   toasts.show("The trip is now scored against {contents(forecast)}.", kind: :success)
@@ -139,27 +139,28 @@ view Verdict() {
     :nothing => <p class="muted">
       "Write dates as 3/28, 28 Mar, 2027-03-28 or 3月28日. Years are ignored."
     </p>
-    :good(found) => <Preview found={found}/>
-    :bad(problems) => <ul class="danger">
-      for i, problem in problems[..min(problems.size, problems_listed)] key i { <li>{problem}</li> }
-      if problems.size > problems_listed { <li>"And {problems.size - problems_listed} more."</li> }
-    </ul>
+    :good(forecast) => <Preview forecast={forecast}/>
+    :bad(unreadable) => <Refusal unreadable={unreadable}/>
   }
 }
 
-view Preview(found: Table) {
-  forecast = found.forecast
+view Refusal(unreadable: Unreadable) {
+  problems = unreadable.problems
+
+  <ul class="danger">
+    for i, problem in problems[..min(problems.size, problems_listed)] key i { <li>{problem}</li> }
+    if problems.size > problems_listed { <li>"And {problems.size - problems_listed} more."</li> }
+  </ul>
+  if unreadable.hint is some(hint) { <p>{hint}</p> }
+}
+
+view Preview(forecast: Forecast) {
   dropped = planner.plan.cities_missing_from(forecast)
 
   <p>
     <b class="success">"Found {contents(forecast)}"</b>
     ", in bloom {bloom_season(forecast.springs()).label()}: {words.listed(forecast.cities)}."
   </p>
-  if found.guessed_names is some(heading) {
-    <p class="warning">
-      "The column “{heading}” is taken as the springs' names, and not as a city."
-    </p>
-  }
   if not dropped.is_empty() {
     <p class="warning">
       "There are no dates for {words.listed(dropped)}, so she'll no longer stay there."

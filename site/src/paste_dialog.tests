@@ -100,19 +100,18 @@ const first_cells: List<Text> = [
   "3/28", "28/3", "3/28(土)", "March 28th", "未定", "-", "", "Warm", "2012",
 ]
 
-// No guess can always tell a city from the springs' names, so the page has to say what it did.
 test "whatever the first column holds, the verdict accounts for it" {
   set_time_limit(2m)
   tab = open_tab("/")
+  tab.click("Paste springs")
   for upper in first_cells {
     for lower in first_cells {
-      tab.paste(css("h1"), "Naha,Kyoto\n{upper},4/1\n{lower},4/4")
+      tab.type("Table of springs", "Naha,Kyoto\n{upper},4/1\n{lower},4/4")
       verdict = tab.texts(css(".verdict"))[0]
       is_city = verdict.contains(": Naha and Kyoto.")
-      is_names = verdict.contains("“Naha” is taken as the springs' names, and not as a city.")
       is_refused = tab.is_disabled("Use these springs") and verdict.contains(", Naha: ")
-      expect Int(is_city) + Int(is_names) + Int(is_refused) == 1
-      tab.press("escape")
+      expect is_city == (upper == "3/28" and lower == "3/28")
+      expect is_refused == not is_city and verdict.contains(hint) == is_refused
     }
   }
 }

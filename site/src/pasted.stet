@@ -2,35 +2,44 @@
 import csv
 import unicode
 import ./forecast { Bloom, BloomDays, Forecast, Row, max_cities, max_springs }
-import ./written_dates { DateProblem, looks_like_date, read_bloom, write_bloom }
+import ./written_dates { DateProblem, read_bloom, write_bloom }
 
-// Every problem that was found, each as a sentence for the person who pasted the table.
-pub data Unreadable { problems: List<Text> }
-
-// `guessed_names` is the heading of the first column, if it was only a guess that it isn't a city.
-pub data Table { forecast: Forecast, guessed_names: Text? }
+// Every problem that was found, each as a sentence for the person who pasted the table. There's a
+// hint if the top left cell may be to blame.
+pub data Unreadable { problems: List<Text>, hint: Text? = none }
 
 type Grid = List<List<Text>>
 
-pub fn read_forecast(text: Str, bloom_days: BloomDays) -> Forecast {
-  read_table(text, bloom_days).forecast
+type FirstColumn = spring_names | city_names | one_city
+
+// What a column holds can't tell names from a city: 1.1 may be a name, and TBD may stand for a
+// date.
+fn first_column_under(top_left: Str) -> FirstColumn {
+  match top_left.lower_ascii() {
+    "" | "spring" | "year" | "member" | "run" | "scenario" | "年" | "年度" => :spring_names
+    "city" | "station" | "都市" | "地点" | "地点名" => :city_names
+    else => :one_city
+  }
 }
 
 // A table is taken whole or not at all. Leaving out a spring that has a gap would skew the chances.
-pub fn read_table(text: Str, bloom_days: BloomDays) -> Table {
-  var grid = read_grid(text)
+pub fn read_forecast(text: Str, bloom_days: BloomDays) -> Forecast {
+  grid = read_grid(text)
   if grid.size < 2 {
     fail problem("Put the cities in the first row, and a spring in each row below.")
   }
 
-  var guessed_names: Text? = none
-  match grid[0][0].lower_ascii() {
-    "" | "spring" => {}
-    "city" | "都市" | "地点" => grid = flipped(grid)
-    _ if seems_to_have_names(grid) => guessed_names = grid[0][0]
-    else => for edit row in grid { row.insert(0, "") }
+  match first_column_under(grid[0][0]) {
+    :spring_names => read_springs(grid, bloom_days)
+    :city_names => read_springs(flipped(grid), bloom_days)
+    :one_city => read_springs(grid.map(row => [""] + row), bloom_days) catch unreadable {
+      fail Unreadable { ..unreadable, hint: first_city_hint(grid) }
+    }
   }
+}
 
+// The grid has the cities along its top, and the springs' names down its side.
+fn read_springs(grid: Grid, bloom_days: BloomDays) -> Forecast {
   cities = grid[0][1..].map(name => name)
   check_cities(cities)
   if not (1 <= grid.size - 1 <= max_springs) {
@@ -44,7 +53,7 @@ pub fn read_table(text: Str, bloom_days: BloomDays) -> Table {
   }
 
   if not problems.is_empty() { fail Unreadable { problems } }
-  Table { forecast: Forecast { cities, rows, bloom_days }, guessed_names }
+  Forecast { cities, rows, bloom_days }
 }
 
 pub fn write_forecast(forecast: Forecast) -> Text {
@@ -89,11 +98,9 @@ fn flipped(grid: Grid) -> Grid {
   List.filled_by(width, column => grid.map(row => Text(row.get(column) else "")))
 }
 
-// The first column names the springs, unless it's blank or has something like a date in it. A city
-// that has only words, such as TBD, can't be told from names.
-fn seems_to_have_names(grid: Grid) -> Bool {
-  cells = grid[1..].map(row => row[0])
-  has_text(cells) and not cells.any(cell => looks_like_date(cell))
+fn first_city_hint(grid: Grid) -> Text? {
+  if grid[1..].all(row => is_bloom(row[0])) { return none }
+  "“{grid[0][0]}” is read as a city. Put Spring at the top left if that column holds the springs' names, or City if the cities are in rows."
 }
 
 fn is_bloom(cell: Str) -> Bool {

@@ -24,6 +24,7 @@ test "a table is read however it's separated, padded or turned" {
     "Spring,Kyoto,Sendai\nwarm,3/28,4/10-4/12\n2012,4/4,4/15",
     "\u{feff}Year; Kyoto; Sendai\r\n\r\nwarm; 3/28; 4/10-4/12\r\n2012; 4/4; 4/15\r\n",
     "\t\t\t\n\tKyoto\tSendai\t\nwarm\t3/28\t4/10-4/12\t\n2012\t4/4\t4/15\t\n",
+    ",Spring,Kyoto,Sendai\n,warm,3/28,4/10-4/12\n,2012,4/4,4/15",
     "City,warm,2012\nKyoto,3/28,4/4\nSendai,4/10-4/12,4/15",
   )
   expect read_forecast(text, 5) == two_springs("warm", "2012")
@@ -53,8 +54,11 @@ expect problems("Kyoto,Sendai\n3/82,4/10\n4/4,4/15")
 
 expect problems("") == ["Put the cities in the first row, and a spring in each row below."]
 
-expect problems("Kyoto Sendai\n3/28 x")
+expect problems("Spring\n3/28 x")
   == ["No cities were found. Separate the columns with commas or tabs."]
+
+expect problems("Kyoto Sendai\n3/28 x")
+  == ["Spring 1, Kyoto Sendai: “3/28 x” isn't a date such as 3/28 or 28 Mar."]
 
 expect problems("A,3/28\nB,3/29") == ["The first row has to name the cities, but “3/28” is a date."]
 expect problems("Spring,Kyoto,KYOTO\nA,3/28,3/29") == ["KYOTO is listed twice."]
@@ -172,6 +176,25 @@ test "under any other heading, the first column is a city, and needs a date in e
     }
   }
 }
+
+fn has_hint(text: Str) -> Bool {
+  _ = read_forecast(text, 5) catch unreadable { return unreadable.hint is not none }
+  false
+}
+
+test "there's a hint just when a first city lacks a date, whatever else is wrong" (
+  drawn: FirstCells,
+) {
+  column = first_column(drawn)
+  for more in ["", "\n3/28,TBD", "\n3/28,4/1,4/2", "\n3/28,4/1".repeat(500)] {
+    expect has_hint(table_with("Naha", column) + more) == column.any(cell => not_dates.has(cell))
+    expect not has_hint(table_with("Year", column) + more)
+    expect not has_hint(table_with("City", column) + more)
+  }
+}
+
+// The cities are in rows, and the springs' names along the top look like dates.
+expect has_hint("Place,1.1,1.2\nKyoto,3/26,3/30")
 
 type Layout = cities_across | cities_down | without_names
 type Separator = comma | semicolon | tab

@@ -36,11 +36,6 @@ pub fn read_bloom(cell: Str) -> Bloom {
   fail DateProblem.not_a_date
 }
 
-// Whether a cell seems to have a month and a day in it, even if they can't be read.
-pub fn looks_like_date(cell: Str) -> Bool {
-  split_pieces(cell) is some(pieces) and pieces.count(piece => piece is :number(_) | :month(_)) >= 2
-}
-
 pub fn write_bloom(bloom: Bloom) -> Text {
   if bloom.last is some(last) { return "{season.label(bloom.first)} to {season.label(last)}" }
   season.label(bloom.first)
