@@ -170,3 +170,43 @@ test "the hint shows however many problems there are, but only for the first col
   expect tab.texts(css(".verdict"))
     == ["Spring 1, Sendai: “TBD” isn't a date such as 3/28 or 28 Mar."]
 }
+
+const question = "[role=alertdialog]"
+
+test "starting over asks first, and can be declined or undone" {
+  tab = open_tab("/")
+  use_springs(tab, "Spring,Kyoto,Sendai\nA,4/4,4/5\nB,3/20,4/1")
+  ours = blocks(tab)
+  tab.click("Paste springs")
+  tab.click("Start over with the sample")
+  expect tab.has_text(css(question), "Your springs and your trip will both be replaced.")
+  tab.click("Keep mine")
+  expect tab.is_visible("Table of springs")
+  tab.click("Start over with the sample")
+  tab.press("escape")
+  expect tab.count(css(question)) == 0 and tab.is_focused("Start over with the sample")
+  tab.reload()
+  expect blocks(tab) == ours and tab.has_text(css(".headline"), "of 2 springs")
+
+  tab.click("Paste springs")
+  tab.click("Start over with the sample")
+  tab.click("Start over")
+  expect tab.count(css("dialog")) == 0 and tab.has_text(css(".headline"), "in 19 of 40 springs")
+  tab.click("Undo")
+  expect blocks(tab) == ours and tab.has_text(css(".headline"), "of 2 springs")
+}
+
+test "editing the current springs asks before it replaces what's been typed" {
+  tab = open_tab("/")
+  tab.click("Paste springs")
+  tab.type("Table of springs", "Spring,Nara")
+  tab.click("Edit the current springs")
+  expect tab.value("Table of springs") == "Spring,Nara"
+  tab.click("Keep mine")
+  expect tab.value("Table of springs") == "Spring,Nara"
+  tab.click("Edit the current springs")
+  tab.click("Replace")
+  expect tab.value("Table of springs") == pasted.write_forecast(sample_plan.forecast)
+  tab.click("Edit the current springs")
+  expect tab.count(css(question)) == 0
+}
