@@ -1,3 +1,4 @@
+import widgets/dialog
 import widgets/toasts
 import widgets/tooltips
 import ./calendar { Calendar }
@@ -11,6 +12,9 @@ import ./springs_table { SpringsTable }
 import ./suggestions { ExtraDayCard, ShiftCard }
 import ./summary { Summary }
 import ./toolbar { Toolbar }
+
+// Undo doesn't outlast a reload, so nothing on the page starts over without a yes.
+claim before paste_dialog.start_over() { dialog.confirm returned true }
 
 view Page() {
   <main on.keydown={commands.press(event)} on.paste={paste_dialog.catch_paste(event)}>

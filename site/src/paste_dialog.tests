@@ -1,4 +1,4 @@
-import test_tabs { css, open_tab, role }
+import test_tabs { BrowserTab, css, open_tab, role }
 import ./page_helpers { blocks, use_springs }
 
 with test_tabs
@@ -209,4 +209,66 @@ test "editing the current springs asks before it replaces what's been typed" {
   expect tab.value("Table of springs") == pasted.write_forecast(sample_plan.forecast)
   tab.click("Edit the current springs")
   expect tab.count(css(question)) == 0
+}
+
+type Source = current_springs | opened_file | dropped_file | paste_on_page
+type Answer = agree | decline | escape
+
+const offered = "Spring,Kyoto\nWarm,30 Mar\n"
+
+fn offer(tab: BrowserTab, source: Source) {
+  match source {
+    :current_springs => tab.click("Edit the current springs")
+    :opened_file => tab.type(css("input[type=file]"), "offered.csv")
+    :dropped_file => tab.drop_files(css(".drop-zone"), ["offered.csv"])
+    :paste_on_page => {
+      tab.click("Cancel")
+      tab.paste(css("h1"), offered)
+    }
+  }
+}
+
+test "whatever fills the box asks just when text would be lost, and does as it's told" {
+  set_time_limit(2m)
+  source = each(Source.current_springs, :opened_file, :dropped_file, :paste_on_page)
+  tab = open_tab("/")
+  use_springs(tab, offered)
+  tab.add_file("offered.csv", "text/csv", offered.bytes)
+  tab.click("Paste springs")
+  for typed in ["", " \n\u{3000}", offered] {
+    tab.type("Table of springs", typed)
+    offer(tab, source)
+    expect tab.count(css(question)) == 0 and tab.value("Table of springs") == offered
+  }
+
+  for typed in ["x", three_springs, offered + "Cold"] {
+    for answer in Answer.all {
+      tab.type("Table of springs", typed)
+      offer(tab, source)
+      expect tab.count(css(question)) == 1
+      match answer {
+        :agree => tab.click("Replace")
+        :decline => tab.click("Keep mine")
+        :escape => tab.press("escape")
+      }
+
+      expect tab.count(css(question)) == 0
+      expect tab.value("Table of springs") == if answer == :agree { offered } else { typed }
+    }
+  }
+}
+
+// The buttons are found on the page, so that one that's added later is tried too.
+test "without a yes, no button in the dialog loses the plan or what's been typed" {
+  tab = open_tab("/")
+  use_springs(tab, three_springs)
+  saved = tab.stored(:local, "plan")
+  tab.click("Paste springs")
+  tab.type("Table of springs", "Spring,Nara")
+  for label in tab.texts(css(".paste button:enabled")) {
+    tab.click(label)
+    if tab.count(css(question)) > 0 { tab.press("escape") }
+    if tab.count(css(".paste")) == 0 { tab.click("Paste springs") }
+    expect tab.stored(:local, "plan") == saved and tab.value("Table of springs") == "Spring,Nara"
+  }
 }
