@@ -10,12 +10,6 @@ tried only in Chromium.
     stet prove --thorough               # proves its claims
     stet test --thorough --scripts      # runs its tests
 
-## Open questions for the owner
-
-- **Should replacing work ask first?** "Start over with the sample" can be undone only until a reload
-  or a change in another tab. Opening a file, or "Edit the current springs", replaces what's in the
-  paste box for good.
-
 ## Using it
 
 It opens on 40 made-up springs, which aren't a forecast. The plan is saved in the browser.
@@ -70,6 +64,11 @@ It opens on 40 made-up springs, which aren't a forecast. The plan is saved in th
   dash, 〜 or "to" between them, and each needs its month.
 - A table is taken whole or not at all, and may have up to 500 springs and 60 cities. Stays in cities
   that a new table lacks are dropped, after a warning.
+- "Start over with the sample" asks first, since it replaces both the springs and the trip. It can be
+  undone until a reload, or a change in another tab.
+- "Edit the current springs", opening or dropping a file, and pasting a table onto the page all ask
+  before they replace what's in the paste box, unless that's blank or the same. Declining any of these
+  questions, or Escape, changes nothing and leaves the paste dialog open.
 - A trip of more than 20 stays may be slow. With 500 springs, each change takes about a second at
   20 stays, and 7 seconds at 60, as timed in a page test.
 
@@ -105,6 +104,8 @@ arrow keys, the day buttons and a click on a suggestion.
 - **No stay is lost by accident.** Adding a stay loses, reorders and shortens nothing, and removing
   one takes just it and one journey. With a new table, each stay keeps its dates and its city, and
   it's dropped only if the table lacks that city, which is then among those to warn of.
+- **Starting over needs a yes.** It happens only after a question has been agreed to. What that
+  question says, and the questions about the paste box, are only tested.
 - The days that + asks for catch as many springs as any others of that length.
 - A chance is within one point of the true share, and is 0% or 100% only if that's exact. For
   the figure that multiplies the cities' chances, that's only tested.

@@ -48,6 +48,7 @@ view Page() {
     </div>
     if paste_dialog.is_open { <PasteDialog/> }
     if help.is_open { <HelpDialog/> }
+    <dialog.ConfirmDialog/>
     <toasts.ToastList/>
     <tooltips.Tooltips/>
   </main>

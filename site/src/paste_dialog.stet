@@ -41,17 +41,35 @@ pub fn open() { (@is_open, @file_problem) = (true, none) }
 pub fn catch_paste(event: TextEvent) {
   if @is_open or event.text.lines().size < 2 { return }
   event.prevent_default()
-  @draft = event.text
   open()
+  offer_draft(event.text)
 }
 
 fn set_draft(text: Str) { (@draft, @file_problem) = (text, none) }
+
+// Nothing can bring back what was in the box, so all but typing in it comes this way.
+action offer_draft(text: Text) {
+  restart if running
+
+  // The box shows either kind of line break in the same way.
+  is_same = text.replace("\r\n", "\n") == @draft.replace("\r\n", "\n")
+  if @draft.is_blank() or is_same { return set_draft(text) }
+
+  is_agreed = await dialog.confirm(
+    "Replace what's in the box?",
+    detail: "The text that's there now will be lost.",
+    accept: "Replace",
+    decline: "Keep mine",
+    is_destructive: true,
+  )
+  if is_agreed { set_draft(text) }
+}
 
 action open_file(file: File) {
   restart if running
 
   if await Files.read_text(file) is some(text) {
-    set_draft(text)
+    offer_draft(text)
   } else {
     @file_problem =
       "That file isn't UTF-8 text. Save it as “CSV UTF-8”, or copy its cells and paste them here."
@@ -63,6 +81,19 @@ fn take_springs() {
   planner.set_plan(planner.plan.with_forecast(forecast))
   (@is_open, @draft) = (false, "")
   toasts.show("The trip is now scored against {contents(forecast)}.", kind: :success)
+}
+
+action ask_to_start_over() {
+  skip if running
+
+  is_agreed = await dialog.confirm(
+    "Start over with the sample?",
+    detail: "Your springs and your trip will both be replaced. Undo brings them back, until the page is reloaded.",
+    accept: "Start over",
+    decline: "Keep mine",
+    is_destructive: true,
+  )
+  if is_agreed { start_over() }
 }
 
 fn start_over() {
@@ -121,12 +152,12 @@ view Sources() {
     <button
       type="button"
       class="small"
-      on.click={set_draft(pasted.write_forecast(planner.forecast))}
+      on.click={offer_draft(pasted.write_forecast(planner.forecast))}
     >
       <Icon name={icons.pencil}/>"Edit the current springs"
     </button>
     if planner.plan != sample_plan {
-      <button type="button" class="small ghost end" on.click={start_over()}>
+      <button type="button" class="small ghost end" on.click={ask_to_start_over()}>
         "Start over with the sample"
       </button>
     }

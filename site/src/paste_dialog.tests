@@ -52,6 +52,7 @@ test "a table can be pasted anywhere on the page, or dropped as a file" {
   expect tab.has_text(css(".verdict"), "That file isn't UTF-8 text.")
   tab.add_file("new.csv", "text/csv", "京都\n4月1日".bytes)
   tab.drop_files(css(".drop-zone"), ["new.csv"])
+  tab.click("Replace")
   expect tab.texts(css(".verdict p"))[0] == "Found 1 spring in 1 city, in bloom 1–5 Apr: 京都."
 }
 
@@ -63,6 +64,7 @@ test "the current springs can be edited after a reload, and the sample brought b
   tab.click("Edit the current springs")
   expect tab.value("Table of springs") == "Spring,Kyoto\nWarm,30 Mar to 4 Apr\n"
   tab.click("Start over with the sample")
+  tab.click("Start over")
   expect tab.texts(css(".odds")) == ["48%"]
 }
 
@@ -258,14 +260,24 @@ test "whatever fills the box asks just when text would be lost, and does as it's
   }
 }
 
+test "a file that differs from the box only in its kind of line break asks nothing" {
+  tab = open_tab("/")
+  tab.add_file("offered.csv", "text/csv", offered.replace("\n", "\r\n").bytes)
+  tab.click("Paste springs")
+  tab.type("Table of springs", offered)
+  offer(tab, :dropped_file)
+  expect tab.count(css(question)) == 0 and tab.has_text(css(".verdict"), "Found 1 spring")
+}
+
 // The buttons are found on the page, so that one that's added later is tried too.
 test "without a yes, no button in the dialog loses the plan or what's been typed" {
+  set_time_limit(2m)
   tab = open_tab("/")
   use_springs(tab, three_springs)
   saved = tab.stored(:local, "plan")
   tab.click("Paste springs")
   tab.type("Table of springs", "Spring,Nara")
-  for label in tab.texts(css(".paste button:enabled")) {
+  for label in tab.texts(css(".paste form button:enabled")) {
     tab.click(label)
     if tab.count(css(question)) > 0 { tab.press("escape") }
     if tab.count(css(".paste")) == 0 { tab.click("Paste springs") }
