@@ -101,6 +101,8 @@ arrow keys, the day buttons and a click on a suggestion.
 - **A suggested extra day never lowers the trip's score.** It adds one day to one stay, on the date
   that it names, and shortens nothing. If it pushes another stay, it says so, but that stay and its
   city may score less.
+- **An extra day names just the stays that would catch fewer springs,** each once and in the trip's
+  order, with its score now and its score after the drag. Putting that into words is only tested.
 - **No stay is lost by accident.** Adding a stay loses, reorders and shortens nothing, and removing
   one takes just it and one journey. With a new table, each stay keeps its dates and its city, and
   it's dropped only if the table lacks that city, which is then among those to warn of.

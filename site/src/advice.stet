@@ -185,6 +185,36 @@ pub fn stays_pushed(trip: Trip, extra: Suggestion) -> Int {
   pushed
 }
 
+// The stay at this position catches `before` springs, and would catch only `after`.
+pub data Loss { at: Size, city: City, before: Int, after: Int }
+
+// The stays that would catch fewer springs if an extra day were taken, in the trip's order.
+pub fn losses(trip: Trip, springs: [Spring], extra: Suggestion) -> List<Loss> {
+  spec taken = changes.drag(trip, extra.grip, extra.days).blocks
+  claim every at, block in trip.blocks {
+    result.any(loss => loss.at == at)
+      == (stay_score(taken[at], springs) < stay_score(block, springs))
+  }
+
+  claim every loss in result {
+    trip.blocks.get(loss.at)?.activity == :stay(loss.city)
+      and loss.before == stay_score(trip.blocks[loss.at], springs)
+      and loss.after == stay_score(taken[loss.at], springs)
+  }
+
+  claim every i in 1..result.size { result[i - 1].at < result[i].at }
+
+  longer = changes.drag(trip, extra.grip, extra.days)
+  var found = List<Loss>()
+  for at, block in trip.blocks {
+    city = block.city() else continue
+    (before, after) = (stay_score(block, springs), stay_score(longer.blocks[at], springs))
+    if after < before { found.push(Loss { at, city, before, after }) }
+  }
+
+  found
+}
+
 // The earliest stay of this length that catches the most springs in a city.
 pub fn best_days(springs: [Spring], city: City, length: Int) -> Span {
   require 1 <= length <= season.last_day

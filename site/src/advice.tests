@@ -110,3 +110,14 @@ test "an extra day names its date, and counts the stays that it pushes but not t
   expect extras.map(extra => added_day(trip, extra)) == [12, 17, 15, 18]
   expect extras.map(extra => stays_pushed(trip, extra)) == [2, 0, 2, 0]
 }
+
+test "an extra day's losses are each stay's own, and leave out those that gain or keep their score" {
+  trip = trip_of([
+    stay(0, 10, 10), travel(11, 11), stay(1, 12, 12), travel(13, 13), stay(2, 14, 14),
+    travel(15, 15), stay(1, 16, 16), travel(17, 17), stay(0, 18, 18),
+  ])
+  springs = [[11, 10, 15], [11, 10, 30], [30, 12, 30], [30, 14, 30]].map(it => spring_from(it))
+  extra = Suggestion { grip: :end(0), days: 1, score: Score { complete: 0, sightings: 0 } }
+  expect losses(trip, springs, extra)
+    == [Loss { at: 2, city: 1, before: 3, after: 1 }, Loss { at: 6, city: 1, before: 1, after: 0 }]
+}

@@ -1,6 +1,6 @@
 // The brief's three rules, and what its advice has to do, each stated for every trip and every set
 // of springs. Nothing here runs.
-import ./advice { best_shift, extra_days, is_extra_day }
+import ./advice { best_shift, extra_days, is_extra_day, losses }
 import ./changes { Grip }
 import ./forecast { Forecast, Row, Spring }
 import ./season { Day }
@@ -210,5 +210,21 @@ pub proof fn an_extra_day_does_no_harm(trip: Trip, springs: [Spring], rank: Size
   claim after.blocks.size == trip.blocks.size and every i, block in trip.blocks {
     after.blocks[i].activity == block.activity
       and moves.length(after.blocks[i]) == moves.length(block) + Int(extra.grip.position() == i)
+  }
+}
+
+// It has no hidden cost: a stay that it doesn't name catches as many springs as before. And it never
+// names the stay that gets the day, or one that's left where it was.
+pub proof fn an_extra_day_hides_no_cost(trip: Trip, springs: [Spring], rank: Size) {
+  require rank < extra_days(trip, springs).size
+
+  spec extra = extra_days(trip, springs)[rank]
+  spec after = changes.drag(trip, extra.grip, extra.days)
+  claim every at, block in trip.blocks {
+    if losses(trip, springs, extra).any(loss => loss.at == at) {
+      extra.grip.position() != at and after.blocks[at] != block
+    } else {
+      stay_score(after.blocks[at], springs) >= stay_score(block, springs)
+    }
   }
 }

@@ -19,6 +19,7 @@ li { margin: 0 }
   text-align: start;
 }
 .extra small { display: block; font-size: 0.74rem }
+.cost { color: var(--foreground); font-weight: 600 }
 li:first-child .extra, .extra.best { background: color-mix(in srgb, var(--pollen) 18%, transparent) }
 .extra:hover, li:first-child .extra:hover { background: color-mix(in srgb, var(--pollen) 34%, transparent) }
 .gain { color: var(--primary-text); font-weight: 600; white-space: nowrap }

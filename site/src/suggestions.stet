@@ -47,6 +47,7 @@ view ExtraDay(extra: Suggestion) {
           ", and moves {pushed.with_noun("other stay", "other stays")}"
         }
       </small>
+      for i, cost in costs(extra) key i { <small class="cost">{cost}</small> }
     </span>
     <span class="gain">{gain(extra)}</span>
   </button>
@@ -61,7 +62,7 @@ pub view ExtraDayMark(lanes: [City]) {
   <button
     class="plain mark placed"
     aria-label="Add the best extra day"
-    data-tip="The best extra day: {gain(best)}"
+    data-tip={(["The best extra day: {gain(best)}"] + costs(best)).join(". ")}
     style.--first={advice.added_day(planner.trip, best)}
     style.--lane={chart.lane_of(planner.trip, at, lanes)}
     on.click={planner.move(best.grip, best.days)}
@@ -117,6 +118,13 @@ fn gain(suggestion: Suggestion) -> Text {
   springs = suggestion.score.complete - @now.complete
   if springs > 0 { return "+{springs.with_noun("spring", "springs")}" }
   "+{(suggestion.score.sightings - @now.sightings).with_noun("sighting", "sightings")}"
+}
+
+fn costs(extra: Suggestion) -> List<Text> {
+  advice.losses(planner.trip, planner.springs, extra).map(loss => {
+    left = words.out_of(loss.after, planner.springs.size)
+    "{planner.city_name(loss.city)} falls from {loss.before} to {left}"
+  })
 }
 
 fn why_not(otherwise: Str) -> Text {

@@ -8,7 +8,7 @@ test "the best extra days are listed, and taking one gains what it said" {
   expect tab.texts(css("#extra-day li")) == [
     "Hirosaki, arrive a day earlier Adds 27 Apr +5 springs",
     "Kyoto, leave a day later Adds 9 Apr +1 spring",
-    "Fukuoka, leave a day later Adds 3 Apr, and moves 1 other stay +1 spring",
+    "Fukuoka, leave a day later Adds 3 Apr, and moves 1 other stay Kyoto falls from 32 to 29 of 40 springs +1 spring",
   ]
   tab.click(css("#extra-day li:first-child button"))
   expect tab.has_text(css(".headline"), "in 24 of 40 springs")
@@ -19,6 +19,7 @@ test "the best extra day is marked on the calendar, next to its stay" {
   tab = open_tab("/")
   (mark, stay) = (tab.bounding_box("Add the best extra day"), tab.bounding_box(css("#block-6")))
   expect (mark.x + mark.width - stay.x).abs() < 1.0 and (mark.y - stay.y).abs() < 1.0
+  expect tab.attribute("Add the best extra day", "data-tip") == "The best extra day: +5 springs"
   tab.click("Add the best extra day")
   expect tab.texts(css(".odds")) == ["60%"]
 }

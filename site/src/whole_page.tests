@@ -1,6 +1,6 @@
 // The whole page, opened on generated plans and compared with the model.
 import json
-import test_tabs { BoundingBox, BrowserTab, css, open_blank_tab }
+import test_tabs { BoundingBox, BrowserTab, css, open_blank_tab, wait }
 import ./forecast { Forecast }
 import ./helpers { Scene, stay, travel, trip_of }
 import ./model
@@ -62,6 +62,22 @@ fn gain(before: [Block], after: [Block], forecast: Forecast) -> Text {
   "+{(now.sightings - was.sightings).with_noun("sighting", "sightings")}"
 }
 
+// What an extra day has to say of the stays, if taking it turns one trip into the other.
+fn costs(before: [Block], after: [Block], forecast: Forecast) -> List<Text> {
+  total = forecast.rows.size.with_noun("spring", "springs")
+  var phrases = List<Text>()
+  for at, block in before {
+    :stay(city) = block.activity else continue
+    was = model.springs_seen([block], forecast, city)
+    now = model.springs_seen([after[at]], forecast, city)
+    if now < was {
+      phrases.push("{forecast.cities[city]} falls from {was} to {now} of {total}")
+    }
+  }
+
+  phrases
+}
+
 fn saved_blocks(tab: BrowserTab) -> List<Block> {
   saved = json.try_decode<Plan>(tab.stored(:local, "plan") else "") else panic("it was saved")
   saved.trip.blocks
@@ -115,8 +131,10 @@ fn take_step(tab: BrowserTab, step: Step, trip: [Block], forecast: Forecast) -> 
     :take_advice(is_shift) => {
       button = if is_shift { "#shift .extra" } else { "#extra-day li:first-child button" }
       promised = tab.texts(css("{button} .gain")).first() else return trip
+      named = tab.texts(css("{button} .cost"))
       tab.click(css(button))
       after = saved_blocks(tab)
+      if not is_shift { expect costs(trip, after, forecast) == named }
       expect gain(trip, after, forecast) == promised
       after
     }
@@ -184,4 +202,37 @@ test "a travel day between two stays in one city can be dragged, though it's the
   expect tab.is_visible("Add the best extra day")
   drag_by(tab, "Travel to Kyoto, 3 Apr", 2.0)
   expect saved_blocks(tab) == [stay(0, 90, 93), travel(94, 94), stay(0, 95, 96)]
+}
+
+test "an extra day names the stay that it costs, with the score that it then shows" {
+  forecast = read_forecast("Spring,Kyoto,Sendai\nA,4/4,4/5\nB,3/20,4/1", 5)
+  trip = trip_of([stay(0, 90, 92), travel(93, 93), stay(1, 94, 96)])
+  tab = open_with(Plan { forecast, trip })
+  expect tab.texts(css("#extra-day li")) == [
+    "Kyoto, leave a day later Adds 4 Apr, and moves 1 other stay Sendai falls from 2 to 1 of 2 springs +1 spring",
+  ]
+  tab.hover("Add the best extra day")
+  wait(1s)
+  expect tab.is_visible("The best extra day: +1 spring. Sendai falls from 2 to 1 of 2 springs")
+  tab.click(css("#extra-day button"))
+  expect blocks(tab)[2] == "Sendai, 6–8 Apr, catches 1 of 2 springs"
+}
+
+test "an extra day names its costs in the trip's order, and not the table's" {
+  forecast =
+    read_forecast("Akita,Sendai,Nara,Kyoto\n4/7,4/5,4/3,4/2\n4/3,4/1,4/3,3/1\n4/3,4/9,4/3,3/1", 5)
+  trip = trip_of([
+    stay(3, 90, 90), travel(91, 91), stay(2, 92, 92), travel(93, 93), stay(1, 94, 94),
+    travel(95, 95), stay(0, 96, 96),
+  ])
+  tab = open_with(Plan { forecast, trip })
+  falls: List<Text> = [
+    "Sendai falls from 2 to 1 of 3 springs",
+    "Akita falls from 3 to 1 of 3 springs",
+  ]
+  expect tab.texts(css("#extra-day li:first-child .cost")) == falls
+  expect tab.attribute("Add the best extra day", "data-tip")
+    == "The best extra day: +1 spring. {falls[0]}. {falls[1]}"
+  tab.click("Add the best extra day")
+  expect tab.texts(css(".stay b")) == ["1", "3", "1", "1"]
 }
