@@ -1,4 +1,6 @@
 .advice { display: flex; flex-direction: column; gap: 0.35rem; padding-bottom: 0.6rem; outline: 0; transition: opacity 0.2s }
+/* Above the calendar, it keeps room for three costs, so that the calendar doesn't jump for them. */
+@media (width > 40rem) { .advice { min-height: 14.25rem } }
 .stale { opacity: 0.45 }
 .nothing { margin: auto 0; padding-block: 0.35rem; color: var(--muted-foreground); font-size: 0.85rem }
 

@@ -50,3 +50,11 @@ test "when no spring can be completed, the advice is for seeing more" {
   expect tab.texts(css("#extra-day li")) == ["Kyoto, leave a day later Adds 9 Apr +1 sighting"]
   expect tab.texts(css("#shift .extra")) == ["Go 1 day later +1 sighting"]
 }
+
+test "the calendar stays under the pointer when a suggestion's cost comes or goes" {
+  tab = open_tab("/")
+  height = tab.bounding_box(css(".cards")).height
+  expect tab.count(css(".cost")) == 1
+  tab.press_in(css("#block-2"), "shift+right")
+  expect tab.count(css(".cost")) == 0 and tab.bounding_box(css(".cards")).height == height
+}
