@@ -68,3 +68,14 @@ test "in every city, the keyboard shows and adds just what the pointer does, at 
     tab.click("Undo")
   }
 }
+
+test "a stay that's added clear of the trip moves none of it" {
+  tab = open_tab("/")
+  before = blocks(tab)
+  tab.focus("Pick days in Kyoto")
+  for _ in 0..15 { tab.press("left") }
+  tab.press("enter")
+  expect blocks(tab)
+    == ["Kyoto, 18–20 Mar, catches 0 of 40 springs", "Travel to Fukuoka, 21 Mar"] + before
+  expect blocks(tab)[10] == "Hakodate, 4–8 May, catches 33 of 40 springs"
+}
