@@ -106,6 +106,9 @@ arrow keys, the day buttons and a click on a suggestion.
 - **No stay is lost by accident.** Adding a stay loses, reorders and shortens nothing, and removing
   one takes just it and one journey. With a new table, each stay keeps its dates and its city, and
   it's dropped only if the table lacks that city, which is then among those to warn of.
+- **Adding a stay moves nothing further than it has to.** It goes after just the stays whose middles
+  are before its own, with one travel day that touches it. No other dates for that route, with the new
+  stay on its days and the same lengths, would move any old stay or journey less.
 - **Starting over needs a yes.** It happens only after a question has been agreed to. What that
   question says, and the questions about the paste box, are only tested.
 - The days that + asks for catch as many springs as any others of that length.
@@ -121,13 +124,12 @@ that it lacks, and a possible trip. A saved one that doesn't is reported, and th
 
 - Reading a pasted table into rows, with its headings and limits, and turning days into dates and
   back.
-- Where in the route a new stay goes, how far it pushes the others, and that it's refused only for
-  lack of room.
+- That a new stay is refused only for lack of room.
 - The order of suggestions, or of days for +, that are equal in every way above. How many stays an
   extra day pushes, when it's any. How many days early or late a spring is.
-- All that the page draws and does: which drag each gesture asks for, its figures and charts, a
-  suggestion's gain, the selection, undo, saving and two open tabs. The sample's expected scores
-  were worked out apart from this program.
+- All that the page draws and does: which drag or new stay each gesture asks for, its figures and
+  charts, a suggestion's gain, the selection, undo, saving and two open tabs. The sample's expected
+  scores were worked out apart from this program.
 
 The scores, drags, advice and page are also compared with a plain version that goes a day at a time,
 in [model.tests](site/src/model.tests). Its trips lie at New Year, in April or against 30 June, and

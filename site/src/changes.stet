@@ -1,6 +1,6 @@
 // The ways to change a trip. Each proposes some blocks, and `Trip.of` decides whether they'll do.
 import ./moves {
-  can_move, has_room, is_alike, is_farthest, is_moved, is_placed, is_pushed_earlier,
+  can_move, has_room, is_added, is_alike, is_farthest, is_moved, is_placed, is_pushed_earlier,
   is_pushed_later,
 }
 import ./season { Span }
@@ -187,6 +187,9 @@ pub fn add_stay(trip: Trip, city: City, days: Span) -> (Trip, Size)? {
       longer.blocks.get(if i < at - 1 { i } else { i + 2 }) is some(now) and is_alike(block, now)
     }
   }
+
+  // And none of it goes further than it has to.
+  claim if result is some((longer, at)) { is_added(trip.blocks, longer.blocks, at) }
 
   if days.first < 0 or days.last > season.last_day { return none }
   proof moves.trips_are_short(trip.blocks)

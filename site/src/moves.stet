@@ -95,6 +95,33 @@ pub spec fn is_pushed_earlier(was: Block, now: Block, next: Block) -> Bool {
   is_alike(was, now) and now.days.last == min(was.days.last, next.days.first - 1)
 }
 
+// The stay at `at` is new, and so is one day of travel that touches it. It follows just the stays
+// whose middles are before its own. Each old block is pushed only as it would be by a drag.
+pub spec fn is_added(was: [Block], now: [Block], at: Size) -> Bool {
+  if was.is_empty() { return now.size == 1 and at == 0 }
+  if now.size != was.size + 2 or at >= now.size { return false }
+
+  stay = now[at].days
+  has_travel_day = if at == 0 {
+    now[1].days.first == stay.last + 1 and length(now[1]) == 1
+  } else {
+    now[at - 1].days.last == stay.first - 1 and length(now[at - 1]) == 1
+  }
+
+  is_in_turn = every i, block in was {
+    block.activity == :travel
+      or (i < at - 1) == (block.days.first + block.days.last < stay.first + stay.last)
+  }
+
+  has_travel_day and is_in_turn and every i, block in was {
+    if i < at - 1 {
+      is_pushed_earlier(block, now[i], now[i + 1])
+    } else {
+      is_pushed_later(block, now[i + 2], now[i + 1])
+    }
+  }
+}
+
 // A journey gets these days. A stay that it touched still touches it, one that it runs into gives
 // way, and nothing else changes.
 pub spec fn is_traded(was: [Block], now: [Block], at: Size, first: Int, last: Int) -> Bool {

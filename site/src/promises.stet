@@ -3,7 +3,7 @@
 import ./advice { best_shift, extra_days, is_extra_day, losses }
 import ./changes { Grip }
 import ./forecast { Forecast, Row, Spring }
-import ./season { Day }
+import ./season { Day, Span }
 import ./score { catches, city_score, completes, sees, stay_score, trip_score }
 import ./trip { Block, City, Trip }
 import ./moves
@@ -213,8 +213,8 @@ pub proof fn an_extra_day_does_no_harm(trip: Trip, springs: [Spring], rank: Size
   }
 }
 
-// It has no hidden cost: a stay that it doesn't name catches as many springs as before. And it never
-// names the stay that gets the day, or one that's left where it was.
+// It has no hidden cost: a stay that it doesn't name catches as many springs as before. And it
+// never names the stay that gets the day, or one that's left where it was.
 pub proof fn an_extra_day_hides_no_cost(trip: Trip, springs: [Spring], rank: Size) {
   require rank < extra_days(trip, springs).size
 
@@ -227,4 +227,59 @@ pub proof fn an_extra_day_hides_no_cost(trip: Trip, springs: [Spring], rank: Siz
       stay_score(after.blocks[at], springs) >= stay_score(block, springs)
     }
   }
+}
+
+// Take any other trip that has the new stay on its days, and the old blocks in the same order and
+// at their old lengths. Adding the stay moves no block further than that trip does. So a block that
+// could have been left where it was is left there.
+pub proof fn a_new_stay_moves_nothing_further_than_it_has_to(
+  trip: Trip,
+  city: City,
+  days: Span,
+  other: Trip,
+) {
+  claim if changes.add_stay(trip, city, days) is some((longer, at))
+      and is_redating(longer.blocks, other.blocks, at) {
+    every i, block in trip.blocks {
+      place = if i < at - 1 { i } else { i + 2 }
+      (longer.blocks[place].days.first - block.days.first).abs()
+        <= (other.blocks[place].days.first - block.days.first).abs()
+    }
+  }
+
+  if changes.add_stay(trip, city, days) is some((longer, at))
+      and is_redating(longer.blocks, other.blocks, at) {
+    prove every i in 0..trip.blocks.size {
+      is_no_further(trip.blocks, longer.blocks, other.blocks, at, i)
+    } by {
+      push_is_needed(trip, longer, other, at, i)
+    }
+  }
+}
+
+// They have the same stays and journeys, and the same dates for the one at `at`.
+spec fn is_redating(blocks: [Block], other: [Block], at: Size) -> Bool {
+  other.size == blocks.size
+    and other.get(at) == blocks.get(at)
+    and every i, block in blocks { moves.is_alike(block, other[i]) }
+}
+
+spec fn is_no_further(was: [Block], now: [Block], other: [Block], at: Size, i: Size) -> Bool {
+  require i < was.size and now.size == was.size + 2 and other.size == now.size
+
+  if i < at - 1 {
+    min(was[i].days.first, other[i].days.first) <= now[i].days.first <= was[i].days.first
+  } else {
+    was[i].days.first <= now[i + 2].days.first <= max(was[i].days.first, other[i + 2].days.first)
+  }
+}
+
+proof fn push_is_needed(trip: Trip, longer: Trip, other: Trip, at: Size, i: Size) {
+  require i < trip.blocks.size and moves.is_added(trip.blocks, longer.blocks, at)
+  require is_redating(longer.blocks, other.blocks, at)
+  claim is_no_further(trip.blocks, longer.blocks, other.blocks, at, i)
+  decreases if i < at - 1 { at - i } else { i }
+
+  if i < at - 2 { push_is_needed(trip, longer, other, at, i + 1) }
+  if i > 0 and i > at - 1 { push_is_needed(trip, longer, other, at, i - 1) }
 }
