@@ -1,8 +1,10 @@
 // The whole page, opened on generated plans and compared with the model.
 import json
 import test_tabs { BoundingBox, BrowserTab, css, open_blank_tab, wait }
+import ./advice
+import ./changes
 import ./forecast { Forecast }
-import ./helpers { Scene, stay, travel, trip_of }
+import ./helpers { Scene, SomeCity, stay, travel, trip_of }
 import ./model
 import ./page_helpers { blocks, drag_by }
 import ./pasted { read_forecast }
@@ -91,6 +93,7 @@ type Step =
   | first_day_button(u8, Way)
   | whole_trip(Way)
   | take_advice(is_shift: Bool)
+  | add_stay(SomeCity)
   | undo
 
 type Steps = List<Step> where it.size <= 6
@@ -137,6 +140,13 @@ fn take_step(tab: BrowserTab, step: Step, trip: [Block], forecast: Forecast) -> 
       if not is_shift { expect costs(trip, after, forecast) == named }
       expect gain(trip, after, forecast) == promised
       after
+    }
+    // What add_stay does is proved. This is to see that the page does that and no more.
+    :add_stay(city) => {
+      tab.press_in(css("#picker-{city}"), "enter")
+      days = advice.best_days(forecast.springs(), city, 3)
+      (longer, _) = changes.add_stay(trip_of(trip), city, days) else return trip
+      longer.blocks
     }
     :undo => {
       tab.press("ctrl+z")
@@ -235,4 +245,15 @@ test "an extra day names its costs in the trip's order, and not the table's" {
     == "The best extra day: +1 spring. {falls[0]}. {falls[1]}"
   tab.click("Add the best extra day")
   expect tab.texts(css(".stay b")) == ["1", "3", "1", "1"]
+}
+
+test "a stay with no room moves nothing, however often it's asked for" {
+  forecast = read_forecast("Kyoto,Sendai\n6/30,6/30", 1)
+  trip = trip_of([stay(0, 180, 180)])
+  tab = open_with(Plan { forecast, trip })
+  for _ in 0..2 {
+    expect take_step(tab, :add_stay(1), trip.blocks, forecast) == trip.blocks
+  }
+
+  expect saved_blocks(tab) == trip.blocks and tab.is_disabled("Undo")
 }
