@@ -109,8 +109,9 @@ arrow keys, the day buttons and a click on a suggestion.
 - **Adding a stay moves nothing further than it has to.** It goes after just the stays whose middles
   are before its own, with one travel day that touches it. No other dates for that route, with the new
   stay on its days and the same lengths, would move any old stay or journey less.
-- **Starting over needs a yes.** It happens only after a question has been agreed to. What that
-  question says, and the questions about the paste box, are only tested.
+- **The step that starts over with the sample** runs only after a yes to a question, wherever it's
+  called from. What the question says, that the button takes that step, and the questions about the
+  paste box are only tested.
 - The days that + asks for catch as many springs as any others of that length.
 - A chance is within one point of the true share, and is 0% or 100% only if that's exact. For
   the figure that multiplies the cities' chances, that's only tested.
