@@ -21,6 +21,10 @@ It opens on 40 made-up springs, which aren't a forecast. The plan is saved in th
   From the keyboard, Tab to a city's row, pick the days with the arrow keys and press Enter.
 - **Each blossom is a spring,** with a petal for each city. Pick one to lay it over the calendar.
 - **One extra day** and **Shift everything** say what would help most. Click one to take it.
+- **Book a stay** by selecting it and pressing "Booked", or B. It then keeps its city and its dates
+  until it's unmarked. Only Undo, Redo and starting over can change that.
+- **Best dates** takes a budget of up to 181 observing days, and proposes dates for the same stays in
+  the same order. Nothing changes until the proposal is taken, which is one step to undo.
 - **Paste springs** takes CSV, or cells from a spreadsheet:
 
       Spring, Kyoto, Sendai, Hirosaki
@@ -39,7 +43,29 @@ It opens on 40 made-up springs, which aren't a forecast. The plan is saved in th
 
   So a column of dates under any other heading is a city, even if they were meant as names, such as
   1.1 under `Model`. If such a column has a cell that isn't a date, the table is refused, with a hint
-  to put `Spring` or `City` at the top left.
+  to put `Spring` or `City` at the top left. A refused table with only one cell in its first row is
+  told to separate its columns with commas or tabs.
+
+## Booked stays
+
+- A booked stay can't be moved, stretched, trimmed or removed. Whatever would push or trim it stops
+  there, and the page names it. A journey that's dragged away from it leaves free days.
+- A new stay that would push it is refused, and so is a table that lacks its city. Both refusals name
+  it. Any other table keeps the bookings.
+- No extra day that would change it is suggested, and the whole trip can't be shifted.
+- Bookings are saved, and can be undone. A plan that was saved before there were any has none.
+
+## Best dates
+
+- Every stay gets at least a day, and booked stays keep theirs, which count toward the budget. A
+  budget that's too small is refused, with the least that would do.
+- Each journey keeps its length, and moves as little as the new stays allow.
+- Best means the most complete springs, then the most sightings, then the fewest observing days.
+- It says "Best possible" only if no dates within the budget do better, and "Best found" if the
+  search was cut short. It answers within ten seconds.
+- If the trip fits the budget and nothing found beats it, nothing is proposed. If it doesn't fit, the
+  proposal may score less than the trip.
+- Any change to the plan withdraws the proposal.
 
 ## What was decided where the brief is silent
 
@@ -61,7 +87,8 @@ It opens on 40 made-up springs, which aren't a forecast. The plan is saved in th
   stay or a bloom that crosses the end of February is a day out. Pasted years are ignored,
   29 February is read as the 28th, and 4/5 and 4-5 are 5 April.
 - A cell has to give the first day of full bloom, so 〜4/5 and 3月〜4月 are refused. Two dates need a
-  dash, 〜 or "to" between them, and each needs its month.
+  dash, 〜 or "to" between them. Each needs its month, except in a range within one month that's
+  written as 4–8 Apr, 4/4-8 or 4月4日〜8日. So 4/8-4 ends before it begins, and is refused.
 - A table is taken whole or not at all, and may have up to 500 springs and 60 cities. Stays in cities
   that a new table lacks are dropped, after a warning.
 - "Start over with the sample" asks first, since it replaces both the springs and the trip. It can be
