@@ -92,7 +92,7 @@ test "any jumble of cells is either read or explained" (rows: List<List<Cell>>) 
 expect read_forecast("City,3/1\nKyoto,3/28", 5).cities == ["Kyoto"]
 
 test "a first city is never taken for the springs' names because its dates are all bad" {
-  cell = each("28/3", "3/28-30", "12/28", "4/2-3/28", "31 Apr", "4/1/27", "")
+  cell = each("28/3", "3/30-28", "12/28", "4/2-3/28", "31 Apr", "4/1/27", "")
   found = problems("Kyoto,Sendai\n{cell},4/10\n{cell},4/15")
   expect found.size == 2 and found[0].starts_with("Spring 1, Kyoto: ")
 }

@@ -1,4 +1,5 @@
 // Reads a bloom as a forecaster might write it: 3/28, 28 Mar, 2027-03-28, 3月28日, or two of those.
+// Two in one month may share it, as in 4–8 Apr.
 import ./forecast { Bloom }
 import ./season { Day, Month }
 
@@ -27,13 +28,32 @@ pub fn read_bloom(cell: Str) -> Bloom {
     if not is_link { continue }
 
     if read_date(pieces[..cut]) is some(from) and read_date(pieces[cut + 1..]) is some(to) {
-      (first, last) = (in_season(from), in_season(to))
-      if last < first { fail DateProblem.backward }
-      return Bloom { first, last }
+      return bloom_between(from, to)
     }
   }
 
-  fail DateProblem.not_a_date
+  (month, first, last) = read_days_of_month(pieces) else fail DateProblem.not_a_date
+  bloom_between((month, first), (month, last))
+}
+
+fn bloom_between(from: (Int, Int), to: (Int, Int)) -> Bloom {
+  (first, last) = (in_season(from), in_season(to))
+  if last < first { fail DateProblem.backward }
+  Bloom { first, last }
+}
+
+// Returns the month and two dates in it. Other shapes, such as 27-Mar-28 and 4-8-12, may be one
+// date with a short year.
+fn read_days_of_month(pieces: [Piece]) -> (Int, Int, Int)? {
+  match without_year(pieces) {
+    [:number(from), :dash | :until, :number(to), :month(month)]
+      | [:number(from), :dash | :until, :number(to), :month(month), :slash]
+      | [:number(month), :slash, :number(from), :dash | :until, :number(to)] => (month, from, to)
+    [:number(month), :month_sign, :number(from), :day_sign, :dash | :until, :number(to), :day_sign]
+      | [:number(month), :month_sign, :number(from), :dash | :until, :number(to), :day_sign] =>
+        (month, from, to)
+    else => none
+  }
 }
 
 pub fn write_bloom(bloom: Bloom) -> Text {

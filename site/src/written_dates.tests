@@ -21,6 +21,24 @@ test "two dates are the first and the last day of full bloom" {
   expect read_bloom(cell) == Bloom { first: 86, last: 91 }
 }
 
+test "a range within a month may give the month just once" {
+  cell = each(
+    "4–8 Apr",
+    "4/4-8",
+    "4月4日〜8日",
+    "4月4〜8日",
+    "4-8 Apr.",
+    "4–8 Apr 2027",
+    "2027年4月4日〜8日",
+  )
+  expect read_bloom(cell) == Bloom { first: 93, last: 97 }
+}
+
+expect read_bloom("4/8-4") fails :backward
+expect read_bloom("28–2 Apr") fails :backward
+expect read_bloom("4/28-31") fails :not_a_date
+expect read_bloom("4–8 Jul") fails :out_of_season
+expect read_bloom("4-8") == Bloom { first: 97 }
 expect read_bloom("2027-03-28/2027-04-02") == Bloom { first: 86, last: 91 }
 expect read_bloom("4/5") == Bloom { first: 94 }
 expect read_bloom(" ") fails :blank
@@ -33,7 +51,7 @@ test "what might be misread is refused" {
     "87",
     "28/3",
     "4/31",
-    "4/1-5",
+    "4-1-5",
     "27-Mar-28",
     "4/5?",
     "soon",
@@ -92,6 +110,29 @@ test "a bloom is read as it's meant, however its dates are written and linked" (
   expect read_bloom(from) == Bloom { first }
   expect read_bloom(from + link.text) == Bloom { first }
   expect read_bloom(from + link.text + to) == Bloom { first, last }
+}
+
+test "a range within a month is read as it's meant, or refused if it runs backward" (
+  a: Day,
+  b: Day,
+  link: Link,
+) {
+  month = season.month_of(a)
+  last = Day(month.first_day + b % month.length)
+  (number, from, to) = (Int(month) + 1, season.date_of(a), season.date_of(last))
+  cells: List<Text> = [
+    "{from}{link.text}{to} {month.title}",
+    "{number}/{from}{link.text}{to}",
+    "{number}月{from}日{link.text}{to}日",
+  ]
+
+  for cell in cells {
+    if last < a {
+      expect read_bloom(cell) fails :backward
+    } else {
+      expect read_bloom(cell) == Bloom { first: a, last }
+    }
+  }
 }
 
 test "a cell that has a bloom's numbers, but says something else, is refused" (
