@@ -284,3 +284,25 @@ test "without a yes, no button in the dialog loses the plan or what's been typed
     expect tab.stored(:local, "plan") == saved and tab.value("Table of springs") == "Spring,Nara"
   }
 }
+
+test "a refused table is told to separate its columns just when its first row has one cell" {
+  advice = "The first row has only one cell. Separate the columns with commas or tabs."
+  tab = open_tab("/")
+  tab.click("Paste springs")
+  unseparated: List<Text> = [
+    "Spring Kyoto\nA 3/26",
+    "Spring Kyoto" + "\nA 3/26".repeat(9),
+    "Spring Kyoto\nA,3/26",
+    "Spring Kyoto",
+    "Spring\n3/28 x",
+  ]
+  for table in unseparated {
+    tab.type("Table of springs", table)
+    expect tab.is_disabled("Use these springs") and tab.is_visible(advice)
+  }
+
+  for table in ["Kyoto\n3/26", "Spring,Kyoto\nA 3/26", ",Kyoto\nA,soon", ",,"] {
+    tab.type("Table of springs", table)
+    expect not tab.is_visible(advice)
+  }
+}

@@ -5,8 +5,8 @@ import ./forecast { Bloom, BloomDays, Forecast, Row, max_cities, max_springs }
 import ./written_dates { DateProblem, read_bloom, write_bloom }
 
 // Every problem that was found, each as a sentence for the person who pasted the table. There's a
-// hint if the top left cell may be to blame.
-pub data Unreadable { problems: List<Text>, hint: Text? = none }
+// hint if the top left cell may be to blame. A first row of one cell may lack its separators.
+pub data Unreadable { problems: List<Text>, hint: Text? = none, has_one_heading: Bool = false }
 
 type Grid = List<List<Text>>
 
@@ -25,6 +25,13 @@ fn first_column_under(top_left: Str) -> FirstColumn {
 // A table is taken whole or not at all. Leaving out a spring that has a gap would skew the chances.
 pub fn read_forecast(text: Str, bloom_days: BloomDays) -> Forecast {
   grid = read_grid(text)
+  read_table(grid, bloom_days) catch unreadable {
+    has_one_heading = grid.first() is some(top) and not has_text(top[1..])
+    fail Unreadable { ..unreadable, has_one_heading }
+  }
+}
+
+fn read_table(grid: Grid, bloom_days: BloomDays) -> Forecast {
   if grid.size < 2 {
     fail problem("Put the cities in the first row, and a spring in each row below.")
   }
@@ -86,11 +93,11 @@ fn read_grid(text: Str) -> Grid {
     fail problem("Line {error.line} can't be split into cells. Check its quotation marks.")
   }
 
-  filled = rows.map(row => row.map(cell => Text(unicode.trim(cell)))).filter(has_text)
-  flipped(flipped(filled).filter(has_text))
+  filled = rows.map(row => row.map(cell => Text(unicode.trim(cell)))).filter(cells => has_text(cells))
+  flipped(flipped(filled).filter(cells => has_text(cells)))
 }
 
-fn has_text(cells: List<Text>) -> Bool { cells.any(cell => not cell.is_empty()) }
+fn has_text(cells: [Text]) -> Bool { cells.any(cell => not cell.is_empty()) }
 
 // Turns rows into columns. A short row is filled out with empty cells.
 fn flipped(grid: Grid) -> Grid {
@@ -110,7 +117,7 @@ fn is_bloom(cell: Str) -> Bool {
 
 fn check_cities(cities: [Text]) {
   if cities.is_empty() {
-    fail problem("No cities were found. Separate the columns with commas or tabs.")
+    fail problem("No cities were found.")
   }
 
   if cities.size > max_cities {

@@ -54,8 +54,7 @@ expect problems("Kyoto,Sendai\n3/82,4/10\n4/4,4/15")
 
 expect problems("") == ["Put the cities in the first row, and a spring in each row below."]
 
-expect problems("Spring\n3/28 x")
-  == ["No cities were found. Separate the columns with commas or tabs."]
+expect problems("Spring\n3/28 x") == ["No cities were found."]
 
 expect problems("Kyoto Sendai\n3/28 x")
   == ["Spring 1, Kyoto Sendai: “3/28 x” isn't a date such as 3/28 or 28 Mar."]
