@@ -93,7 +93,8 @@ fn read_grid(text: Str) -> Grid {
     fail problem("Line {error.line} can't be split into cells. Check its quotation marks.")
   }
 
-  filled = rows.map(row => row.map(cell => Text(unicode.trim(cell)))).filter(cells => has_text(cells))
+  filled =
+    rows.map(row => row.map(cell => Text(unicode.trim(cell)))).filter(cells => has_text(cells))
   flipped(flipped(filled).filter(cells => has_text(cells)))
 }
 
@@ -116,9 +117,7 @@ fn is_bloom(cell: Str) -> Bool {
 }
 
 fn check_cities(cities: [Text]) {
-  if cities.is_empty() {
-    fail problem("No cities were found.")
-  }
+  if cities.is_empty() { fail problem("No cities were found.") }
 
   if cities.size > max_cities {
     fail problem("There are {cities.size} cities, and the page takes up to {max_cities}.")

@@ -41,7 +41,9 @@ li:first-child .extra, .extra.best { background: color-mix(in srgb, var(--pollen
   text-align: center;
 }
 
-.shifts { display: grid; flex: 1; grid-auto-columns: 1fr; grid-auto-flow: column; min-height: 5.5rem }
+.shifts { position: relative; display: grid; flex: 1; grid-auto-columns: 1fr; grid-auto-flow: column; min-height: 6.5rem; padding-top: 1rem }
+/* It's centered over the first of the tallest bars. */
+.peak { position: absolute; grid-column: calc(var(--bar) + 1) / span 1; top: 0; left: 50%; translate: -50%; font-size: 0.72rem; line-height: 1rem }
 .shifts button { display: grid; grid-template: 1fr auto / 100%; place-items: stretch; gap: 0; height: 100%; min-width: 0; padding: 0 1px; text-align: center }
 .track { position: relative; border-radius: 0.2rem; background: color-mix(in srgb, var(--petal) 14%, transparent) }
 .track i { position: absolute; inset: auto 0 0; border-radius: 0.2rem; background: var(--petal); transition: height 0.25s }

@@ -87,14 +87,27 @@ pub view ShiftCard() {
 }
 
 view ShiftChart() {
+  live shifts = List.filled_by(
+    2 * shift_days_charted + 1,
+    i => advice.consider(planner.trip, planner.springs, :whole, i - shift_days_charted),
+  )
+  live heights = @shifts.map(shift => shift?.score.complete else 0)
+  live tallest = @heights.max() else 0
+
   <div class="shifts" role="group" aria-label="The whole trip's chance if it's shifted">
-    for days in -shift_days_charted..=shift_days_charted { <ShiftBar days={days}/> }
+    for i, shift in @shifts key i {
+      <ShiftBar days={i - shift_days_charted} shift={shift} tallest={@tallest}/>
+    }
+    <b class="peak" style.--bar={@heights.find(@tallest) else 0} aria-hidden="true">
+      "{planner.chance(@tallest)}%"
+    </b>
   </div>
 }
 
-view ShiftBar(days: Int) {
-  shift = advice.consider(planner.trip, planner.springs, :whole, days)
-  chance = planner.chance(shift?.score.complete else 0)
+// `tallest` is how many springs fill a bar's track.
+view ShiftBar(days: Int, shift: Suggestion?, tallest: Int) {
+  complete = shift?.score.complete else 0
+  chance = planner.chance(complete)
   label = "{words.shift(days)}: {if shift is none { "outside the season" } else { "{chance}%" }}"
 
   <button
@@ -106,7 +119,9 @@ view ShiftBar(days: Int) {
     disabled={shift is none}
     on.click={planner.move(:whole, days)}
   >
-    <span class="track"><i style.height="{chance}%"></i></span>
+    <span class="track">
+      <i style.height="{100.0 * F64(complete) / F64(max(tallest, 1))}%"></i>
+    </span>
     <small>
       if days < 0 { "−{-days}" } else if days > 0 { "+{days}" } else { "0" }
     </small>

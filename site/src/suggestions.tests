@@ -1,4 +1,4 @@
-import test_tabs { css, open_tab }
+import test_tabs { css, open_tab, wait }
 import ./page_helpers { blocks, use_springs }
 
 with test_tabs
@@ -27,11 +27,12 @@ test "the best extra day is marked on the calendar, next to its stay" {
 test "the chart has the chance for each shift, and the best is offered until it's taken" {
   tab = open_tab("/")
   chances = [18, 40, 53, 58, 65, 65, 63, 48, 40, 30, 15, 13, 3, 3, 3]
+  springs = [7, 16, 21, 23, 26, 26, 25, 19, 16, 12, 6, 5, 1, 1, 1]
   for i, chance in chances {
     bar = ".shifts button:nth-child({i + 1})"
     expect tab.name_of(css(bar)).ends_with(": {chance}%")
     (drawn, track) = (tab.bounding_box(css("{bar} i")), tab.bounding_box(css("{bar} .track")))
-    expect drawn.width > 5.0 and (100.0 * drawn.height / track.height - F64(chance)).abs() < 1.0
+    expect drawn.width > 5.0 and (drawn.height / track.height - F64(springs[i]) / 26.0).abs() < 0.01
   }
 
   // Three days earlier completes as many springs, but she sees fewer cities in the others.
@@ -57,4 +58,19 @@ test "the calendar stays under the pointer when a suggestion's cost comes or goe
   expect tab.count(css(".cost")) == 1
   tab.press_in(css("#block-2"), "shift+right")
   expect tab.count(css(".cost")) == 0 and tab.bounding_box(css(".cards")).height == height
+}
+
+// She's in Kyoto on 4–8 April. Going later catches first one of these springs and then both.
+test "at 8%, the tallest bar fills the chart, and has its chance above it" {
+  tab = open_tab("/")
+  use_springs(tab, "Kyoto\n4/9\n4/11" + "\n6/1".repeat(23))
+  wait(1s)
+  (bars, full) = (tab.bounding_boxes(css(".track i")), tab.bounding_boxes(css(".track"))[0].height)
+  expect bars[7].height == 0.0 and (bars[8].height - full / 2.0).abs() < 1.0
+  expect (bars[10].height - full).abs() < 1.0 and tab.texts(css(".peak")) == ["8%"]
+  peak = tab.bounding_box(css(".peak"))
+  expect (peak.x + peak.width / 2.0 - bars[10].x - bars[10].width / 2.0).abs() < 1.0
+
+  use_springs(tab, "Kyoto\n6/1")
+  expect tab.texts(css(".peak")) == ["0%"]
 }
