@@ -11,8 +11,8 @@ li {
 .on-route { color: var(--foreground) }
 .name { overflow: hidden; font: 1.05rem var(--font-heading); text-overflow: ellipsis; white-space: nowrap }
 .chance { color: var(--primary-text); font-size: 0.8rem; font-weight: 600 }
-.missed { color: var(--muted-foreground); font-size: 0.75rem }
-button.name { display: block; min-width: 0; width: auto; padding: 0.5rem 0 }
+.missed { margin-inline: -0.2rem -0.25rem; color: var(--muted-foreground); font-size: 0.75rem }
+button.name { display: block; flex: 0 1 auto; min-width: 0; width: auto; padding: 0.5rem 0 }
 li .icon { flex: none; border-radius: 50% }
 
 .lane { position: relative; height: var(--lane-height); cursor: copy }

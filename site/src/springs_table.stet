@@ -66,7 +66,7 @@ view Cell(entry: Entry, field: Str) {
       if @all_outcomes.get(entry.position) is some(outcome) { <Flower outcome={outcome}/> }
       "{entry.seen} of {@route.size}"
     </span>
-    else => "{entry.missed}"
+    else => <span class="misses">{entry.missed}</span>
   }
 }
 

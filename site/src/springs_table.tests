@@ -30,3 +30,35 @@ test "multiplying isn't said to differ when only one city is in doubt" {
   expect tab.texts(css(".springs hgroup p"))
     == ["An early year is early everywhere, so the trip is tried in one whole spring at a time."]
 }
+
+test "all that she misses shows, with 12 cities or on a phone" {
+  set_time_limit(2m)
+  width = each(320, 390, 700, 1200)
+  more = List.filled_by(7, i => "Higashi-Hiroshima {i}")
+  tab = open_tab("/")
+  use_springs(
+    tab,
+    "Fukuoka,Kyoto,Sendai,Hirosaki,Hakodate,{more.join(",")}\n6/1"
+      + ",6/1".repeat(11)
+      + "\n2/1,2/1,2/1,2/1,2/1,"
+      + List.filled_by(7, i => "2/{4 * i + 1}").join(","),
+  )
+  for city in more { tab.click("Add a stay in {city}") }
+  tab.resize(width, 900)
+  (panel, summary) = (tab.bounding_box(css(".springs")), tab.bounding_box(css(".summary")))
+  expect tab.texts(css(".misses"))[1].split(',').list().size == 12
+  expect not tab.overflows_horizontally(css("tr:last-child .misses"))
+  for cell in tab.bounding_boxes(css(".misses")) {
+    expect cell.width > 150.0 and cell.x + cell.width < panel.x + panel.width
+  }
+
+  // The caption has room for them all already, so the page doesn't move.
+  tab.click("Show Spring 1")
+  (caption, text) = (tab.bounding_box(css(".caption")), tab.bounding_box(css(".caption p")))
+  expect 32.0 < text.height <= caption.height
+  expect tab.bounding_box(css(".summary")).height == summary.height
+  names = tab.bounding_box(css(".cities"))
+  for word in tab.bounding_boxes(css(".cities .missed")) {
+    expect word.x + word.width < names.x + names.width
+  }
+}

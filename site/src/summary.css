@@ -16,9 +16,15 @@ p { margin: 0; color: var(--muted-foreground); font-size: 0.85rem }
 .blossoms button:hover { scale: 1.3 }
 .blossoms [aria-pressed="true"] { background: none; outline: 2px solid var(--indigo) }
 
-/* It's tall enough for two lines, so that pointing at a blossom doesn't move the page. */
-.caption { display: flex; align-items: center; height: 2rem; outline: 0 }
-.caption p { flex: 1; overflow: hidden; max-height: 100%; font-size: 0.78rem; line-height: 1rem }
+/* It keeps room for its longest text and its buttons, so that pointing at a blossom doesn't move the page. */
+.caption { display: grid; grid-template-columns: minmax(0, 1fr) auto auto auto; align-items: center; min-height: 2rem; outline: 0 }
+.caption::before { grid-area: 1 / 1 / 2 / -1; padding-inline-end: 6rem; visibility: hidden; content: attr(data-longest) }
+.caption::before, .caption p { font-size: 0.78rem; line-height: 1rem; overflow-wrap: anywhere }
+.caption p { grid-area: 1 / 1 }
+.caption button { grid-row: 1 }
+.caption button:nth-of-type(1) { grid-column: 2 }
+.caption button:nth-of-type(2) { grid-column: 3 }
+.caption button:nth-of-type(3) { grid-column: 4 }
 .caption b { color: var(--foreground) }
 
 @media (max-width: 30rem) {

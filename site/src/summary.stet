@@ -71,7 +71,10 @@ view SpringButton(at: Size, outcome: Outcome) {
 }
 
 view Caption() {
-  <div class="caption" tabindex="-1">
+  live longest_name = planner.springs.max_by(spring => spring.name.char_count())?.name else ""
+  live longest = "{@longest_name}, {words.timing(-10)}. {words.verdict(@route)}"
+
+  <div class="caption" tabindex="-1" data-longest={@longest}>
     if spotlight.position is some(at) and spotlight.spring is some(spring) {
       <p>
         <b>{spring.name}</b>
