@@ -1,4 +1,4 @@
-import ./helpers { Scene, spring_from, stay, travel, trip_of }
+import ./helpers { Picks, Scene, spring_from, stay, travel, trip_of }
 import ./model
 
 fn two_stays() -> Trip { trip_of([stay(0, 10, 11), travel(12, 12), stay(1, 13, 14)]) }
@@ -66,8 +66,8 @@ test "an extra day may push the trip up to 30 June, but not past it" {
 
 fn rank(score: Score) -> (Int, Int) { (score.complete, score.sightings) }
 
-test "the extra days agree with trying each in the model" (scene: Scene) {
-  (trip, forecast) = (scene.trip(), scene.forecast())
+test "the extra days agree with trying each in the model" (scene: Scene, picks: Picks) {
+  (trip, forecast) = (each(scene.trip(), scene.booked_trip(picks)), scene.forecast())
   var expected = List<Suggestion>()
   for at in 0..trip.blocks.size by 2 {
     for (grip, days) in [(Grip.start(at), -1), (Grip.end(at), 1)] {
@@ -96,6 +96,10 @@ test "the best shift agrees with walking the model out each way" (scene: Scene) 
   }
 
   expect best_shift(trip, scene.springs()) == expected
+}
+
+test "no shift is offered while a stay is booked" (scene: Scene, picks: Picks) {
+  expect best_shift(scene.booked_trip(picks), scene.springs()) is none
 }
 
 test "an extra day names its date, and counts the stays that it pushes but not the journeys" {

@@ -1,6 +1,6 @@
 // The ways to change a trip. Each proposes some blocks, and `Trip.of` decides whether they'll do.
 import ./moves {
-  can_move, has_room, is_added, is_alike, is_farthest, is_moved, is_placed, is_pushed_earlier,
+  can_move, can_place, is_added, is_alike, is_farthest, is_moved, is_placed, is_pushed_earlier,
   is_pushed_later,
 }
 import ./season { Span }
@@ -16,9 +16,10 @@ pub fn Grip.position(self) -> Size? {
   }
 }
 
-// Moves the grip by `days`, or as near to that as the trip and the season allow.
+// Moves the grip by `days`, or as near to that as the trip, its bookings and the season allow.
 pub fn drag(trip: Trip, grip: Grip, days: Int) -> Trip {
   claim never panics
+  claim keeps_bookings(trip.blocks, result.blocks)
   claim if move(trip, grip, days) is some(moved) { result == moved }
   claim if can_move(trip, grip, days) { is_moved(trip, result, grip, days) }
 
@@ -47,6 +48,7 @@ pub fn move(trip: Trip, grip: Grip, days: Int) -> Trip? {
   claim never panics
   claim (result is not none) == can_move(trip, grip, days)
   claim if result is some(moved) { is_moved(trip, moved, grip, days) }
+  claim if result is some(moved) { keeps_bookings(trip.blocks, moved.blocks) }
 
   if not (-season.last_day <= days <= season.last_day) { return none }
   at = grip.position() else return shift(trip, days)
@@ -60,13 +62,53 @@ pub fn move(trip: Trip, grip: Grip, days: Int) -> Trip? {
   }
 }
 
+// The booked stay that stops a drag short, if that's what stops it.
+pub fn booking_in_way(trip: Trip, grip: Grip, days: Int) -> Block? {
+  claim if result is some(stay) {
+    stay.is_booked and trip.blocks.has(stay) and not can_move(trip, grip, days)
+  }
+
+  if move(trip, grip, days) is not none { return none }
+  at = grip.position() else return trip.blocks.first_where(block => block.is_booked)
+  held = try trip.blocks.get(at)
+  if held.is_booked { return held }
+  if (grip is :start(_) and days > 0) or (grip is :end(_) and days < 0) { return none }
+
+  // A journey pushes nothing, so it only meets the stays at its ends.
+  reach = if grip is :middle(_) and held.activity == :travel { 1 } else { trip.blocks.size }
+  if days < 0 {
+    trip.blocks[max(at - reach, 0)..at].last_where(block => block.is_booked)
+  } else {
+    trip.blocks[at + 1..min(at + 1 + reach, trip.blocks.size)].first_where(block => block.is_booked)
+  }
+}
+
+// Each booked stay has the same place in the trip, the same city and the same dates.
+pub fn keeps_bookings(was: [Block], now: [Block]) -> Bool {
+  claim result == every i, block in was {
+    if block.is_booked { now.get(i) == block }
+  }
+
+  for i, block in was {
+    if block.is_booked and now.get(i) != block { return false }
+  }
+
+  true
+}
+
+fn redated(trip: Trip, take blocks: List<Block>) -> Trip? {
+  if keeps_bookings(trip.blocks, blocks) { Trip.of(blocks) } else { none }
+}
+
 fn span(first: Int, last: Int) -> Span? {
   if first <= last { Span { first, last } } else { none }
 }
 
 pub fn shift(trip: Trip, days: Int) -> Trip? {
   claim (result is none) == any block in trip.blocks {
-    block.days.first + days < 0 or block.days.last + days > season.last_day
+    block.days.first + days < 0
+      or block.days.last + days > season.last_day
+      or (block.is_booked and days != 0)
   }
 
   claim if result is some(moved) {
@@ -75,7 +117,7 @@ pub fn shift(trip: Trip, days: Int) -> Trip? {
     }
   }
 
-  Trip.of(trip.blocks.map(block => Block { ..block, days: block.days.shifted(days) }))
+  redated(trip, trip.blocks.map(block => Block { ..block, days: block.days.shifted(days) }))
 }
 
 // Gives one block new days, and pushes the others out of its way.
@@ -83,7 +125,7 @@ fn place(trip: Trip, at: Size, days: Span) -> Trip? {
   require at < trip.blocks.size
   proved require is_near_season(days)
   claim never panics
-  claim (result is not none) == has_room(trip.blocks, at, days.first, days.last)
+  claim (result is not none) == can_place(trip.blocks, at, days.first, days.last)
   claim if result is some(placed) {
     is_placed(trip.blocks, placed.blocks, at, days.first, days.last)
   }
@@ -93,7 +135,7 @@ fn place(trip: Trip, at: Size, days: Span) -> Trip? {
   proof moves.trips_are_short(trip.blocks)
   make_room(edit blocks, at)
   proof moves.placing_needs_room(trip.blocks, blocks, at, days.first, days.last)
-  Trip.of(blocks)
+  redated(trip, blocks)
 }
 
 // Pushes the blocks on each side of `anchor` outward, each just far enough to clear the one before.
@@ -150,7 +192,7 @@ spec fn is_near_season(days: Span) -> Bool {
 }
 
 // A journey trades days between the stays at its ends. One that it touches follows it, and one that
-// it runs into is shortened, down to a single day.
+// it runs into is shortened, down to a single day. A booked stay does neither.
 fn move_journey(trip: Trip, at: Size, days: Int) -> Trip? {
   require at < trip.blocks.size and trip.blocks[at].activity == :travel
   claim (result is not none) == can_move(trip, :middle(at), days)
@@ -164,16 +206,19 @@ fn move_journey(trip: Trip, at: Size, days: Int) -> Trip? {
 
   var blocks = trip.blocks
   blocks[at].days = moved
-  if leaves_at_once {
+  if leaves_at_once and not trip.blocks[at - 1].is_booked {
     blocks[at - 1].days = try span(before.first, moved.first - 1)
   }
 
-  if starts_at_once { blocks[at + 1].days = try span(moved.last + 1, after.last) }
+  if starts_at_once and not trip.blocks[at + 1].is_booked {
+    blocks[at + 1].days = try span(moved.last + 1, after.last)
+  }
+
   Trip.of(blocks)
 }
 
 // Adds a stay, with a day's travel to it, and returns the new trip and the stay's position there.
-// It's none if that would push something out of the season.
+// It's none if that would push a booked stay, or push something out of the season.
 pub fn add_stay(trip: Trip, city: City, days: Span) -> (Trip, Size)? {
   claim never panics
   claim if result is some((longer, at)) {
@@ -191,7 +236,42 @@ pub fn add_stay(trip: Trip, city: City, days: Span) -> (Trip, Size)? {
   // And none of it goes further than it has to.
   claim if result is some((longer, at)) { is_added(trip.blocks, longer.blocks, at) }
 
+  claim if result is some((longer, _)) {
+    every block in trip.blocks {
+      if block.is_booked { longer.blocks.has(block) }
+    }
+  }
+
   if days.first < 0 or days.last > season.last_day { return none }
+  (blocks, position) = with_stay(trip, city, days)
+  if not bookings_pushed(trip, blocks, position).is_empty() { return none }
+  (try Trip.of(blocks), position)
+}
+
+// The booked stays that a new stay on these days would push.
+pub fn bookings_in_way_of_stay(trip: Trip, city: City, days: Span) -> List<Block> {
+  claim every stay in result { stay.is_booked and trip.blocks.has(stay) }
+  claim result.is_empty() or add_stay(trip, city, days) is none
+
+  if days.first < 0 or days.last > season.last_day { return [] }
+  (blocks, position) = with_stay(trip, city, days)
+  bookings_pushed(trip, blocks, position)
+}
+
+fn bookings_pushed(trip: Trip, blocks: [Block], position: Size) -> List<Block> {
+  var pushed = List<Block>()
+  for i, block in trip.blocks {
+    place = if i < position - 1 { i } else { i + 2 }
+    if block.is_booked and blocks.get(place) != block { pushed.push(block) }
+  }
+
+  pushed
+}
+
+// The trip's blocks with a new stay among them, and its position. They may have left the season.
+fn with_stay(trip: Trip, city: City, days: Span) -> (List<Block>, Size) {
+  require 0 <= days.first and days.last <= season.last_day
+
   proof moves.trips_are_short(trip.blocks)
   stay = Block { activity: :stay(city), days }
   previous =
@@ -207,7 +287,7 @@ pub fn add_stay(trip: Trip, city: City, days: Span) -> (Trip, Size)? {
 
   blocks.insert(position, stay)
   make_room(edit blocks, position)
-  (try Trip.of(blocks), position)
+  (blocks, position)
 }
 
 // Compares the middles, since the two may overlap.
@@ -220,7 +300,12 @@ fn travel_day(day: Int) -> Block {
 // Removes a stay and the journey to it, or the journey from it if it's the first. Nothing moves.
 pub fn remove_stay(take trip: Trip, at: Size) -> Trip {
   require at < trip.blocks.size and trip.blocks[at].activity != :travel
+  require not trip.blocks[at].is_booked
   claim never panics
+  claim every block in (old trip).blocks {
+    if block.is_booked { result.blocks.has(block) }
+  }
+
   claim result.blocks
     == if at == 0 {
       (old trip).blocks[min(2, (old trip).blocks.size)..]
@@ -236,4 +321,17 @@ pub fn remove_stay(take trip: Trip, at: Size) -> Trip {
   }
 
   Trip.of(blocks) else panic("what's left of a trip is a trip")
+}
+
+// Marks a stay as booked, or unmarks it.
+pub fn set_booked(trip: Trip, at: Size, is_booked: Bool) -> Trip {
+  require at < trip.blocks.size and trip.blocks[at].activity != :travel
+  claim never panics
+  claim result.blocks.size == trip.blocks.size and every i, block in trip.blocks {
+    result.blocks[i] == if i == at { Block { ..block, is_booked } } else { block }
+  }
+
+  var blocks = trip.blocks
+  blocks[at].is_booked = is_booked
+  Trip.of(blocks) else panic("no dates have changed")
 }

@@ -1,5 +1,6 @@
-import ./helpers { FewDays, Scene, SomeCity, SomeDay, stay, travel, trip_of }
+import ./helpers { FewDays, Picks, Scene, SomeCity, SomeDay, booked, stay, travel, trip_of }
 import ./model
+import ./sample { sample_plan }
 
 // She leaves the first city at once, and has two free days before the second.
 fn two_stays() -> Trip { trip_of([stay(0, 10, 12), travel(13, 13), stay(1, 16, 18)]) }
@@ -113,4 +114,67 @@ test "adding a stay shortens nothing, and is refused only for lack of room" (
   expect at == 2 * earlier_stays and longer.blocks[at] == Block { activity: :stay(city), days }
   expect remove_stay(longer, at).blocks.map(block => (block.activity, block.days.length()))
     == trip.blocks.map(block => (block.activity, block.days.length()))
+}
+
+test "with bookings, every drag agrees with the model, and names the stay that stops it" (
+  scene: Scene,
+  picks: Picks,
+  distance: SomeDay,
+) {
+  trip = scene.booked_trip(picks)
+  var grips: List<Grip> = [:whole]
+  for at in 0..trip.blocks.size { grips.extend([:start(at), :middle(at), :end(at)]) }
+  for grip in grips {
+    for by in [-1, 1] {
+      expect drag(trip, grip, by * distance).blocks
+        == model.dragged(trip.blocks, grip, by * distance)
+      stopped = model.dragged(trip.blocks, grip, by * distance)
+      in_way = model.bookings_nudged(stopped, grip, by)
+      named = booking_in_way(trip, grip, by * (distance + 1))
+      expect if named is some(stay) { in_way.has(stay) } else { in_way.is_empty() }
+    }
+  }
+}
+
+test "a journey leaves a booked stay behind, and stops when it comes back to it" {
+  tight = trip_of([booked(0, 10, 12), travel(13, 13), stay(1, 14, 18)])
+  away = drag(tight, :middle(1), 2)
+  expect away.blocks == [booked(0, 10, 12), travel(15, 15), stay(1, 16, 18)]
+  expect drag(away, :middle(1), -9) == tight
+  expect booking_in_way(away, :middle(1), -9) == booked(0, 10, 12)
+  expect booking_in_way(away, :middle(1), 9) is none
+}
+
+test "a new stay in Kanazawa is refused if its travel day would be in the booked stay in Kyoto" {
+  trip = set_booked(sample_plan.trip, 2, true)
+  expect add_stay(trip, 2, Span { first: 98, last: 100 }) is none
+  expect bookings_in_way_of_stay(trip, 2, Span { first: 98, last: 100 }) == [booked(1, 93, 97)]
+  expect add_stay(trip, 2, Span { first: 99, last: 100 })
+    == (trip_of(trip.blocks[..3] + [travel(98, 98), stay(2, 99, 100)] + trip.blocks[3..]), 4)
+}
+
+test "a booking that's pushed off the season is still what's in a new stay's way" {
+  trip = trip_of([booked(0, 0, 3)])
+  expect bookings_in_way_of_stay(trip, 1, Span { first: 2, last: 4 }) == trip.blocks
+}
+
+test "bookings refuse a new stay just when it would move them, and change it in no other way" (
+  scene: Scene,
+  picks: Picks,
+  city: SomeCity,
+  first: SomeDay,
+  nights: FewDays,
+) {
+  (trip, days) = (scene.booked_trip(picks), scene.span(first, first + nights))
+  (unbooked, at) = add_stay(scene.trip(), city, days) else return
+  var expected = unbooked.blocks, pushed = List<Block>()
+  for i, block in trip.blocks {
+    edit now = expected[if i < at - 1 { i } else { i + 2 }]
+    now.is_booked = block.is_booked
+    if block.is_booked and now != block { pushed.push(block) }
+  }
+
+  expect bookings_in_way_of_stay(trip, city, days) == pushed
+  expect add_stay(trip, city, days)
+    == if pushed.is_empty() { (trip_of(expected), at) } else { none }
 }

@@ -6,6 +6,10 @@ pub fn stay(city: City, first: Int, last: Int) -> Block {
   Block { activity: :stay(city), days: Span { first, last } }
 }
 
+pub fn booked(city: City, first: Int, last: Int) -> Block {
+  Block { ..stay(city, first, last), is_booked: true }
+}
+
 pub fn travel(first: Int, last: Int) -> Block {
   Block { activity: :travel, days: Span { first, last } }
 }
@@ -62,6 +66,18 @@ pub fn Scene.trip(self) -> Trip {
   }
 
   trip_of(blocks.sorted_by(block => block.days.first))
+}
+
+// Which stays to book, counting round the trip.
+pub type Picks = List<u8> where 1 <= it.size <= 2
+
+pub fn Scene.booked_trip(self, picks: Picks) -> Trip {
+  var blocks = @trip().blocks
+  if not blocks.is_empty() {
+    for pick in picks { blocks[2 * (Int(pick) % @stops.size)].is_booked = true }
+  }
+
+  trip_of(blocks)
 }
 
 pub fn Scene.forecast(self) -> Forecast {

@@ -48,10 +48,41 @@ pub fn score_of(blocks: [Block], forecast: Forecast) -> Score {
 
 // Moves a grip by one day, later if `by` is 1 and earlier if it's -1, if that can be done.
 pub fn nudge(blocks: [Block], grip: Grip, by: Int) -> List<Block>? {
+  if not bookings_nudged(blocks, grip, by).is_empty() { return none }
+  (firsts, lasts) = nudged_dates(blocks, grip, by)
+  var nudged = List<Block>()
+  for i, block in blocks {
+    if not (0 <= firsts[i] <= lasts[i] <= 180) { return none }
+    nudged.push(Block { ..block, days: Span { first: firsts[i], last: lasts[i] } })
+  }
+
+  nudged
+}
+
+// The booked stays that such a move would change.
+pub fn bookings_nudged(blocks: [Block], grip: Grip, by: Int) -> List<Block> {
+  (firsts, lasts) = nudged_dates(blocks, grip, by)
+  var changed = List<Block>()
+  for i, block in blocks {
+    if block.is_booked and (firsts[i], lasts[i]) != (block.days.first, block.days.last) {
+      changed.push(block)
+    }
+  }
+
+  changed
+}
+
+fn nudged_dates(blocks: [Block], grip: Grip, by: Int) -> (List<Int>, List<Int>) {
   var firsts = blocks.map(block => block.days.first), lasts = blocks.map(block => block.days.last)
   if grip is :middle(at) and blocks[at].activity == :travel {
-    if lasts[at - 1] + 1 == firsts[at] { lasts[at - 1] += by }
-    if lasts[at] + 1 == firsts[at + 1] { firsts[at + 1] += by }
+    // A booked stay doesn't follow a journey that's leaving it.
+    if lasts[at - 1] + 1 == firsts[at] and not (blocks[at - 1].is_booked and by > 0) {
+      lasts[at - 1] += by
+    }
+
+    if lasts[at] + 1 == firsts[at + 1] and not (blocks[at + 1].is_booked and by < 0) {
+      firsts[at + 1] += by
+    }
   }
 
   for i in 0..blocks.size {
@@ -69,13 +100,7 @@ pub fn nudge(blocks: [Block], grip: Grip, by: Int) -> List<Block>? {
     }
   }
 
-  var nudged = List<Block>()
-  for i, block in blocks {
-    if not (0 <= firsts[i] <= lasts[i] <= 180) { return none }
-    nudged.push(Block { ..block, days: Span { first: firsts[i], last: lasts[i] } })
-  }
-
-  nudged
+  (firsts, lasts)
 }
 
 // Nudges a grip a day at a time, until it has gone `days` or is stuck.

@@ -5,6 +5,7 @@ import ./season
 import ./trip { Block, Trip, is_possible }
 
 // A stay or a journey can go anywhere that leaves room for the rest, and its ends can't cross.
+// No move changes a booked stay.
 pub spec fn can_move(trip: Trip, grip: Grip, days: Int) -> Bool {
   // This only matters for an empty trip. The season's ends stop any other sooner.
   if days.abs() > season.last_day { return false }
@@ -12,19 +13,23 @@ pub spec fn can_move(trip: Trip, grip: Grip, days: Int) -> Bool {
   blocks = trip.blocks
   match grip {
     :whole => every block in blocks {
-      0 <= block.days.first + days and block.days.last + days <= season.last_day
+      0 <= block.days.first + days
+        and block.days.last + days <= season.last_day
+        and (days == 0 or not block.is_booked)
     }
     :start(at) =>
-      at < blocks.size and has_room(blocks, at, blocks[at].days.first + days, blocks[at].days.last)
+      at < blocks.size and can_place(blocks, at, blocks[at].days.first + days, blocks[at].days.last)
     :end(at) =>
-      at < blocks.size and has_room(blocks, at, blocks[at].days.first, blocks[at].days.last + days)
+      at < blocks.size and can_place(blocks, at, blocks[at].days.first, blocks[at].days.last + days)
     :middle(at) => {
       if at >= blocks.size { return false }
       (first, last) = (blocks[at].days.first + days, blocks[at].days.last + days)
-      if blocks[at].activity != :travel { return has_room(blocks, at, first, last) }
+      if blocks[at].activity != :travel { return can_place(blocks, at, first, last) }
 
-      // A journey has to leave a day of each stay at its ends.
-      blocks[at - 1].days.first < first and last < blocks[at + 1].days.last
+      // A journey has to leave a day of each stay at its ends, and all of one that's booked.
+      (from, to) = (blocks[at - 1], blocks[at + 1])
+      first > (if from.is_booked { from.days.last } else { from.days.first })
+        and last < (if to.is_booked { to.days.first } else { to.days.last })
     }
   }
 }
@@ -58,6 +63,29 @@ pub spec fn is_farthest(trip: Trip, grip: Grip, days: Int, gone: Int) -> Bool {
     and every farther in min(days, gone)..=max(days, gone) {
       farther == gone or not can_move(trip, grip, farther)
     }
+}
+
+pub spec fn can_place(blocks: [Block], at: Size, first: Int, last: Int) -> Bool {
+  require at < blocks.size
+
+  has_room(blocks, at, first, last) and every i, block in blocks {
+    if block.is_booked { is_clear_of(blocks, at, first, last, i) }
+  }
+}
+
+// These days for the block at `at` leave the one at `i` where it is, with room for those between.
+pub spec fn is_clear_of(blocks: [Block], at: Size, first: Int, last: Int, i: Size) -> Bool {
+  require at < blocks.size and i < blocks.size
+
+  if i < at {
+    return blocks[i].days.last + days_taken(blocks[i + 1..at]) < first
+  }
+
+  if i > at {
+    return last + days_taken(blocks[at + 1..i]) < blocks[i].days.first
+  }
+
+  first == blocks[i].days.first and last == blocks[i].days.last
 }
 
 // With no free days between them, the other blocks would fit the season on each side of these days.
@@ -122,8 +150,8 @@ pub spec fn is_added(was: [Block], now: [Block], at: Size) -> Bool {
   }
 }
 
-// A journey gets these days. A stay that it touched still touches it, one that it runs into gives
-// way, and nothing else changes.
+// A journey gets these days. A stay that it touched still touches it, unless that's booked. One
+// that it runs into gives way, and nothing else changes.
 pub spec fn is_traded(was: [Block], now: [Block], at: Size, first: Int, last: Int) -> Bool {
   require at < was.size
 
@@ -131,19 +159,19 @@ pub spec fn is_traded(was: [Block], now: [Block], at: Size, first: Int, last: In
     if i == at {
       is_redated(block, now[i], first, last)
     } else if i == at - 1 {
-      touched = block.days.last + 1 == was[at].days.first
+      follows = block.days.last + 1 == was[at].days.first and not block.is_booked
       is_redated(
         block,
         now[i],
         block.days.first,
-        if touched { first - 1 } else { min(block.days.last, first - 1) },
+        if follows { first - 1 } else { min(block.days.last, first - 1) },
       )
     } else if i == at + 1 {
-      touched = was[at].days.last + 1 == block.days.first
+      follows = was[at].days.last + 1 == block.days.first and not block.is_booked
       is_redated(
         block,
         now[i],
-        if touched { last + 1 } else { max(block.days.first, last + 1) },
+        if follows { last + 1 } else { max(block.days.first, last + 1) },
         block.days.last,
       )
     } else {
@@ -153,12 +181,15 @@ pub spec fn is_traded(was: [Block], now: [Block], at: Size, first: Int, last: In
 }
 
 pub spec fn is_redated(was: Block, now: Block, first: Int, last: Int) -> Bool {
-  now.activity == was.activity and now.days.first == first and now.days.last == last
+  now.activity == was.activity
+    and now.is_booked == was.is_booked
+    and now.days.first == first
+    and now.days.last == last
 }
 
 // They differ only in their dates.
 pub spec fn is_alike(a: Block, b: Block) -> Bool {
-  a.activity == b.activity and length(a) == length(b)
+  a.activity == b.activity and a.is_booked == b.is_booked and length(a) == length(b)
 }
 
 // The rest are lemmas, for the proofs in changes.stet and promises.stet.

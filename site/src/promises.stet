@@ -127,10 +127,10 @@ pub proof fn pulling_an_end_never_lowers_its_score(
     >= stay_score(trip.blocks[at], springs)
 }
 
-// And if the days that it takes are free, the stay does get them, nothing else moves, and the whole
-// trip scores no less.
+// And if it isn't booked and the days that it takes are free, the stay does get them, nothing else
+// moves, and the whole trip scores no less.
 pub proof fn a_stay_grows_into_free_days(trip: Trip, at: Size, days: Day, springs: [Spring]) {
-  require at < trip.blocks.size
+  require at < trip.blocks.size and not trip.blocks[at].is_booked
 
   spec block = trip.blocks[at]
   spec (first, last) = (block.days.first, block.days.last)

@@ -6,7 +6,8 @@ pub type City = Size
 
 pub type Activity = stay(City) | travel
 
-pub data Block { activity: Activity, days: Span }
+pub data Block { activity: Activity, days: Span, is_booked: Bool = false }
+  where not (is_booked and activity == :travel)
 
 pub fn Block.city(self) -> City? {
   match @activity {
@@ -57,6 +58,8 @@ pub fn Trip.of(take blocks: List<Block>) -> Trip? {
 pub fn Trip.days(self) -> Span? {
   Span { first: (try @blocks.first()).days.first, last: (try @blocks.last()).days.last }
 }
+
+pub fn Trip.booked_stays(self) -> List<Block> { @blocks.filter(block => block.is_booked) }
 
 // The cities on the route, in the order that she first reaches them.
 pub fn Trip.cities(self) -> List<City> {
