@@ -38,6 +38,22 @@ button :global(svg) { flex: none; width: 0.8rem; height: 0.8rem }
 .one-day button { overflow: visible }
 .one-day button span { position: absolute; bottom: 100%; color: var(--indigo); font-size: 0.75rem; line-height: 1.2 }
 
+/* The lock hangs from the bar's lower edge, since a short stay has no room for it inside. */
+.lock {
+  position: absolute;
+  top: calc(100% - 0.25rem);
+  left: 50%;
+  padding: 0.15rem;
+  translate: -50%;
+  border: 1.5px solid var(--indigo);
+  border-radius: 50%;
+  background: var(--card);
+  color: var(--indigo);
+  pointer-events: none;
+}
+.lock :global(svg) { display: block; width: 0.65rem; height: 0.65rem; stroke-width: 3 }
+.booked button, .booked button:active { cursor: pointer }
+
 .journey button { border: 1.5px solid var(--indigo); background: var(--card); color: var(--indigo) }
 
 .whole button span { position: sticky; inset-inline: calc(var(--label-width) + 0.5rem) 0.5rem }

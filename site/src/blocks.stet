@@ -14,9 +14,11 @@ pub view Stay(trip: Trip, at: Size, lanes: [City]) {
   city = block.city() else return
   caught = score.stay_score(block, planner.springs)
   total = planner.springs.size
+  dates = if block.is_booked { "{block.days.label()}, booked" } else { block.days.label() }
 
   <div
     class="stay placed"
+    class.booked={block.is_booked}
     class.one-day={block.days.length() == 1}
     class.missed={spotlight.spring is some(spring) and not score.catches(block, spring)}
     style.--first={block.days.first}
@@ -26,7 +28,7 @@ pub view Stay(trip: Trip, at: Size, lanes: [City]) {
     <Draggable
       grip={:middle(at)}
       id="block-{at}"
-      aria-label="{planner.city_name(city)}, {block.days.label()}, catches {words.out_of(caught, total)}"
+      aria-label="{planner.city_name(city)}, {dates}, catches {words.out_of(caught, total)}"
     >
       // A short stay has room for its count, but not for the total.
       <span>
@@ -35,16 +37,20 @@ pub view Stay(trip: Trip, at: Size, lanes: [City]) {
         }
       </span>
     </Draggable>
-    <span
-      class="handle at-start"
-      on.pointerdown={dragging.grab(:start(at), event)}
-      on.pointermove={}
-    ></span>
-    <span
-      class="handle at-end"
-      on.pointerdown={dragging.grab(:end(at), event)}
-      on.pointermove={}
-    ></span>
+    if block.is_booked {
+      <span class="lock"><Icon name={icons.lock}/></span>
+    } else {
+      <span
+        class="handle at-start"
+        on.pointerdown={dragging.grab(:start(at), event)}
+        on.pointermove={}
+      ></span>
+      <span
+        class="handle at-end"
+        on.pointerdown={dragging.grab(:end(at), event)}
+        on.pointermove={}
+      ></span>
+    }
   </div>
 }
 

@@ -5,12 +5,13 @@ import ./help
 import ./planner
 import ./spotlight
 
-pub type Action = undo | redo | remove | earlier_spring | later_spring | escape | help
+pub type Action = undo | redo | remove | book | earlier_spring | later_spring | escape | help
 
 pub const commands: List<Command<Action>> = [
   Command { id: Action.undo, label: "Undo", keys: "mod+z" },
   Command { id: Action.redo, label: "Redo", keys: "mod+shift+z" },
   Command { id: Action.remove, label: "Remove the selected stay", keys: "delete" },
+  Command { id: Action.book, label: "Mark the selected stay as booked, or unmark it", keys: "b" },
   Command { id: Action.earlier_spring, label: "Show an earlier spring", keys: "[" },
   Command { id: Action.later_spring, label: "Show a later spring", keys: "]" },
   Command { id: Action.escape, label: "Call off a drag, or clear the selection", keys: "escape" },
@@ -27,6 +28,7 @@ pub fn press(event: KeyEvent) {
     :undo => planner.undo()
     :redo => planner.redo()
     :remove => remove_selected_stay()
+    :book => if selected_stay() is some(at) { planner.toggle_booked(at) }
     :earlier_spring => spotlight.step(-1)
     :later_spring => spotlight.step(1)
     :escape => back_out()
@@ -35,8 +37,12 @@ pub fn press(event: KeyEvent) {
 }
 
 fn remove_selected_stay() {
-  at = planner.selected else return
-  if planner.trip.blocks[at].activity != :travel { planner.remove_stay(at) }
+  if selected_stay() is some(at) { planner.remove_stay(at) }
+}
+
+fn selected_stay() -> Size? {
+  at = try planner.selected
+  if planner.trip.blocks[at].activity == :travel { none } else { at }
 }
 
 fn back_out() {

@@ -1,5 +1,5 @@
 import test_tabs { css, open_tab }
-import ./page_helpers { blocks, drag_by, pull }
+import ./page_helpers { blocks, book, drag_by, pull }
 
 with test_tabs
 
@@ -96,4 +96,36 @@ test "a change in another tab shows here, and can't be undone from here" {
   expect blocks(here) == blocks(there) and here.is_disabled("Undo")
   expect blocks(here)[0].starts_with("Fukuoka, 29 Mar")
     and blocks(here)[6].starts_with("Hirosaki, 27")
+}
+
+test "a drag stops at a booked stay, which is named" {
+  tab = open_tab("/")
+  book(tab, 2)
+  drag_by(tab, css("#block-4"), -10.0)
+  expect blocks(tab)[2].starts_with("Kyoto, 4–8 Apr, booked")
+  expect blocks(tab)[3] == "Travel to Sendai, 9 Apr"
+    and blocks(tab)[4].starts_with("Sendai, 10–13 Apr")
+  expect tab.has_text(css(".toast"), "Kyoto is booked for 4–8 Apr")
+}
+
+test "neither a booked stay nor the whole trip can be dragged" {
+  target = each("#block-2", "#whole-trip")
+  tab = open_tab("/")
+  book(tab, 2)
+  before = blocks(tab)
+  drag_by(tab, css(target), -3.0)
+  expect blocks(tab) == before and tab.has_text(css(".toast"), "Kyoto is booked for 4–8 Apr")
+}
+
+test "a journey that's dragged away from a booked stay leaves a free day" {
+  tab = open_tab("/")
+  book(tab, 2)
+  drag_by(tab, "Travel to Kyoto, 3 Apr", -1.0)
+  expect tab.texts(css(".itinerary li"))[..4] == [
+    "30 Mar – 1 Apr Fukuoka 65%",
+    "2 Apr Travel to Kyoto",
+    "3 Apr Free",
+    "4–8 Apr Kyoto Booked 80%",
+  ]
+  expect tab.count(css(".toast")) == 0
 }

@@ -34,6 +34,10 @@ pub view HelpDialog() {
         <b>"A sighting"</b>
         " is one city seen in one spring. Sightings break ties between suggestions."
       </li>
+      <li>
+        <b>"A booked stay"</b>
+        " keeps its dates until it's unmarked. Whatever would push it stops there."
+      </li>
     </ul>
     <h3>"Keys"</h3>
     <p>

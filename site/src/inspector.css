@@ -26,3 +26,4 @@ output { min-width: 3.3rem; color: var(--foreground); font-weight: 600; text-ali
 .bloom { border-radius: 50%; background: var(--petal) }
 .caught { border-radius: 0.2rem; background: var(--indigo) }
 .key .extra { width: 0.65rem; border-radius: 0.2rem; background: var(--pollen) }
+.booking { display: flex; align-items: center; gap: 0.4rem; margin-inline-end: auto; color: var(--foreground); font-size: inherit }

@@ -38,11 +38,17 @@ view Selection(at: Size) {
       " {words.day_count(block.days)}, with no observing"
     }
   </p>
+  if block.activity != :travel {
+    <label class="booking" data-tip="A booked stay keeps its dates (B)">
+      <input type="checkbox" checked={block.is_booked} on.change={planner.toggle_booked(at)}/>
+      "Booked"
+    </label>
+  }
   <div class="controls">
     <Stepper label="First day" day={block.days.first} grip={:start(at)}/>
     <Stepper label="Last day" day={block.days.last} grip={:end(at)}/>
     if block.activity != :travel {
-      <button class="ghost small" on.click={planner.remove_stay(at)}>
+      <button class="ghost small" disabled={block.is_booked} on.click={planner.remove_stay(at)}>
         <Icon name={icons.trash_2}/>"Remove stay"
       </button>
     }
@@ -59,10 +65,14 @@ view Stepper(label: Str, day: Int, grip: Grip) {
 }
 
 view Step(label: Str, grip: Grip, days: Int, children: view()) {
+  // If another stay's booking is in the way, a press says which.
+  in_way = changes.booking_in_way(planner.trip, grip, days)
+  has_news = in_way is not none and in_way != planner.trip.blocks.get(grip.position() else 0)
+
   <button
     class="icon small"
     aria-label={label}
-    disabled={changes.move(planner.trip, grip, days) is none}
+    disabled={changes.move(planner.trip, grip, days) is none and not has_news}
     on.click={planner.move(grip, days)}
   >
     children()

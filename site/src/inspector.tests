@@ -1,5 +1,5 @@
 import test_tabs { css, open_tab }
-import ./page_helpers { blocks, use_springs }
+import ./page_helpers { blocks, book, use_springs }
 
 with test_tabs
 
@@ -76,4 +76,64 @@ test "a stay that would push the trip out of the season is refused" {
   tab.click("Add a stay in Nago")
   expect tab.is_visible("There's no room for that stay between January and June.")
   expect blocks(tab) == ["Naha, 1–3 Jan, catches 1 of 1 spring"]
+}
+
+const kyoto = "Kyoto, 4–8 Apr, booked, catches 32 of 40 springs"
+const kyoto_warning = "Kyoto is booked for 4–8 Apr, and can't be changed until it's unmarked."
+
+test "a booking is made by pointer or keyboard, shown, saved and undone" {
+  tab = open_tab("/")
+  book(tab, 2)
+  expect blocks(tab)[2] == kyoto and tab.count(css(".stay .lock")) == 1
+  expect tab.texts(css(".itinerary li"))[2] == "4–8 Apr Kyoto Booked 80%"
+  tab.click("Copy")
+  expect (tab.copied() else "").lines().filter(line => line.contains("booked"))
+    == ["4–8 Apr: Kyoto, booked (full bloom in 32 of 40 springs)"]
+  tab.click("Undo")
+  expect not tab.is_checked("Booked") and tab.is_disabled("Undo")
+  tab.press_in(css("#block-2"), "b")
+  tab.reload()
+  expect blocks(tab)[2] == kyoto
+  tab.press_in(css("#block-1"), "b")
+  expect tab.count(css(".booking")) == 0 and tab.count(css(".stay .lock")) == 1
+  tab.press_in(css("#block-2"), "b")
+  expect tab.count(css(".stay .lock")) == 0 and tab.count(css(".itinerary .badge")) == 0
+}
+
+test "no key or button moves, stretches, trims or removes a booked stay" {
+  set_time_limit(2m)
+  key = each("left", "right", "shift+left", "shift+right", "delete", "backspace")
+  tab = open_tab("/")
+  book(tab, 2)
+  before = blocks(tab)
+  for label in [
+    "First day earlier", "First day later", "Last day earlier", "Last day later", "Remove stay",
+  ] {
+    expect tab.is_disabled(label)
+  }
+
+  tab.press_in(kyoto, key)
+  expect blocks(tab) == before and tab.is_visible(kyoto_warning)
+}
+
+test "a button that would push a booked stay names it" {
+  tab = open_tab("/")
+  book(tab, 2)
+  before = blocks(tab)
+  tab.click(css("#block-0"))
+  for _ in 0..3 { tab.click("Last day later") }
+  expect blocks(tab) == before and tab.count(css(".toast", showing: kyoto_warning)) == 1
+}
+
+test "a new stay that would push a booked one is refused, naming it" {
+  tab = open_tab("/")
+  book(tab, 2)
+  before = blocks(tab)
+  day_width = tab.bounding_boxes(css(".date"))[0].width
+  tab.point_at(css(".lane:nth-of-type(5)"), 22.5 * day_width, 28.0)
+  expect tab.texts(css(".new-stay"))[0].starts_with("10 Apr")
+  tab.pointer_down()
+  tab.pointer_up()
+  expect tab.is_visible("There's no room for that stay, since Kyoto is booked for 4–8 Apr.")
+  expect blocks(tab) == before
 }

@@ -9,7 +9,7 @@ import ./words
 pub type Kind = stay | travel | free
 
 // `caught` is how many springs a stay catches.
-pub data Line { kind: Kind, days: Span, title: Text, caught: Int? = none }
+pub data Line { kind: Kind, days: Span, title: Text, caught: Int? = none, is_booked: Bool = false }
 
 pub fn lines(trip: Trip, cities: [Text], springs: [Spring]) -> List<Line> {
   // The days that are given as observing are those of her stays, and never those of a journey.
@@ -35,6 +35,7 @@ pub fn lines(trip: Trip, cities: [Text], springs: [Spring]) -> List<Line> {
         days: block.days,
         title: cities[city],
         caught: score.stay_score(block, springs),
+        is_booked: block.is_booked,
       }
       :travel => {
         next = trip.blocks[at + 1].city() else panic("a journey leads to a stay")
@@ -65,6 +66,7 @@ pub fn plain_text(trip: Trip, cities: [Text], springs: [Spring]) -> Text {
   var text = ""
   for line in lines(trip, cities, springs) {
     text.add("{line.days.label()}: {line.title}")
+    if line.is_booked { text.add(", booked") }
     if line.caught is some(caught) {
       text.add(" (full bloom in {words.out_of(caught, springs.size)})")
     }

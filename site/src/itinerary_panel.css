@@ -16,3 +16,4 @@ li {
 [data-kind="stay"] .title { border-left: 3px solid var(--indigo); font-family: var(--font-heading); font-size: 1.15rem }
 [data-kind="free"] { font-style: italic }
 .chance { color: var(--primary-text); font-size: 0.9rem; font-weight: 600 }
+.badge { font-family: var(--font-sans); vertical-align: middle }

@@ -38,7 +38,10 @@ pub view ItineraryPanel() {
       for i, line in @lines key i {
         <li data-kind={line.kind}>
           <span class="days">{line.days.label()}</span>
-          <span class="title">{line.title}</span>
+          <span class="title">
+            {line.title}
+            if line.is_booked { " " <span class="badge">"Booked"</span> }
+          </span>
           if line.caught is some(caught) { <span class="chance">"{planner.chance(caught)}%"</span> }
         </li>
       }

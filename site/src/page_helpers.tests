@@ -26,3 +26,8 @@ pub fn use_springs(tab: BrowserTab, table: Str) {
   tab.paste("Table of springs", table)
   tab.click("Use these springs")
 }
+
+pub fn book(tab: BrowserTab, at: Size) {
+  tab.click(css("#block-{at}"))
+  tab.click("Booked")
+}

@@ -7,6 +7,7 @@ import ./forecast { Forecast, bloom_season }
 import ./pasted { Unreadable }
 import ./planner
 import ./sample { sample_plan }
+import ./trip { Block }
 import ./words
 
 const problems_listed = 4
@@ -27,6 +28,12 @@ var draft = ""
 var file_problem: Text? = none
 
 live reading = read(@draft)
+
+live lost_bookings = if @reading is :good(forecast) {
+  planner.plan.bookings_missing_from(forecast)
+} else {
+  List<Block>()
+}
 
 fn read(text: Str) -> Reading {
   if text.is_blank() { return :nothing }
@@ -78,6 +85,7 @@ action open_file(file: File) {
 
 fn take_springs() {
   :good(forecast) = @reading else return
+  if not @lost_bookings.is_empty() { return }
   planner.set_plan(planner.plan.with_forecast(forecast))
   (@is_open, @draft) = (false, "")
   toasts.show("The trip is now scored against {contents(forecast)}.", kind: :success)
@@ -133,7 +141,12 @@ pub view PasteDialog() {
       <div class="verdict" role="status"><Verdict/></div>
       <footer>
         <button type="button" on.click={@is_open = false}>"Cancel"</button>
-        <button class="primary" disabled={@reading is not :good(_)}>"Use these springs"</button>
+        <button
+          class="primary"
+          disabled={@reading is not :good(_) or not @lost_bookings.is_empty()}
+        >
+          "Use these springs"
+        </button>
       </footer>
     </form>
   </dialog.AlertDialog>
@@ -195,7 +208,11 @@ view Preview(forecast: Forecast) {
     <b class="success">"Found {contents(forecast)}"</b>
     ", in bloom {bloom_season(forecast.springs()).label()}: {words.listed(forecast.cities)}."
   </p>
-  if not dropped.is_empty() {
+  if not @lost_bookings.is_empty() {
+    <p class="danger">
+      "This table can't be used, since it lacks a city where a stay is booked: {planner.bookings_text(@lost_bookings)}. Add the city, or unmark the stay."
+    </p>
+  } else if not dropped.is_empty() {
     <p class="warning">
       "There are no dates for {words.listed(dropped)}, so she'll no longer stay there."
     </p>

@@ -1,5 +1,5 @@
 import test_tabs { BrowserTab, css, open_tab, role }
-import ./page_helpers { blocks, use_springs }
+import ./page_helpers { blocks, book, use_springs }
 
 with test_tabs
 
@@ -305,4 +305,20 @@ test "a refused table is told to separate its columns just when its first row ha
     tab.type("Table of springs", table)
     expect not tab.is_visible(advice)
   }
+}
+
+test "a table that lacks a booked city is refused, and any other keeps the booking" {
+  tab = open_tab("/")
+  book(tab, 2)
+  tab.click("Paste springs")
+  tab.type("Table of springs", "Spring,Sendai\nA,4/15")
+  expect tab.is_disabled("Use these springs")
+  expect tab.has_text(css(".verdict .danger"), "Kyoto is booked for 4–8 Apr")
+  tab.type("Table of springs", "Spring,Sendai,kyoto\nA,4/15,4/5")
+  tab.click("Use these springs")
+  tab.reload()
+  expect blocks(tab)[0] == "kyoto, 4–8 Apr, booked, catches 1 of 1 spring"
+  tab.press_in(css("#block-0"), "b")
+  use_springs(tab, "Spring,Sendai\nA,4/15")
+  expect blocks(tab) == ["Sendai, 15–18 Apr, catches 1 of 1 spring"]
 }

@@ -12,7 +12,15 @@ pub Plan is Json
 
 // Keeps the stays in the cities that the new forecast has too, which are matched by name.
 pub fn Plan.with_forecast(self, take forecast: Forecast) -> Plan {
+  require @bookings_missing_from(forecast).is_empty()
   claim result.forecast == old forecast
+
+  // Each booked stay is still booked, on its dates and in the city of that name.
+  claim every block in @trip.blocks {
+    if block.is_booked {
+      @carried(block, old forecast) is some(stay) and result.trip.blocks.has(stay)
+    }
+  }
 
   // No stay is lost while its city is still there, and none changes its dates or its city.
   claim every block in @trip.blocks {
@@ -49,7 +57,7 @@ pub fn Plan.with_forecast(self, take forecast: Forecast) -> Plan {
 // What a stay becomes in a new forecast. It's none for a journey, or if the city is gone.
 spec fn Plan.carried(self, block: Block, forecast: Forecast) -> Block? {
   name = try @forecast.cities.get(try block.city())
-  Block { activity: :stay(try find_city(forecast, name)), days: block.days }
+  Block { ..block, activity: :stay(try find_city(forecast, name)) }
 }
 
 // The names of the cities on the route that a new forecast leaves out.
@@ -64,6 +72,19 @@ pub fn Plan.cities_missing_from(self, forecast: Forecast) -> List<Text> {
   @trip.cities()
     .map(city => @forecast.cities[city])
     .filter(name => find_city(forecast, name) is none)
+}
+
+// The booked stays whose cities a new forecast leaves out. It can't be used while there are any.
+pub fn Plan.bookings_missing_from(self, forecast: Forecast) -> List<Block> {
+  claim every block in @trip.blocks {
+    result.has(block) == (block.is_booked and @carried(block, forecast) is none)
+  }
+
+  claim every stay in result { @trip.blocks.has(stay) }
+
+  @trip.booked_stays().filter(
+    stay => stay.city() is some(city) and find_city(forecast, @forecast.cities[city]) is none
+  )
 }
 
 fn find_city(forecast: Forecast, name: Str) -> City? {

@@ -8,7 +8,10 @@ import ./plan { Plan }
 import ./sample { sample_plan }
 import ./score
 import ./season { Span }
-import ./trip { City, Trip }
+import ./trip { Block, City, Trip }
+import ./words
+
+const warning_time = 5s
 
 live store = storage.slot("plan", sample_plan, on.outside_change: forget_history())
 
@@ -42,9 +45,40 @@ pub fn go_to(at: Size) {
   Window.focus("block-{at}")
 }
 
-pub fn move(grip: Grip, days: Int) { set_trip(changes.drag(@trip, grip, days)) }
+// Such as "Kyoto is booked for 4–8 Apr", for one stay or several.
+pub fn bookings_text(stays: [Block]) -> Text {
+  words.listed(stays.map(stay => {
+    city = stay.city() else panic("only a stay can be booked")
+    "{city_name(city)} is booked for {stay.days.label()}"
+  }))
+}
+
+pub fn move(grip: Grip, days: Int) {
+  if changes.booking_in_way(@trip, grip, days) is some(stay) { warn_of_booking(stay) }
+  set_trip(changes.drag(@trip, grip, days))
+}
+
+fn warn_of_booking(stay: Block) {
+  warn_once("{bookings_text([stay])}, and can't be changed until it's unmarked.")
+}
+
+// A key that's held down would otherwise fill the page with the same warning.
+action warn_once(text: Text) {
+  skip if running for text
+
+  toasts.show(text, kind: :warning, duration: warning_time)
+  await sleep(warning_time)
+}
 
 pub fn add_stay(city: City, days: Span) {
+  in_way = changes.bookings_in_way_of_stay(@trip, city, days)
+  if not in_way.is_empty() {
+    return toasts.show(
+      "There's no room for that stay, since {bookings_text(in_way)}.",
+      kind: :warning,
+    )
+  }
+
   (longer, at) = changes.add_stay(@trip, city, days) else return toasts.show(
     "There's no room for that stay between January and June.",
     kind: :warning,
@@ -54,7 +88,14 @@ pub fn add_stay(city: City, days: Span) {
   go_to(at)
 }
 
-pub fn remove_stay(at: Size) { set_trip(changes.remove_stay(@trip, at)) }
+pub fn remove_stay(at: Size) {
+  if @trip.blocks[at].is_booked { return warn_of_booking(@trip.blocks[at]) }
+  set_trip(changes.remove_stay(@trip, at))
+}
+
+pub fn toggle_booked(at: Size) {
+  set_trip(changes.set_booked(@trip, at, not @trip.blocks[at].is_booked))
+}
 
 pub fn set_bloom_days(bloom_days: BloomDays) {
   set_plan(Plan { ..@plan, forecast: Forecast { ..@forecast, bloom_days } })

@@ -15,13 +15,15 @@ const shift_days_charted = 7
 live now = score.trip_score(planner.trip, planner.springs)
 live extra_days = advice.extra_days(planner.trip, planner.springs)
 live best_shift = advice.best_shift(planner.trip, planner.springs)
+live bookings = planner.trip.booked_stays()
 live is_stale = dragging.trip != planner.trip
 
 pub view ExtraDayCard() {
   <section class="panel advice" class.stale={@is_stale} id="extra-day" tabindex="-1">
     <h2>"One extra day"</h2>
     if @extra_days.is_empty() {
-      <p class="nothing">{why_not("No single extra day would catch any more.")}</p>
+      caveat = if @bookings.is_empty() { "" } else { " without changing a booked stay" }
+      <p class="nothing">{why_not("No single extra day would catch any more{caveat}.")}</p>
     } else {
       <ol>
         for rank, extra in @extra_days[..min(@extra_days.size, extra_days_listed)] key rank {
@@ -74,8 +76,13 @@ pub view ExtraDayMark(lanes: [City]) {
 pub view ShiftCard() {
   <section class="panel advice" class.stale={@is_stale} id="shift" tabindex="-1">
     <h2>"Shift everything"</h2>
-    if not planner.trip.blocks.is_empty() { <ShiftChart/> }
-    if @best_shift is some(best) {
+    if not planner.trip.blocks.is_empty() and @bookings.is_empty() { <ShiftChart/> }
+    if @bookings.first() is some(stay) {
+      <p class="nothing">
+        "The whole trip can't be shifted while {planner.bookings_text([stay])}."
+        if @bookings.size > 1 { " In all, {@bookings.size} stays are booked." }
+      </p>
+    } else if @best_shift is some(best) {
       <button class="plain extra best" on.click={planner.move(:whole, best.days)}>
         <span>"Go " <b>{words.shift(best.days)}</b></span>
         <span class="gain">{gain(best)}</span>

@@ -1,5 +1,5 @@
 import test_tabs { css, open_tab, wait }
-import ./page_helpers { blocks, use_springs }
+import ./page_helpers { blocks, book, use_springs }
 
 with test_tabs
 
@@ -73,4 +73,17 @@ test "at 8%, the tallest bar fills the chart, and has its chance above it" {
 
   use_springs(tab, "Kyoto\n6/1")
   expect tab.texts(css(".peak")) == ["0%"]
+}
+
+test "with a booking, no extra day would change it, and there's no shift" {
+  tab = open_tab("/")
+  book(tab, 2)
+  expect tab.texts(css("#extra-day li")) == [
+    "Hirosaki, arrive a day earlier Adds 27 Apr +5 springs",
+    "Sendai, arrive a day earlier Adds 14 Apr +5 sightings",
+    "Fukuoka, arrive a day earlier Adds 29 Mar +4 sightings",
+  ]
+  expect tab.count(css("#shift button")) == 0
+  expect tab.texts(css("#shift p"))
+    == ["The whole trip can't be shifted while Kyoto is booked for 4–8 Apr."]
 }

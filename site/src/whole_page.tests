@@ -29,7 +29,8 @@ fn expect_shown(tab: BrowserTab, trip: [Block], forecast: Forecast) {
   for at, block in trip {
     if block.activity is :stay(city) {
       (name, caught) = (forecast.cities[city], model.score_of([block], forecast).complete)
-      labels.push("{name}, {block.days.label()}, catches {caught} {of_total}")
+      mark = if block.is_booked { ", booked" } else { "" }
+      labels.push("{name}, {block.days.label()}{mark}, catches {caught} {of_total}")
       chances.add("{name} {score.percent(model.springs_seen(trip, forecast, city), total)}%")
     } else if trip[at + 1].activity is :stay(next) {
       labels.push("Travel to {forecast.cities[next]}, {block.days.label()}")
@@ -94,6 +95,7 @@ type Step =
   | whole_trip(Way)
   | take_advice(is_shift: Bool)
   | add_stay(SomeCity)
+  | book(u8)
   | undo
 
 type Steps = List<Step> where it.size <= 6
@@ -123,8 +125,12 @@ fn take_step(tab: BrowserTab, step: Step, trip: [Block], forecast: Forecast) -> 
       (at, button) = (Int(pick) % trip.size, "First day {way.name}")
       tab.focus(css("#block-{at}"))
       nudged = model.nudge(trip, :start(at), way.days())
-      expect tab.is_disabled(button) == (nudged is none)
-      if nudged is not none { tab.click(button) }
+
+      // It stays on if it has another stay's booking to name.
+      is_blocked = not trip[at].is_booked
+        and not model.bookings_nudged(trip, :start(at), way.days()).is_empty()
+      expect tab.is_disabled(button) == (nudged is none and not is_blocked)
+      if not tab.is_disabled(button) { tab.click(button) }
       nudged else trip
     }
     :whole_trip(way) => {
@@ -148,6 +154,13 @@ fn take_step(tab: BrowserTab, step: Step, trip: [Block], forecast: Forecast) -> 
       (longer, _) = changes.add_stay(trip_of(trip), city, days) else return trip
       longer.blocks
     }
+    :book(pick) => {
+      at = Int(pick) % trip.size
+      tab.press_in(css("#block-{at}"), "b")
+      var marked: List<Block> = trip
+      if trip[at].activity != :travel { marked[at].is_booked = not trip[at].is_booked }
+      marked
+    }
     :undo => {
       tab.press("ctrl+z")
       trip
@@ -169,6 +182,7 @@ test "the page agrees with the model after every key, button and suggestion" (
 
   for step in steps {
     after = take_step(tab, step, trip, forecast)
+    expect step is :book(_) or trip.all(block => not block.is_booked or after.has(block))
     if after != trip { earlier_trips.push(trip) }
     trip = if step == :undo { earlier_trips.pop() else trip } else { after }
     expect_shown(tab, trip, forecast)
