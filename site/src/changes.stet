@@ -84,7 +84,7 @@ pub fn booking_in_way(trip: Trip, grip: Grip, days: Int) -> Block? {
 }
 
 // Each booked stay has the same place in the trip, the same city and the same dates.
-pub fn keeps_bookings(was: [Block], now: [Block]) -> Bool {
+fn keeps_bookings(was: [Block], now: [Block]) -> Bool {
   claim result == every i, block in was {
     if block.is_booked { now.get(i) == block }
   }
@@ -96,7 +96,8 @@ pub fn keeps_bookings(was: [Block], now: [Block]) -> Bool {
   true
 }
 
-fn redated(trip: Trip, take blocks: List<Block>) -> Trip? {
+// These blocks as a trip, if they make one and keep the old one's bookings.
+pub fn redated(trip: Trip, take blocks: List<Block>) -> Trip? {
   if keeps_bookings(trip.blocks, blocks) { Trip.of(blocks) } else { none }
 }
 

@@ -59,6 +59,8 @@ pub fn Trip.days(self) -> Span? {
   Span { first: (try @blocks.first()).days.first, last: (try @blocks.last()).days.last }
 }
 
+pub fn Trip.stay_count(self) -> Size { (@blocks.size + 1) / 2 }
+
 pub fn Trip.booked_stays(self) -> List<Block> { @blocks.filter(block => block.is_booked) }
 
 // The cities on the route, in the order that she first reaches them.

@@ -1,0 +1,105 @@
+// What Best dates may propose, and which of two proposals is better.
+import ./changes
+import ./forecast { Spring }
+import ./moves
+import ./score { Score, trip_score }
+import ./season { Span }
+import ./trip { Block, Trip }
+
+pub const max_budget = season.last_day + 1
+
+// A number of observing days.
+pub type Budget = Int where 0 <= it <= max_budget
+
+pub fn observing_days(trip: Trip) -> Int {
+  claim result == trip.blocks.sum(block => days_observed(block))
+
+  trip.blocks.sum(block => if block.activity == :travel { 0 } else { block.days.length() })
+}
+
+pub spec fn days_observed(block: Block) -> Int {
+  if block.activity == :travel { 0 } else { moves.length(block) }
+}
+
+// The same stays in the same order, within the budget. Each journey has its length, and each booked
+// stay its dates.
+pub spec fn is_choice(trip: Trip, budget: Int, other: Trip) -> Bool {
+  is_rearranged(trip, other) and other.blocks.sum(block => days_observed(block)) <= budget
+}
+
+pub spec fn is_rearranged(trip: Trip, other: Trip) -> Bool {
+  other.blocks.size == trip.blocks.size and every i, was in trip.blocks {
+    now = other.blocks[i]
+    now.activity == was.activity
+      and now.is_booked == was.is_booked
+      and (was.activity != :travel or moves.length(now) == moves.length(was))
+      and (not was.is_booked or now == was)
+  }
+}
+
+// No journey could lie between its new stays and be nearer to its old dates.
+pub spec fn moves_journeys_least(trip: Trip, other: Trip) -> Bool {
+  (was, now) = (trip.blocks, other.blocks)
+  now.size == was.size and every i in 1..was.size - 1 {
+    was[i].activity != :travel
+      or every first in now[i - 1].days.last + 1..=now[i + 1].days.first - moves.length(was[i]) {
+        (now[i].days.first - was[i].days.first).abs() <= (first - was[i].days.first).abs()
+      }
+  }
+}
+
+// The smallest budget that will do: a day for each stay, and all the days of one that's booked.
+pub fn least_budget(trip: Trip) -> Int {
+  claim every other: Trip { not is_choice(trip, result - 1, other) }
+
+  trip.blocks.sum(block => least_days(block))
+}
+
+fn least_days(block: Block) -> Int {
+  if block.is_booked { block.days.length() } else if block.activity == :travel { 0 } else { 1 }
+}
+
+// The trip with each stay that isn't booked cut down to its first day.
+pub fn shortest(trip: Trip) -> Trip {
+  claim is_choice(trip, least_budget(trip), result) and moves_journeys_least(trip, result)
+
+  blocks = trip.blocks.map(block => {
+    if block.is_booked or block.activity == :travel { return block }
+    Block { ..block, days: Span { first: block.days.first, last: block.days.first } }
+  })
+
+  Trip.of(blocks) else panic("no stay has any new days")
+}
+
+// Gives the stays these dates, if they leave room for the journeys and keep the bookings.
+pub fn with_dates(trip: Trip, dates: [Span]) -> Trip? {
+  require dates.size == trip.stay_count()
+  claim if result is some(other) {
+    is_rearranged(trip, other) and moves_journeys_least(trip, other)
+  }
+
+  blocks = List.filled_by(trip.blocks.size, i => {
+    block = trip.blocks[i]
+    if block.activity != :travel { return Block { ..block, days: dates[i / 2] } }
+    latest = dates[i / 2 + 1].first - block.days.length()
+    first = max(min(block.days.first, latest), dates[i / 2].last + 1)
+    Block { ..block, days: block.days.shifted(first - block.days.first) }
+  })
+
+  changes.redated(trip, blocks)
+}
+
+pub data Rating { score: Score, days: Int }
+
+pub fn rate(trip: Trip, springs: [Spring]) -> Rating {
+  Rating { score: trip_score(trip, springs), days: observing_days(trip) }
+}
+
+// The most complete springs win, then the most sightings, and then the fewest observing days.
+pub fn Rating.beats(self, other: Rating) -> Bool {
+  claim result
+    == ((@score.complete, @score.sightings, other.days)
+      > (other.score.complete, other.score.sightings, @days))
+
+  @score.beats(other.score) or (@score == other.score and @days < other.days)
+}
