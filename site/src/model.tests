@@ -112,3 +112,34 @@ pub fn dragged(blocks: [Block], grip: Grip, days: Int) -> List<Block> {
 
   now
 }
+
+// The greater of two ranks is the better trip.
+pub fn rank_of(blocks: [Block], forecast: Forecast) -> (Int, Int, Int) {
+  score = score_of(blocks, forecast)
+  days = blocks.filter(block => block.activity != :travel).sum(block => block.days.length())
+  (score.complete, score.sightings, -days)
+}
+
+// Tries all the dates for these stays that lie `within` some days and keep to the budget.
+pub fn best_rank(blocks: [Block], forecast: Forecast, budget: Int, within: Span) -> (Int, Int, Int) {
+  best_rank_after([], blocks, forecast, budget, within.first, within.last) else panic("the budget is enough")
+}
+
+fn best_rank_after(done: [Block], rest: [Block], forecast: Forecast, budget: Int, from: Int, to: Int) -> (Int, Int, Int)? {
+  next = rest.first() else return rank_of(done, forecast)
+  if next.activity == :travel {
+    return best_rank_after(done, rest[1..], forecast, budget, from + next.days.length(), to)
+  }
+
+  var ranks = List<(Int, Int, Int)>()
+  for first in from..=to {
+    for last in first..=min(to, first + budget - 1) {
+      moved = Block { ..next, days: Span { first, last } }
+      if next.is_booked and moved != next { continue }
+      left = budget - moved.days.length()
+      ranks.push(best_rank_after(done + [moved], rest[1..], forecast, left, last + 1, to) else continue)
+    }
+  }
+
+  ranks.max()
+}
