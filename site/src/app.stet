@@ -1,6 +1,7 @@
 import widgets/dialog
 import widgets/toasts
 import widgets/tooltips
+import ./best_dates_panel { BestDatesPanel }
 import ./calendar { Calendar }
 import ./commands
 import ./help { HelpDialog }
@@ -42,6 +43,7 @@ view Page() {
       <Calendar/>
       <Inspector/>
     </section>
+    <BestDatesPanel/>
     <div class="details">
       <ItineraryPanel/>
       <SpringsTable/>

@@ -30,8 +30,13 @@ pub fn for_springs(question: Question, windows: [Window], hopeful: [Size]) -> Cu
       (late, latest) = (late + after, max(latest, after))
     }
 
-    if early > most { (best, most) = (:begun_by(at, window.latest_first - (earliest + 1) / 2), early) }
-    if late > most { (best, most) = (:lasts_until(at, window.earliest_last + (latest + 1) / 2), late) }
+    if early > most {
+      (best, most) = (:begun_by(at, window.latest_first - (earliest + 1) / 2), early)
+    }
+
+    if late > most {
+      (best, most) = (:lasts_until(at, window.earliest_last + (latest + 1) / 2), late)
+    }
   }
 
   best
@@ -43,7 +48,9 @@ pub fn for_twins(question: Question, windows: [Window]) -> Cut {
   var at = 0, widest = 0
   for i, window in windows {
     width = window.latest_last - window.earliest_last
-    if width > widest and question.route[i].twins.any(twin => twin > i) { (at, widest) = (i, width) }
+    if width > widest and question.route[i].twins.any(twin => twin > i) {
+      (at, widest) = (i, width)
+    }
   }
 
   :lasts_until(Size(at), windows[at].earliest_last + (widest + 1) / 2)

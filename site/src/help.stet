@@ -38,6 +38,10 @@ pub view HelpDialog() {
         <b>"A booked stay"</b>
         " keeps its dates until it's unmarked. Whatever would push it stops there."
       </li>
+      <li>
+        <b>"The best dates"</b>
+        " catch the most springs, then make the most sightings, and then take the fewest days."
+      </li>
     </ul>
     <h3>"Keys"</h3>
     <p>

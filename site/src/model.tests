@@ -121,11 +121,24 @@ pub fn rank_of(blocks: [Block], forecast: Forecast) -> (Int, Int, Int) {
 }
 
 // Tries all the dates for these stays that lie `within` some days and keep to the budget.
-pub fn best_rank(blocks: [Block], forecast: Forecast, budget: Int, within: Span) -> (Int, Int, Int) {
-  best_rank_after([], blocks, forecast, budget, within.first, within.last) else panic("the budget is enough")
+pub fn best_rank(
+  blocks: [Block],
+  forecast: Forecast,
+  budget: Int,
+  within: Span,
+) -> (Int, Int, Int) {
+  best_rank_after([], blocks, forecast, budget, within.first, within.last)
+    else panic("the budget is enough")
 }
 
-fn best_rank_after(done: [Block], rest: [Block], forecast: Forecast, budget: Int, from: Int, to: Int) -> (Int, Int, Int)? {
+fn best_rank_after(
+  done: [Block],
+  rest: [Block],
+  forecast: Forecast,
+  budget: Int,
+  from: Int,
+  to: Int,
+) -> (Int, Int, Int)? {
   next = rest.first() else return rank_of(done, forecast)
   if next.activity == :travel {
     return best_rank_after(done, rest[1..], forecast, budget, from + next.days.length(), to)
@@ -137,7 +150,9 @@ fn best_rank_after(done: [Block], rest: [Block], forecast: Forecast, budget: Int
       moved = Block { ..next, days: Span { first, last } }
       if next.is_booked and moved != next { continue }
       left = budget - moved.days.length()
-      ranks.push(best_rank_after(done + [moved], rest[1..], forecast, left, last + 1, to) else continue)
+      ranks.push(
+        best_rank_after(done + [moved], rest[1..], forecast, left, last + 1, to) else continue
+      )
     }
   }
 

@@ -28,7 +28,11 @@ pub type Outlook { tallies: List<Tally>, tables: List<Table>, pub readonly merit
 pub fn Outlook.new(question: Question, windows: [Window], blooms: [List<Span>]) -> Outlook {
   spare = spare_days(question, windows)
   tallies = List.filled_by(windows.size, i => Tally(blooms[i], windows[i]))
-  trip_over = Table { first_day: season.last_day + 1, rows: [List.filled_by(spare + 1, left => left)] }
+  trip_over = Table {
+    first_day: season.last_day + 1,
+    rows: [List.filled_by(spare + 1, left => left)],
+  }
+
   var tables = List.filled(windows.size + 1, trip_over)
   for i in reverse 0..windows.size {
     leaving = leaving_table(windows[i], tallies[i], question.route[i].journey, tables[i + 1], spare)
@@ -41,10 +45,17 @@ pub fn Outlook.new(question: Question, windows: [Window], blooms: [List<Span>]) 
 
 // She's in the city on the row's day, and either leaves then or spends a spare day on the next.
 fn leaving_table(window: Window, tally: Tally, journey: Int, onward: Table, spare: Int) -> Table {
-  var table = Table { first_day: window.earliest_last, rows: List.filled(window.latest_last + 1 - window.earliest_last, []) }
+  var table = Table {
+    first_day: window.earliest_last,
+    rows: List.filled(window.latest_last + 1 - window.earliest_last, []),
+  }
+
   for last in reverse window.earliest_last..window.latest_last + 1 {
     opened = per_bloom * tally.open_by(last)
-    table.rows[last - window.earliest_last] = List.filled_by(spare + 1, left => max(opened + onward.at(last + journey + 1, left), table.at(last + 1, left - 1)))
+    table.rows[last - window.earliest_last] = List.filled_by(
+      spare + 1,
+      left => max(opened + onward.at(last + journey + 1, left), table.at(last + 1, left - 1)),
+    )
   }
 
   table
@@ -52,12 +63,19 @@ fn leaving_table(window: Window, tally: Tally, journey: Int, onward: Table, spar
 
 // She could be in the city by the row's day, and either begins her stay then or waits.
 fn arriving_table(window: Window, tally: Tally, leaving: Table, spare: Int) -> Table {
-  var table = Table { first_day: window.earliest_first, rows: List.filled(window.latest_first + 1 - window.earliest_first, []) }
+  var table = Table {
+    first_day: window.earliest_first,
+    rows: List.filled(window.latest_first + 1 - window.earliest_first, []),
+  }
+
   for first in reverse window.earliest_first..window.latest_first + 1 {
     over = per_bloom * tally.over_before(first)
     paid_until = first + window.least - 1
     last = max(paid_until, window.earliest_last)
-    table.rows[first - window.earliest_first] = List.filled_by(spare + 1, left => max(leaving.at(last, left - (last - paid_until)) - over, table.at(first + 1, left)))
+    table.rows[first - window.earliest_first] = List.filled_by(
+      spare + 1,
+      left => max(leaving.at(last, left - (last - paid_until)) - over, table.at(first + 1, left)),
+    )
   }
 
   table
@@ -75,7 +93,10 @@ pub fn Outlook.dates(self, question: Question, windows: [Window], usual: [Span])
     for first in max(window.earliest_first, next_free)..=window.latest_first {
       if @tables[i].at(first, spare) < wanted { break }
       paid_until = first + window.least - 1
-      for last in max(window.earliest_last, paid_until)..=min(window.latest_last, paid_until + spare) {
+      for last in max(window.earliest_last, paid_until)..=min(
+        window.latest_last,
+        paid_until + spare,
+      ) {
         onward = @tables[i + 1].at(last + journey + 1, spare - (last - paid_until))
         moved = (first - usual[i].first).abs() + (last - usual[i].last).abs()
         if per_bloom * tally.caught(first, last) + onward == wanted and moved < distance {

@@ -101,7 +101,7 @@ pub fn set_bloom_days(bloom_days: BloomDays) {
   set_plan(Plan { ..@plan, forecast: Forecast { ..@forecast, bloom_days } })
 }
 
-fn set_trip(trip: Trip) { set_plan(Plan { ..@plan, trip }) }
+pub fn set_trip(trip: Trip) { set_plan(Plan { ..@plan, trip }) }
 
 // Each change is one step to undo.
 pub fn set_plan(plan: Plan) {

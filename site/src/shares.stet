@@ -16,7 +16,11 @@ pub fn for_sightings(question: Question, windows: [Window]) -> List<List<Span>> 
 
 // For a limit on complete springs, each hopeful spring is given to one stay that has to catch it.
 // Also returns how many are given to none.
-pub fn for_springs(question: Question, windows: [Window], hopeful: [Size]) -> (List<List<Span>>, Int) {
+pub fn for_springs(
+  question: Question,
+  windows: [Window],
+  hopeful: [Size],
+) -> (List<List<Span>>, Int) {
   var shares = List.filled(windows.size, List<Span>()), others = 0
   for spring in hopeful {
     if hardest_stay(question, windows, spring) is some(i) {
@@ -29,13 +33,16 @@ pub fn for_springs(question: Question, windows: [Window], hopeful: [Size]) -> (L
   (shares, others)
 }
 
-// Of the stays that alone could catch their city in this spring, the one that has to reach furthest.
+// Of the stays that alone could catch their city in this spring, the one that has to reach
+// furthest.
 fn hardest_stay(question: Question, windows: [Window], spring: Size) -> Size? {
   var hardest: Size? = none, furthest = 0
   for i, stop in question.route {
     bloom = stop.blooms[spring]
     reach = windows[i].reach_back(bloom) + windows[i].reach_on(bloom)
-    if reach > furthest and not twin_may_catch(stop, windows, bloom) { (hardest, furthest) = (i, reach) }
+    if reach > furthest and not twin_may_catch(stop, windows, bloom) {
+      (hardest, furthest) = (i, reach)
+    }
   }
 
   hardest

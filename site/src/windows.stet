@@ -31,7 +31,9 @@ pub fn Window.just(days: Span) -> Window {
   }
 }
 
-fn Window.is_empty(self) -> Bool { @earliest_first > @latest_first or @earliest_last > @latest_last }
+fn Window.is_empty(self) -> Bool {
+  @earliest_first > @latest_first or @earliest_last > @latest_last
+}
 
 pub fn Window.may_catch(self, bloom: Span) -> Bool {
   @earliest_first <= bloom.last and bloom.first <= @latest_last
@@ -112,7 +114,9 @@ pub fn twin_may_catch(stop: Stop, windows: [Window], bloom: Span) -> Bool {
 
 // The blooms of the hopeful springs that only this stay could catch.
 fn blooms_needed(stop: Stop, windows: [Window], hopeful: [Size]) -> List<Span> {
-  hopeful.map(spring => stop.blooms[spring]).filter(bloom => not twin_may_catch(stop, windows, bloom))
+  hopeful
+    .map(spring => stop.blooms[spring])
+    .filter(bloom => not twin_may_catch(stop, windows, bloom))
 }
 
 // The smallest window round the dates in this one that miss no more than `slack` of these blooms,
@@ -143,4 +147,3 @@ fn Window.catching(self, blooms: [Span], slack: Int, most: Int) -> Window? {
 
   if found.is_empty() { none } else { found }
 }
-

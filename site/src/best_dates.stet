@@ -1,0 +1,85 @@
+// Asking for the best dates, and the proposal that comes back.
+import worker
+import ./planner
+import ./plan { Plan }
+import ./proposals { Budget, least_budget, max_budget, observing_days }
+import ./search { Answer, Search }
+
+// The search normally ends well before this by itself. A slow device has to be stopped.
+const time_limit = 8s
+const effort_between_looks = 20_000_000
+
+pub type Stage = idle | refused(Text) | searching | answered(Budget, Answer)
+
+var latest: Stage = :idle
+var asked_about: Plan? = none
+
+// Until a budget is typed, it's the trip's own number of days.
+var typed: Text? = none
+
+pub live budget_text = @typed else "{observing_days(planner.trip)}"
+pub live stage = if @asked_about == planner.plan { @latest } else { Stage.idle }
+
+// Undoing a change doesn't bring the proposal back.
+task withdraw_stale_proposal {
+  restart on planner.plan
+
+  withdraw()
+}
+
+pub fn withdraw() {
+  ask.stop()
+  (@latest, @asked_about) = (:idle, none)
+}
+
+pub fn type_budget(text: Str) {
+  @typed = text
+  withdraw()
+}
+
+pub action ask() {
+  skip if running
+
+  (trip, springs, started) = (planner.trip, planner.springs, Clock.monotonic())
+  @asked_about = planner.plan
+  budget = read_budget() catch Refusal { reason } {
+    @latest = :refused(reason)
+    return
+  }
+
+  @latest = :searching
+  var kept = await worker.keep(() => Search(trip, springs, budget)) else {
+    @latest = :refused("The search couldn't be loaded. Check the connection, and try again.")
+    return
+  }
+
+  var is_over = false
+  while not is_over and Clock.monotonic() - started < time_limit {
+    is_over = await kept.run((edit it) => {
+      it.advance(effort_between_looks)
+      it.is_over()
+    })
+  }
+
+  @latest = :answered(budget, await kept.run(it => it.answer()))
+}
+
+data Refusal { reason: Text }
+
+fn read_budget() -> Budget {
+  least = least_budget(planner.trip)
+  days = @budget_text.trim().to_int()
+  if days is some(few) and few < least {
+    fail Refusal {
+      reason: "That's too few. She needs at least {least.with_noun("day", "days")}: one for each stay, and all the days of any that's booked.",
+    }
+  }
+
+  Budget.of(days else -1) else fail Refusal {
+    reason: "The budget has to be a whole number of days, from {least} to {max_budget}.",
+  }
+}
+
+pub fn take_proposal() {
+  if @stage is :answered(_, Answer { proposal: some(trip), .. }) { planner.set_trip(trip) }
+}

@@ -1,0 +1,150 @@
+import test_tabs { BrowserTab, becomes_true, css, open_tab, wait }
+import ./page_helpers { blocks, book, use_springs }
+
+with test_tabs
+
+const take_it = "Take these dates"
+
+fn ask(tab: BrowserTab) {
+  tab.click("Find best dates")
+  expect becomes_true(10s, () => not tab.is_visible("Searching…"))
+}
+
+fn ask_with(tab: BrowserTab, budget: Str) {
+  tab.type("Observing days", budget)
+  ask(tab)
+}
+
+fn finding(tab: BrowserTab) -> Text { tab.texts(css(".finding p")).join("") }
+fn figures(tab: BrowserTab) -> List<Text> { tab.texts(css(".proposal dd")) }
+fn stays(tab: BrowserTab) -> List<Text> { tab.texts(css(".proposal tbody tr")) }
+
+test "the best dates are shown, taken in one step, and then can't be bettered" {
+  tab = open_tab("/")
+  before = blocks(tab)
+  expect tab.value("Observing days") == "22"
+  ask(tab)
+  expect finding(tab) == "Best possible No dates within 22 days do better than these."
+  expect figures(tab) == ["19 → 30 of 40 springs (48% → 75%)", "151 → 174", "22 → 22"]
+  expect stays(tab) == [
+    "Fukuoka 28 Mar – 1 Apr 33 of 40",
+    "Kyoto 3–7 Apr 34 of 40",
+    "Sendai 14–16 Apr 35 of 40",
+    "Hirosaki 26–28 Apr 35 of 40",
+    "Hakodate 2–7 May 37 of 40",
+  ]
+  expect tab.is_visible("She travels on 2 Apr, 12 Apr, 23 Apr and 1 May.")
+  expect blocks(tab) == before and tab.is_disabled("Undo")
+
+  tab.click(take_it)
+  expect tab.has_text(css(".headline"), "in 30 of 40 springs") and finding(tab) == ""
+  expect tab.texts(css(".stay b")) == ["33", "34", "35", "35", "37"]
+  ask(tab)
+  expect finding(tab)
+    == "Best possible No dates within 22 days do better than the trip as it is, so nothing is proposed."
+  expect not tab.is_visible(take_it)
+  tab.click("Undo")
+  expect blocks(tab) == before and tab.is_disabled("Undo")
+}
+
+test "other budgets get their own dates, even ones that score less than the trip" {
+  tab = open_tab("/")
+  ask_with(tab, "14")
+  expect figures(tab) == ["19 → 26 of 40 springs (48% → 65%)", "151 → 158", "22 → 14"]
+  ask_with(tab, "60")
+  expect figures(tab) == ["19 → 32 of 40 springs (48% → 80%)", "151 → 187", "22 → 38"]
+  ask_with(tab, "5")
+  expect figures(tab) == ["19 → 16 of 40 springs (48% → 40%)", "151 → 130", "22 → 5"]
+  tab.click(take_it)
+  expect tab.has_text(css(".headline"), "in 16 of 40 springs")
+  expect tab.is_visible("5 days observing, 4 traveling and 28 free.")
+}
+
+test "a budget that's too small, too large or not a whole number is refused" {
+  tab = open_tab("/")
+  for budget in ["4", "0", "-3"] {
+    ask_with(tab, budget)
+    expect finding(tab).starts_with("That's too few. She needs at least 5 days")
+  }
+
+  for budget in ["182", "", "7.5", "ten", "99999999999999999999"] {
+    ask_with(tab, budget)
+    expect finding(tab) == "The budget has to be a whole number of days, from 5 to 181."
+  }
+
+  ask_with(tab, " 181 ")
+  expect tab.is_visible(take_it)
+}
+
+test "a booked stay keeps its dates, and counts toward the budget" {
+  tab = open_tab("/")
+  book(tab, 2)
+  ask_with(tab, "8")
+  expect finding(tab).starts_with("That's too few. She needs at least 9 days")
+  ask_with(tab, "22")
+  expect stays(tab)[1] == "Kyoto 4–8 Apr, booked 32 of 40"
+  expect tab.is_visible("She travels on 3 Apr, 12 Apr, 23 Apr and 2 May.")
+  tab.click(take_it)
+  expect tab.has_text(css(".headline"), "in 27 of 40 springs")
+  expect blocks(tab)[2].starts_with("Kyoto, 4–8 Apr, booked")
+}
+
+type Change = move | booking | bloom_length | table | other_tab | budget | dismissal
+
+fn make(tab: BrowserTab, change: Change) {
+  match change {
+    :move => tab.press_in(css("#block-4"), "left")
+    :booking => tab.press_in(css("#block-4"), "b")
+    :bloom_length => tab.type("Full bloom lasts", "3")
+    :table => use_springs(tab, "Kyoto\n4/1")
+    :other_tab => open_tab("/").press_in(css("#block-4"), "left")
+    :budget => tab.type("Observing days", "13")
+    :dismissal => tab.click("Dismiss")
+  }
+}
+
+test "any change withdraws a proposal, and Undo doesn't bring it back" {
+  set_time_limit(2m)
+  change = each(Change.move, :booking, :bloom_length, :table, :other_tab, :budget, :dismissal)
+  tab = open_tab("/")
+  ask_with(tab, "14")
+  expect tab.is_visible(take_it)
+  make(tab, change)
+  expect not tab.is_visible(take_it) and finding(tab) == ""
+  tab.press_in(css("#block-0"), "ctrl+z")
+  expect not tab.is_visible(take_it)
+}
+
+test "a change during the search calls it off" {
+  tab = open_tab("/")
+  tab.click("Find best dates")
+  expect tab.is_visible("Searching…")
+  make(tab, :booking)
+  wait(10s)
+  expect finding(tab) == ""
+  ask(tab)
+  expect stays(tab)[2] == "Sendai 15–18 Apr, booked 31 of 40"
+}
+
+test "the budget follows the trip until one is typed, and needs a stay" {
+  tab = open_tab("/")
+  tab.click("Add the best extra day")
+  expect tab.value("Observing days") == "23"
+  tab.type("Observing days", "9")
+  use_springs(tab, "Nara\n4/1")
+  expect tab.value("Observing days") == "9" and tab.is_disabled("Find best dates")
+  expect finding(tab) == "There are no stays to find dates for."
+}
+
+test "a proposal fits a phone" {
+  tab = open_tab("/")
+  tab.resize(360, 800)
+  book(tab, 0)
+  ask(tab)
+  panel = tab.bounding_box(css("#best-dates"))
+  for cell in tab.bounding_boxes(css(".proposal td")) {
+    expect cell.x + cell.width < panel.x + panel.width
+  }
+
+  expect not tab.overflows_horizontally(css("html"))
+}
