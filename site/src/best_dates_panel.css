@@ -11,7 +11,7 @@ input { width: 4rem; color: var(--foreground); text-align: end }
 
 .proposal { display: grid; grid-template-columns: minmax(0, 1fr) minmax(0, 1.3fr); align-items: start; gap: 0.8rem 2rem; margin-top: 0.7rem; --background: var(--card) }
 .stack { --gap: 0.7rem }
-dl { display: grid; grid-template-columns: auto 1fr; gap: 0.3rem 1rem; margin: 0 }
+dl { display: grid; grid-template-columns: auto 1fr; align-items: baseline; gap: 0.3rem 1rem; margin: 0 }
 dt, dd { margin: 0; color: var(--muted-foreground); font-weight: 400 }
 dd b { color: var(--foreground) }
 .proposal :global(td) { white-space: normal; overflow-wrap: anywhere }
