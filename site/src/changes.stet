@@ -136,6 +136,7 @@ fn place(trip: Trip, at: Size, days: Span) -> Trip? {
   proof moves.trips_are_short(trip.blocks)
   make_room(edit blocks, at)
   proof moves.placing_needs_room(trip.blocks, blocks, at, days.first, days.last)
+  proof moves.pushing_spares(trip.blocks, blocks, at, days.first, days.last)
   redated(trip, blocks)
 }
 
@@ -260,6 +261,13 @@ pub fn bookings_in_way_of_stay(trip: Trip, city: City, days: Span) -> List<Block
 }
 
 fn bookings_pushed(trip: Trip, blocks: [Block], position: Size) -> List<Block> {
+  claim every stay in result { stay.is_booked and trip.blocks.has(stay) }
+  claim result.is_empty() == every i, block in trip.blocks {
+    if block.is_booked {
+      blocks.get(if i < position - 1 { i } else { i + 2 }) == block
+    }
+  }
+
   var pushed = List<Block>()
   for i, block in trip.blocks {
     place = if i < position - 1 { i } else { i + 2 }

@@ -258,6 +258,33 @@ proof fn pushed_block_has_room(
   if i < at { pushed_block_has_room(was, now, at, first, last, i + 1) }
 }
 
+// A block is left where it was just when the new days are clear of it.
+pub proof fn pushing_spares(was: [Block], now: [Block], at: Size, first: Int, last: Int) {
+  require is_possible(was) and at < was.size and is_placed(was, now, at, first, last)
+  claim every i, block in was { (now[i] == block) == is_clear_of(was, at, first, last, i) }
+
+  prove every i, block in was { (now[i] == block) == is_clear_of(was, at, first, last, i) } by {
+    push_reaches(was, now, at, first, last, i)
+  }
+}
+
+proof fn push_reaches(was: [Block], now: [Block], at: Size, first: Int, last: Int, i: Size) {
+  require is_possible(was) and at < was.size and is_placed(was, now, at, first, last)
+  require i < was.size
+  claim if i > at {
+    now[i].days.first == max(was[i].days.first, last + 1 + days_taken(was[at + 1..i]))
+  }
+
+  claim if i < at {
+    now[i].days.last == min(was[i].days.last, first - 1 - days_taken(was[i + 1..at]))
+  }
+
+  decreases (i - at).abs()
+
+  if i > at { push_reaches(was, now, at, first, last, i - 1) }
+  if i < at { push_reaches(was, now, at, first, last, i + 1) }
+}
+
 // These days run into neither of the block's neighbors, and are within the season.
 pub spec fn are_free(blocks: [Block], at: Size, first: Int, last: Int) -> Bool {
   require at < blocks.size
@@ -269,9 +296,31 @@ pub spec fn are_free(blocks: [Block], at: Size, first: Int, last: Int) -> Bool {
 pub proof fn free_days_have_room(blocks: [Block], at: Size, first: Int, last: Int) {
   require is_possible(blocks) and at < blocks.size
   claim if first <= last and are_free(blocks, at, first, last) { has_room(blocks, at, first, last) }
+  claim if are_free(blocks, at, first, last) {
+    every i in 0..blocks.size { i == at or is_clear_of(blocks, at, first, last, i) }
+  }
 
   if at > 0 { blocks_have_room(blocks, at - 1) }
   if at + 1 < blocks.size { blocks_have_room(blocks, at + 1) }
+  prove every i in 0..at {
+    blocks[i].days.last + days_taken(blocks[i + 1..at]) <= blocks[at - 1].days.last
+  } by {
+    room_between(blocks, i + 1, at)
+  }
+
+  prove every i in at + 1..blocks.size {
+    blocks[at + 1].days.first + days_taken(blocks[at + 1..i]) <= blocks[i].days.first
+  } by {
+    room_between(blocks, at + 1, i)
+  }
+}
+
+proof fn room_between(blocks: [Block], from: Size, to: Size) {
+  require is_possible(blocks) and from <= to <= blocks.size
+  claim from == to
+    or blocks[from].days.first + days_taken(blocks[from..to]) <= blocks[to - 1].days.last + 1
+
+  if from < to { room_between(blocks, from, to - 1) }
 }
 
 pub proof fn free_days_push_nothing(was: [Block], now: [Block], at: Size, first: Int, last: Int) {
