@@ -35,3 +35,54 @@ fn stop_at(trip: Trip, springs: [Spring], i: Size) -> Stop {
 pub fn dates_of(trip: Trip) -> List<Span> {
   List.filled_by(trip.stay_count(), i => trip.blocks[2 * i].days)
 }
+
+// The rest says what the search's claims mean by dates and their score. Nothing below runs.
+
+pub spec fn length(days: Span) -> Int { days.last - days.first + 1 }
+
+pub spec fn days_in(dates: [Span]) -> Int { dates.sum(days => length(days)) }
+
+// The stays are in order, with room for their journeys, and within the season and the budget.
+pub spec fn is_allowed(question: Question, dates: [Span]) -> Bool {
+  dates.size == question.route.size
+    and days_in(dates) <= question.budget
+    and every i, days in dates {
+      0 <= days.first
+        and days.last <= season.last_day
+        and days.last + question.route[i].journey
+          < (dates.get(i + 1)?.first else (season.last_day + 1))
+    }
+}
+
+pub spec fn caught(blooms: [Span], days: Span) -> Int {
+  blooms.count(bloom => bloom.overlaps(days))
+}
+
+pub spec fn meets(bloom: Span, dates: [Span], i: Int) -> Bool {
+  dates.get(i) is some(days) and bloom.overlaps(days)
+}
+
+pub spec fn completes(question: Question, dates: [Span], spring: Int) -> Bool {
+  every i, stop in question.route {
+    stop.blooms.get(spring) is some(bloom)
+      and (meets(bloom, dates, i) or any twin in stop.twins { meets(bloom, dates, twin) })
+  }
+}
+
+pub spec fn complete(question: Question, dates: [Span]) -> Int {
+  range_list(0, question.spring_count).count(spring => completes(question, dates, spring))
+}
+
+// A sighting counts for the first stay that makes it.
+pub spec fn is_first_seen(stop: Stop, dates: [Span], i: Int, bloom: Span) -> Bool {
+  meets(bloom, dates, i) and every twin in stop.twins { twin >= i or not meets(bloom, dates, twin) }
+}
+
+// Those made by the stays from this position on.
+pub spec fn sightings_from(question: Question, dates: [Span], i: Size) -> Int {
+  decreases question.route.size - i
+
+  stop = question.route.get(i) else return 0
+  stop.blooms.count(bloom => is_first_seen(stop, dates, i, bloom))
+    + sightings_from(question, dates, i + 1)
+}
