@@ -1,12 +1,17 @@
 // Where the search cuts some windows in two. Any cut is safe, but a good one is far quicker.
 import ./question { Question }
-import ./windows { Window }
+import ./season { Span }
+import ./windows { Window, are_within }
 
 // The stay at this position either has begun by this day or hasn't, or lasts until it or doesn't.
 pub type Cut = begun_by(at: Size, day: Int) | lasts_until(at: Size, day: Int)
 
 // The windows on each side of a cut, with the shorter stays first.
 pub fn halves(windows: [Window], cut: Cut) -> (List<Window>, List<Window>) {
+  claim every dates: List<Span> {
+    if are_within(windows, dates) { are_within(result.0, dates) or are_within(result.1, dates) }
+  }
+
   var shorter: List<Window> = windows, longer: List<Window> = windows
   match cut {
     :begun_by(at, day) => (shorter[at].earliest_first, longer[at].latest_first) = (day + 1, day)
