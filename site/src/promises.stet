@@ -1,8 +1,10 @@
-// The brief's three rules, and what its advice has to do, each stated for every trip and every set
-// of springs. Nothing here runs.
+// The brief's three rules, and what its advice and proposals have to do, each stated for every trip
+// and every set of springs. Nothing here runs.
 import ./advice { best_shift, extra_days, is_extra_day, losses }
 import ./changes { Grip }
 import ./forecast { Forecast, Row, Spring }
+import ./proposals { is_choice, observing_days, rate }
+import ./search { Search }
 import ./season { Day, Span }
 import ./score { catches, city_score, completes, sees, stay_score, trip_score }
 import ./trip { Block, City, Trip }
@@ -282,4 +284,35 @@ proof fn push_is_needed(trip: Trip, longer: Trip, other: Trip, at: Size, i: Size
 
   if i < at - 2 { push_is_needed(trip, longer, other, at, i + 1) }
   if i > 0 and i > at - 1 { push_is_needed(trip, longer, other, at, i - 1) }
+}
+
+// However early the search is stopped, taking its proposal overspends nothing, changes no booking
+// and scores just what it said. If the trip fitted the budget, it loses no complete spring.
+pub proof fn a_proposal_does_no_harm(search: Search) {
+  spec trip = search.leader.trip
+  spec springs = search.leader.springs
+  spec answer = search.answer()
+  claim if answer.proposal is some(taken) {
+    observing_days(taken) <= search.leader.budget
+      and every block in trip.blocks { not block.is_booked or taken.blocks.has(block) }
+      and rate(taken, springs) == answer.rating
+  }
+
+  claim if answer.proposal is some(taken) and observing_days(trip) <= search.leader.budget {
+    rate(taken, springs).beats(rate(trip, springs))
+      and trip_score(taken, springs).complete >= trip_score(trip, springs).complete
+  }
+
+  // Nothing is proposed only if the trip itself will do.
+  claim answer.proposal is not none or observing_days(trip) <= search.leader.budget
+}
+
+// Whatever dates she picks by hand within the budget, the page won't score them any higher.
+pub proof fn no_dates_beat_the_best_possible(search: Search, by_hand: Trip) {
+  require search.answer().is_best_possible
+  require is_choice(search.leader.trip, search.leader.budget, by_hand)
+
+  spec springs = search.leader.springs
+  spec best = search.answer().proposal else search.leader.trip
+  claim not rate(by_hand, springs).beats(rate(best, springs))
 }

@@ -91,7 +91,16 @@ pub fn with_dates(trip: Trip, dates: [Span]) -> Trip? {
 
 pub data Rating { score: Score, days: Int }
 
+pub spec fn is_rating(rating: Rating, trip: Trip, springs: [Spring]) -> Bool {
+  rating.score.complete == springs.count(spring => score.completes(trip, spring))
+    and rating.score.sightings
+      == trip.cities().sum(city => springs.count(spring => score.sees(trip, city, spring)))
+    and rating.days == trip.blocks.sum(block => days_observed(block))
+}
+
 pub fn rate(trip: Trip, springs: [Spring]) -> Rating {
+  claim is_rating(result, trip, springs)
+
   Rating { score: trip_score(trip, springs), days: observing_days(trip) }
 }
 
@@ -102,4 +111,46 @@ pub fn Rating.beats(self, other: Rating) -> Bool {
       > (other.score.complete, other.score.sightings, @days))
 
   @score.beats(other.score) or (@score == other.score and @days < other.days)
+}
+
+// The best trip that has been tried so far for a budget.
+pub type Leader {
+  pub readonly trip: Trip,
+  pub readonly springs: List<Spring>,
+  pub readonly budget: Budget,
+  pub readonly best: Trip,
+  pub readonly rating: Rating,
+}
+  claim is_choice(@trip, @budget, @best) and moves_journeys_least(@trip, @best)
+  claim is_rating(@rating, @best, @springs)
+  // A trip that fits the budget only gives way to a better one.
+  claim if @best != @trip and is_choice(@trip, @budget, @trip) {
+    every own: Rating {
+      if is_rating(own, @trip, @springs) { @rating.beats(own) }
+    }
+  }
+
+pub fn Leader.new(trip: Trip, springs: [Spring], budget: Budget) -> Leader {
+  require least_budget(trip) <= budget
+  claim result.trip == trip and result.springs == springs and result.budget == budget
+
+  best = if observing_days(trip) <= budget { trip } else { shortest(trip) }
+  Leader { trip, springs, budget, best, rating: rate(best, springs) }
+}
+
+// It answers the same question as an earlier one, and no worse.
+pub spec fn Leader.follows(self, earlier: Leader) -> Bool {
+  @trip == earlier.trip
+    and @springs == earlier.springs
+    and @budget == earlier.budget
+    and not earlier.rating.beats(@rating)
+}
+
+// Keeps these dates if they're within the budget, and the best so far.
+pub fn Leader.challenge(edit self, dates: [Span]) {
+  claim @follows(old self)
+
+  other = with_dates(@trip, dates) else panic("the search only tries dates that make a trip")
+  rating = rate(other, @springs)
+  if rating.days <= @budget and rating.beats(@rating) { (@best, @rating) = (other, rating) }
 }

@@ -14,14 +14,23 @@ pub data Question { route: List<Stop>, spring_count: Size, budget: Budget }
     route.all(stop => stop.twins.all(twin => twin < route.size))
 
 pub fn Question.new(trip: Trip, springs: [Spring], budget: Budget) -> Question {
+  claim result.budget == budget and result.is_about(trip, springs)
+
   route = List.filled_by(trip.stay_count(), i => stop_at(trip, springs, i))
   Question { route, spring_count: springs.size, budget }
 }
 
 fn stop_at(trip: Trip, springs: [Spring], i: Size) -> Stop {
+  claim result.is_about(trip, springs, i)
+
   city = trip.blocks[2 * i].city() else panic("every other block is a stay")
   var twins = List<Size>()
   for other in 0..trip.stay_count() {
+    invariant every twin: Size {
+      twins.has(twin)
+        == (twin < other and twin != i and trip.blocks[2 * twin].activity == :stay(city))
+    }
+
     if other != i and trip.blocks[2 * other].activity == :stay(city) { twins.push(other) }
   }
 
@@ -33,6 +42,8 @@ fn stop_at(trip: Trip, springs: [Spring], i: Size) -> Stop {
 }
 
 pub fn dates_of(trip: Trip) -> List<Span> {
+  claim never panics
+
   List.filled_by(trip.stay_count(), i => trip.blocks[2 * i].days)
 }
 
@@ -41,6 +52,23 @@ pub fn dates_of(trip: Trip) -> List<Span> {
 pub spec fn length(days: Span) -> Int { days.last - days.first + 1 }
 
 pub spec fn days_in(dates: [Span]) -> Int { dates.sum(days => length(days)) }
+
+pub spec fn Question.is_about(self, trip: Trip, springs: [Spring]) -> Bool {
+  @spring_count == springs.size
+    and @route.size == (trip.blocks.size + 1) / 2
+    and every i, stop in @route { stop.is_about(trip, springs, i) }
+}
+
+pub spec fn Stop.is_about(self, trip: Trip, springs: [Spring], i: Int) -> Bool {
+  trip.blocks.get(2 * i)?.activity is some(:stay(city))
+    and @blooms.size == springs.size
+    and every at, spring in springs { spring.blooms.get(city) == @blooms[at] }
+    and @journey
+      == (if trip.blocks.get(2 * i + 1) is some(journey) { length(journey.days) } else { 0 })
+    and every other: Size {
+      @twins.has(other) == (other != i and trip.blocks.get(2 * other)?.activity == :stay(city))
+    }
+}
 
 // The stays are in order, with room for their journeys, and within the season and the budget.
 pub spec fn is_allowed(question: Question, dates: [Span]) -> Bool {

@@ -3,12 +3,15 @@
 import ./cuts
 import ./forecast { Spring }
 import ./outlook { Outlook, merit }
-import ./proposals { Budget, Rating, least_budget, observing_days, rate }
-import ./question { Question, dates_of }
+import ./proposals { Budget, Leader, Rating, is_choice, is_rating, moves_journeys_least }
+import ./question { Question, complete, dates_of, days_in, is_allowed, sightings_from }
 import ./season { Span }
 import ./shares
+import ./translation { are_dates_of, dates_do_as_well }
 import ./trip { Trip }
-import ./windows { Window, hopeful_springs, narrowed, spare_days, whole_season }
+import ./windows {
+  Window, are_within, hopeful_springs, is_hopeful, narrowed, spare_days, whole_season,
+}
 
 // Work is counted and not timed, so that the same question gets the same answer. This much takes
 // about four seconds, and is several times what 51 springs in six cities have been seen to need.
@@ -17,45 +20,103 @@ const max_effort = 650_000_000
 // The dates in these windows that complete at least `target` springs.
 data Branch { windows: List<Window>, target: Int }
 
+spec fn Branch.holds(self, question: Question, dates: [Span]) -> Bool {
+  are_within(@windows, dates) and complete(question, dates) >= @target
+}
+
+// These dates are allowed, and would beat a trip with this rating.
+spec fn is_rival(question: Question, dates: [Span], rating: Rating) -> Bool {
+  is_allowed(question, dates)
+    and (complete(question, dates), sightings_from(question, dates, 0), rating.days)
+      > (rating.score.complete, rating.score.sightings, days_in(dates))
+}
+
+spec fn keeps_bookings(trip: Trip, dates: [Span]) -> Bool {
+  every i, days in dates {
+    if trip.blocks.get(2 * i) is some(stay) and stay.is_booked { days == stay.days }
+  }
+}
+
 pub type Search {
-  trip: Trip,
-  springs: List<Spring>,
+  pub readonly leader: Leader,
   question: Question,
-  best: Trip,
-  rating: Rating,
   branches: List<Branch>,
-  pub readonly effort: Int = 0,
+  effort: Int = 0,
+}
+  claim @question.budget == @leader.budget and @question.is_about(@leader.trip, @leader.springs)
+  claim every dates: List<Span> {
+    if is_rival(@question, dates, @leader.rating) and keeps_bookings(@leader.trip, dates) {
+      any branch in @branches { branch.holds(@question, dates) }
+    }
+  }
+
+pub fn Search.new(trip: Trip, springs: [Spring], budget: Budget) -> Search {
+  require not trip.blocks.is_empty()
+  claim result.leader.trip == trip
+    and result.leader.springs == springs
+    and result.leader.budget == budget
+
+  windows = List.filled_by(trip.stay_count(), i => {
+    stay = trip.blocks[2 * i]
+    if stay.is_booked { Window.just(stay.days) } else { whole_season }
+  })
+
+  Search {
+    leader: Leader(trip, springs, budget),
+    question: Question(trip, springs, budget),
+    branches: [Branch { windows, target: 0 }],
+  }
 }
 
 // `proposal` is none if the trip fits the budget and nothing found beats it. The rating is then the
 // trip's own.
 pub data Answer { proposal: Trip?, rating: Rating, is_best_possible: Bool }
 
-pub fn Search.new(trip: Trip, springs: [Spring], budget: Budget) -> Search {
-  require not trip.blocks.is_empty() and least_budget(trip) <= budget
-
-  best = if observing_days(trip) <= budget { trip } else { proposals.shortest(trip) }
-  Search {
-    trip,
-    springs,
-    question: Question(trip, springs, budget),
-    best,
-    rating: rate(best, springs),
-    branches: [Branch { windows: first_windows(trip), target: 0 }],
-  }
-}
-
-fn first_windows(trip: Trip) -> List<Window> {
-  List.filled_by(trip.stay_count(), i => {
-    stay = trip.blocks[2 * i]
-    if stay.is_booked { Window.just(stay.days) } else { whole_season }
-  })
-}
-
+// This holds wherever the search has got to.
 pub fn Search.answer(self) -> Answer {
+  spec trip = @leader.trip
+  spec springs = @leader.springs
+  spec budget = @leader.budget
+  spec chosen = result.proposal else trip
+  claim is_choice(trip, budget, chosen) and moves_journeys_least(trip, chosen)
+  claim is_rating(result.rating, chosen, springs)
+
+  // If the trip fits the budget, only something better is proposed.
+  claim if result.proposal is not none and is_choice(trip, budget, trip) {
+    every own: Rating {
+      if is_rating(own, trip, springs) { result.rating.beats(own) }
+    }
+  }
+
+  // No dates within the budget beat those that are called the best possible.
+  claim every other: Trip {
+    every rating: Rating {
+      if result.is_best_possible
+          and is_choice(trip, budget, other)
+          and is_rating(rating, other, springs) {
+        not rating.beats(result.rating)
+      }
+    }
+  }
+
+  prove every other: Trip {
+    every rating: Rating {
+      if is_choice(trip, budget, other)
+          and is_rating(rating, other, springs)
+          and rating.beats(@leader.rating) {
+        is_rival(@question, dates_of(other), @leader.rating)
+          and keeps_bookings(trip, dates_of(other))
+      }
+    }
+  } by {
+    if is_choice(trip, budget, other) {
+      dates_do_as_well(@question, trip, springs, other, dates_of(other))
+    }
+  }
+
   Answer {
-    proposal: if @best == @trip { none } else { @best },
-    rating: @rating,
+    proposal: if @leader.best == @leader.trip { none } else { @leader.best },
+    rating: @leader.rating,
     is_best_possible: @branches.is_empty(),
   }
 }
@@ -64,59 +125,120 @@ pub fn Search.is_over(self) -> Bool { @branches.is_empty() or @effort >= max_eff
 
 // Searches on for about this much effort.
 pub fn Search.advance(edit self, effort: Int) {
+  claim @leader.follows(old @leader)
+
   from = @effort
   while not @is_over() and @effort - from < effort { @step() }
 }
 
 fn Search.step(edit self) {
+  claim @leader.follows(old @leader)
+
   branch = @branches.pop() else return
-  target = max(branch.target, @rating.score.complete)
-  @effort += effort_to_narrow(@question, branch.windows)
-  windows = narrowed(@question, branch.windows, target) else return
+  @branches.append(explore(@question, branch, edit @leader, edit @effort))
+}
 
-  hopeful = hopeful_springs(@question, windows)
-  (shared, others) = shares.for_springs(@question, windows, hopeful)
-  @effort += effort_to_look(@question, windows)
-  for_springs = Outlook(@question, windows, shared)
-  if for_springs.merit < merit(max(target - others, 0), 0) { return }
-  if for_springs.merit >= merit(max(@rating.score.complete + 1 - others, 0), 0) {
-    @consider(for_springs.dates(@question, windows, dates_of(@trip)), @rating.score.complete + 1)
-  }
-
-  if target <= @rating.score.complete {
-    @effort += effort_to_look(@question, windows)
-    for_sightings = Outlook(@question, windows, shares.for_sightings(@question, windows))
-    if for_sightings.merit > @merit() {
-      @consider(for_sightings.dates(@question, windows, dates_of(@trip)), @rating.score.complete)
-    }
-
-    // If these dates can't win on sightings or days, they have to complete another spring.
-    if for_sightings.merit <= @merit() {
-      return @branches.push(Branch { windows, target: @rating.score.complete + 1 })
+// Returns the parts of a branch that might still beat the leader.
+fn explore(
+  question: Question,
+  branch: Branch,
+  edit leader: Leader,
+  edit effort: Int,
+) -> List<Branch> {
+  proved require question.budget == leader.budget
+  claim leader.follows(old leader)
+  claim every dates: List<Span> {
+    if is_rival(question, dates, leader.rating) and branch.holds(question, dates) {
+      any part in result { part.holds(question, dates) }
     }
   }
 
-  cut = cuts.for_springs(@question, windows, hopeful) else cuts.for_twins(@question, windows)
+  target = max(branch.target, leader.rating.score.complete)
+  effort += effort_to_narrow(question, branch.windows)
+  windows = narrowed(question, branch.windows, target) else return []
+
+  hopeful = hopeful_springs(question, windows)
+  if not may_reach(question, windows, hopeful, target, edit leader, edit effort) { return [] }
+
+  // If these windows can't win a tie, they have to complete another spring.
+  may_tie = target <= leader.rating.score.complete
+  if may_tie and not may_win_tie(question, windows, edit leader, edit effort) {
+    return [Branch { windows, target: leader.rating.score.complete + 1 }]
+  }
+
+  cut = cuts.for_springs(question, windows, hopeful) else cuts.for_twins(question, windows)
   (shorter, longer) = cuts.halves(windows, cut)
-  @branches.push(Branch { windows: shorter, target })
-  @branches.push(Branch { windows: longer, target })
+  [Branch { windows: shorter, target }, Branch { windows: longer, target }]
 }
 
-fn Search.merit(self) -> Int {
-  merit(@rating.score.sightings, @question.budget - @rating.days)
-}
-
-// Keeps these dates if they're the best so far. They're only scored if they complete `needed`
-// springs.
-fn Search.consider(edit self, dates: [Span], needed: Int) {
-  if hopeful_springs(@question, dates.map(Window.just)).size < needed { return }
-
-  @effort += @springs.size * @trip.blocks.size * dates.size
-  other = proposals.with_dates(@trip, dates) else panic("an outlook's dates make a trip")
-  rating = rate(other, @springs)
-  if rating.days <= @question.budget and rating.beats(@rating) {
-    (@best, @rating) = (other, rating)
+// Whether dates in these windows might complete `target` springs. It tries the likeliest.
+fn may_reach(
+  question: Question,
+  windows: [Window],
+  hopeful: [Size],
+  target: Int,
+  edit leader: Leader,
+  edit effort: Int,
+) -> Bool {
+  proved require is_hopeful(question, windows, hopeful)
+  claim leader.follows(old leader)
+  claim every dates: List<Span> {
+    if is_allowed(question, dates)
+        and are_within(windows, dates)
+        and complete(question, dates) >= target {
+      result
+    }
   }
+
+  effort += effort_to_look(question, windows)
+  (shared, others) = shares.for_springs(question, windows, hopeful)
+  ahead = Outlook(question, windows, shared)
+  one_more = leader.rating.score.complete + 1
+  if ahead.merit >= merit(max(one_more - others, 0), 0) {
+    dates = ahead.dates(question, windows, dates_of(leader.trip))
+    consider(question, dates, one_more, edit leader, edit effort)
+  }
+
+  ahead.merit >= merit(max(target - others, 0), 0)
+}
+
+// Whether dates in these windows might beat the leader on sightings or days. It tries the
+// likeliest.
+fn may_win_tie(
+  question: Question,
+  windows: [Window],
+  edit leader: Leader,
+  edit effort: Int,
+) -> Bool {
+  proved require question.budget == leader.budget
+  claim leader.follows(old leader)
+  claim every dates: List<Span> {
+    if is_rival(question, dates, leader.rating) and are_within(windows, dates) {
+      result or complete(question, dates) > leader.rating.score.complete
+    }
+  }
+
+  effort += effort_to_look(question, windows)
+  ahead = Outlook(question, windows, shares.for_sightings(question, windows))
+  if ahead.merit > merit_of(leader) {
+    dates = ahead.dates(question, windows, dates_of(leader.trip))
+    consider(question, dates, leader.rating.score.complete, edit leader, edit effort)
+  }
+
+  ahead.merit > merit_of(leader)
+}
+
+fn merit_of(leader: Leader) -> Int {
+  merit(leader.rating.score.sightings, leader.budget - leader.rating.days)
+}
+
+// Scoring a whole trip is slow, so it's only done for dates that complete `needed` springs.
+fn consider(question: Question, dates: [Span], needed: Int, edit leader: Leader, edit effort: Int) {
+  claim leader.follows(old leader)
+
+  if hopeful_springs(question, dates.map(Window.just)).size < needed { return }
+  effort += leader.springs.size * leader.trip.blocks.size * dates.size
+  leader.challenge(dates)
 }
 
 // These two were fitted to the time that a browser takes.

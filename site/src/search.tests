@@ -3,6 +3,7 @@ import ./forecast { Forecast }
 import ./helpers { booked, stay, travel, trip_of }
 import ./model
 import ./pasted { read_forecast }
+import ./proposals { least_budget }
 import ./sample { sample_plan }
 import ./trip { Block, City }
 import ./changes
