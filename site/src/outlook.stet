@@ -129,7 +129,6 @@ proof fn tables_add_up(
   decreases windows.size - i
 
   if i < windows.size {
-    spare_days_suffice(windows[i + 1..], dates[i + 1..])
     tables_add_up(
       question,
       windows,

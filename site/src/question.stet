@@ -26,11 +26,6 @@ fn stop_at(trip: Trip, springs: [Spring], i: Size) -> Stop {
   city = trip.blocks[2 * i].city() else panic("every other block is a stay")
   var twins = List<Size>()
   for other in 0..trip.stay_count() {
-    invariant every twin: Size {
-      twins.has(twin)
-        == (twin < other and twin != i and trip.blocks[2 * twin].activity == :stay(city))
-    }
-
     if other != i and trip.blocks[2 * other].activity == :stay(city) { twins.push(other) }
   }
 

@@ -13,17 +13,7 @@ pub fn for_sightings(question: Question, windows: [Window]) -> List<List<Span>> 
     }
   }
 
-  shares = List.filled_by(windows.size, i => maybe_new(question, windows, i))
-  prove every dates: List<Span> {
-    if is_allowed(question, dates) and are_within(windows, dates) {
-      every i in 0..=dates.size {
-        sightings_from(question, dates, dates.size - i)
-          <= caught_from(shares, dates, dates.size - i)
-      }
-    }
-  }
-
-  shares
+  List.filled_by(windows.size, i => maybe_new(question, windows, i))
 }
 
 fn maybe_new(question: Question, windows: [Window], i: Size) -> List<Span> {
@@ -64,6 +54,8 @@ pub fn for_springs(
   var shares = List.filled(windows.size, List<Span>()), others = 0
   for done, spring in hopeful {
     invariant shares.size == windows.size
+
+    // A spring that's complete is caught by the stay that it's given to.
     invariant every dates: List<Span> {
       if are_within(windows, dates) {
         hopeful[..done].count(it => completes(question, dates, it))

@@ -55,17 +55,12 @@ fn counts_before(days: [Int], from: Int, to: Int) -> List<Int> {
   claim every at, count in result { count == days.count(day => day < from + at) }
 
   var counts = List.filled(max(to - from + 1, 0), 0)
-  for done, day in days {
-    invariant counts.size == max(to - from + 1, 0)
-    invariant every k, count in counts { count == first_counted(days[..done], from, k) }
-
+  for day in days {
     at = max(day + 1 - from, 0)
     if at < counts.size { counts[at] += 1 }
   }
 
-  proof counts_grow(days, from, 0)
   for at in 1..counts.size {
-    invariant counts.size == max(to - from + 1, 0)
     invariant every k, count in counts {
       count == if k < at { days.count(day => day < from + k) } else { first_counted(days, from, k) }
     }

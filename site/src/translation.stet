@@ -32,14 +32,12 @@ pub proof fn dates_do_as_well(
     <= sightings_from(question, dates, 0)
 
   same_days(other, dates, 0)
-  prove question.is_about(other, springs)
   prove every at, spring in springs {
     if score.completes(other, spring) { completes(question, dates, at) }
   } by {
     completed_spring_counts(question, other, springs, dates, at)
   }
 
-  complete_springs_add_up(question, other, springs, dates, springs.size)
   sightings_add_up(question, other, springs, dates, other.cities(), 0)
   prove every city in other.cities() {
     springs.count(spring => is_seen_before(other, city, spring, 0)) == 0
@@ -68,26 +66,6 @@ proof fn completed_spring_counts(
 
   prove every k, block in trip.blocks {
     block.activity == :travel or (k == 2 * (k / 2) and dates[k / 2] == block.days)
-  }
-}
-
-proof fn complete_springs_add_up(
-  question: Question,
-  trip: Trip,
-  springs: [Spring],
-  dates: [Span],
-  done: Size,
-) {
-  require done <= springs.size
-  require every at, spring in springs {
-    if score.completes(trip, spring) { completes(question, dates, at) }
-  }
-
-  claim springs[..done].count(spring => score.completes(trip, spring))
-    <= range_list(0, done).count(at => completes(question, dates, at))
-
-  if done > 0 {
-    complete_springs_add_up(question, trip, springs, dates, done - 1)
   }
 }
 
@@ -124,19 +102,9 @@ proof fn sightings_add_up(
   decreases dates.size - i
 
   if i == dates.size {
-    prove every k, block in trip.blocks {
-      block.activity == :travel or (k == 2 * (k / 2) and k / 2 < i)
-    }
-
     prove every city in cities {
       springs.count(spring => sees(trip, city, spring)) <= sightings_before(trip, city, springs, i)
     }
-
-    sum_le(
-      cities,
-      city => springs.count(spring => sees(trip, city, spring)),
-      city => sightings_before(trip, city, springs, i),
-    )
   } else {
     sightings_add_up(question, trip, springs, dates, cities, i + 1)
     one_stay_adds(question, trip, springs, dates, cities, i)

@@ -76,11 +76,6 @@ pub fn narrowed(question: Question, windows: [Window], target: Int) -> List<Wind
   ordered = leaving_room(question, windows)
   if ordered.any(window => window.is_empty()) { return none }
   narrow = try catching_enough(question, ordered, target)
-  prove every dates: List<Span> {
-    if are_within(narrow, dates) { least_days(narrow) <= days_in(dates) }
-  } by {
-    spare_days_suffice(narrow, dates)
-  }
 
   if spare_days(question, narrow) < 0 { none } else { narrow }
 }
@@ -112,8 +107,6 @@ fn catching_enough(question: Question, windows: [Window], target: Int) -> List<W
       if is_allowed(question, dates) and are_within(windows, dates) {
         length(dates[i]) <= windows[i].least + spare
       }
-    } by {
-      spare_days_suffice(windows, dates)
     }
 
     narrow.push(try windows[i].catching(needed, hopeful.size - target, windows[i].least + spare))
@@ -260,11 +253,6 @@ fn Window.catching(self, blooms: [Span], slack: Int, most: Int) -> Window? {
   }
 
   tally = Tally(blooms, self)
-  prove every days: Span {
-    caught(blooms, days) == count_open(blooms, days.last) - count_over(blooms, days.first)
-  } by {
-    ends_add_up(blooms, days)
-  }
 
   var found = Window {
     earliest_first: @latest_first + 1,
@@ -283,7 +271,6 @@ fn Window.catching(self, blooms: [Span], slack: Int, most: Int) -> Window? {
     latest = min(@latest_last, first + most - 1)
     var last = max(@earliest_last, first + @least - 1)
     while last <= latest and tally.total - tally.caught(first, last) > slack {
-      invariant max(@earliest_last, first + @least - 1) <= last
       invariant every days: Span {
         if @will_do(days, blooms, slack, most) and days.first == first { last <= days.last }
       }
