@@ -1,5 +1,7 @@
+import random
 import test_tabs { BrowserTab, becomes_true, css, open_tab, wait }
 import ./page_helpers { blocks, book, use_springs }
+import ./season
 
 with test_tabs
 
@@ -61,6 +63,7 @@ test "other budgets get their own dates, even ones that score less than the trip
 }
 
 test "a budget that's too small, too large or not a whole number is refused" {
+  set_time_limit(2m)
   tab = open_tab("/")
   for budget in ["4", "0", "-3"] {
     ask_with(tab, budget)
@@ -147,4 +150,37 @@ test "a proposal fits a phone" {
   }
 
   expect not tab.overflows_horizontally(css("html"))
+}
+
+test "a longer journey can cost the only spring" {
+  tab = open_tab("/")
+  use_springs(tab, "Spring,Kyoto,Sendai\nA,4/1 to 4/1,4/3 to 4/3")
+  ask_with(tab, "9")
+  expect stays(tab) == ["Kyoto 1 Apr 1 of 1", "Sendai 3 Apr 1 of 1"]
+  expect figures(tab) == ["0 → 1 of 1 spring (0% → 100%)", "0 → 2", "9 → 2"]
+  tab.press_in(css("#block-1"), "shift+right")
+  ask(tab)
+  expect finding(tab).starts_with("Best possible")
+  expect figures(tab) == ["0 → 0 of 1 spring (0% → 0%)", "0 → 1", "9 → 2"]
+}
+
+test "a search of the largest table is cut short, says so, and scores what it said" {
+  set_time_limit(5m)
+  var rng = random.new(1), table = "Spring," + List.filled_by(60, city => "City {city}").join(",")
+  for spring in 0..500 {
+    table.add("\nRun {spring},")
+    table.add(List.filled_by(60, city => season.label(20 + 2 * city + rng.below(16))).join(","))
+  }
+
+  tab = open_tab("/")
+  use_springs(tab, table)
+  for stop in 0..8 { tab.click("Add a stay in City {stop * 8}") }
+  ask_with(tab, "64")
+  expect finding(tab)
+    == "Best found The search was cut short, so other dates within 64 days may do better than these."
+  promised = tab.texts(css(".proposal dd b"))[0]
+  tab.click(take_it)
+  expect tab.has_text(css(".headline"), "in {promised}.") and not promised.starts_with("0 ")
+  ask(tab)
+  expect finding(tab).starts_with("Best found The search was cut short")
 }

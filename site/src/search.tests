@@ -1,6 +1,6 @@
 import random
 import ./forecast { Forecast }
-import ./helpers { booked, stay, travel, trip_of }
+import ./helpers { Picks, Scene, SomeDay, stay, travel, trip_of }
 import ./model
 import ./pasted { read_forecast }
 import ./proposals { least_budget }
@@ -149,6 +149,26 @@ test "the best possible is what the model finds by trying all the dates" (
   expect answer.rating == Rating { score: model.score_of(chosen.blocks, table), days: -best.2 }
   expect (answer.proposal is none) == (model.rank_of(trip.blocks, table) == best)
   expect chosen.booked_stays() == trip.booked_stays()
+}
+
+// These trips are too long for the model to try all their dates, and often return to a city.
+test "any trip gets an answer that the model scores the same" (
+  scene: Scene,
+  picks: Picks,
+  spare: SomeDay,
+) {
+  set_time_limit(2m)
+  trip = each(scene.trip(), scene.booked_trip(picks))
+  if trip.blocks.is_empty() { return }
+  budget = Budget(least_budget(trip) + spare)
+  var search = Search(trip, scene.springs(), budget)
+  search.advance(max_effort / 100)
+  Answer { proposal, rating, is_best_possible } = search.answer()
+  chosen = proposal else trip
+  expect model.rank_of(chosen.blocks, scene.forecast())
+    == (rating.score.complete, rating.score.sightings, -rating.days)
+  expect rating.days <= budget and chosen.booked_stays() == trip.booked_stays()
+  expect is_best_possible or trip.cities().size < trip.stay_count()
 }
 
 // Each city's blooms start within three weeks, with nothing to link one city to the next. That's
