@@ -20,11 +20,12 @@ It opens on 40 made-up springs, which aren't a forecast. The plan is saved in th
 - **Add a stay** by clicking an empty day, or press + beside a city for its likeliest three days.
   From the keyboard, Tab to a city's row, pick the days with the arrow keys and press Enter.
 - **Each blossom is a spring,** with a petal for each city. Pick one to lay it over the calendar.
-- **One extra day** and **Shift everything** say what would help most. Click one to take it.
-- **Book a stay** by selecting it and pressing "Booked", or B. It then keeps its city and its dates
-  until it's unmarked. Only Undo, Redo and starting over can change that.
-- **Best dates** takes a budget of up to 181 observing days, and proposes dates for the same stays in
-  the same order. Nothing changes until the proposal is taken, which is one step to undo.
+- **One extra day** and **Shift everything** say what would help most. Click one to take it. The
+  shift chart is scaled to its tallest bar, which has its chance above it.
+- **Book a stay** by selecting it and ticking "Booked", or pressing B. It then keeps its city and
+  its dates until it's unmarked. Only Undo, Redo and starting over can change that.
+- **Best dates** takes a budget of up to 181 observing days, and proposes dates for the same stays
+  in the same order. Nothing changes until the proposal is taken, which is one step to undo.
 - **Paste springs** takes CSV, or cells from a spreadsheet:
 
       Spring, Kyoto, Sendai, Hirosaki
@@ -42,16 +43,17 @@ It opens on 40 made-up springs, which aren't a forecast. The plan is saved in th
   | Anything else | A city, which needs a date in every row |
 
   So a column of dates under any other heading is a city, even if they were meant as names, such as
-  1.1 under `Model`. If such a column has a cell that isn't a date, the table is refused, with a hint
-  to put `Spring` or `City` at the top left. A refused table with only one cell in its first row is
-  told to separate its columns with commas or tabs.
+  1.1 under `Model`. If such a column has a cell that isn't a date, the table is refused, with a
+  hint to put `Spring` or `City` at the top left. A refused table with only one cell in its first
+  row is told to separate its columns with commas or tabs.
 
 ## Booked stays
 
 - A booked stay can't be moved, stretched, trimmed or removed. Whatever would push or trim it stops
-  there, and the page names it. A journey that's dragged away from it leaves free days.
-- A new stay that would push it is refused, and so is a table that lacks its city. Both refusals name
-  it. Any other table keeps the bookings.
+  there, and the page names it once the drag is let go. A journey that's dragged away from it leaves
+  free days.
+- A new stay that would push it is refused, and so is a table that lacks its city. Both refusals
+  name it. Any other table keeps the bookings.
 - No extra day that would change it is suggested, and the whole trip can't be shifted.
 - Bookings are saved, and can be undone. A plan that was saved before there were any has none.
 
@@ -62,10 +64,16 @@ It opens on 40 made-up springs, which aren't a forecast. The plan is saved in th
 - Each journey keeps its length, and moves as little as the new stays allow.
 - Best means the most complete springs, then the most sightings, then the fewest observing days.
 - It says "Best possible" only if no dates within the budget do better, and "Best found" if the
-  search was cut short. It answers within ten seconds.
-- If the trip fits the budget and nothing found beats it, nothing is proposed. If it doesn't fit, the
-  proposal may score less than the trip.
-- Any change to the plan withdraws the proposal.
+  search was cut short. It answers within ten seconds, and the page can be used meanwhile.
+- The search stops after a fixed amount of work, so the same plan and budget get the same answer.
+  That took up to four seconds in Chromium, with up to 500 springs, 60 cities and 91 stays. A device
+  that's too slow for it is stopped after eight seconds, and its "Best found" may vary.
+- Among equal dates it leans toward those that a stay has now. A trip that returns to a city several
+  times is harder to search, and more often gets "Best found".
+- The budget follows the trip's own number of days until one is typed. A typed one isn't saved.
+- If the trip fits the budget and nothing found beats it, nothing is proposed. If it doesn't fit,
+  the proposal may score less than the trip.
+- Any change to the plan or the budget withdraws the proposal, and Undo doesn't bring it back.
 
 ## What was decided where the brief is silent
 
@@ -88,14 +96,15 @@ It opens on 40 made-up springs, which aren't a forecast. The plan is saved in th
   29 February is read as the 28th, and 4/5 and 4-5 are 5 April.
 - A cell has to give the first day of full bloom, so 〜4/5 and 3月〜4月 are refused. Two dates need a
   dash, 〜 or "to" between them. Each needs its month, except in a range within one month that's
-  written as 4–8 Apr, 4/4-8 or 4月4日〜8日. So 4/8-4 ends before it begins, and is refused.
-- A table is taken whole or not at all, and may have up to 500 springs and 60 cities. Stays in cities
-  that a new table lacks are dropped, after a warning.
-- "Start over with the sample" asks first, since it replaces both the springs and the trip. It can be
-  undone until a reload, or a change in another tab.
+  written as 4–8 Apr, 4/4-8 or 4月4日〜8日. So 4/8-4 ends before it begins, and is refused. Apr 4-8
+  is refused too, since its last number could be a year.
+- A table is taken whole or not at all, and may have up to 500 springs and 60 cities. Stays in
+  cities that a new table lacks are dropped, after a warning.
+- "Start over with the sample" asks first, since it replaces both the springs and the trip. It can
+  be undone until a reload, or a change in another tab.
 - "Edit the current springs", opening or dropping a file, and pasting a table onto the page all ask
-  before they replace what's in the paste box, unless that's blank or the same. Declining any of these
-  questions, or Escape, changes nothing and leaves the paste dialog open.
+  before they replace what's in the paste box, unless that's blank or the same. Declining any of
+  these questions, or Escape, changes nothing and leaves the paste dialog open.
 - A trip of more than 20 stays may be slow. With 500 springs, each change takes about a second at
   20 stays, and 7 seconds at 60, as timed in a page test.
 
@@ -117,14 +126,26 @@ arrow keys, the day buttons and a click on a suggestion.
   many observing days as her stays have.
 - **Lengthening a stay never lowers its score,** even if that pushes other stays. If nothing else
   moves, it doesn't lower the trip's score, the sightings or any city's score. Dragging one of its
-  ends out over free days always works, and moves nothing else.
+  ends out over free days always works unless it's booked, and moves nothing else.
 - **A drag goes as far as it's asked, or else as far as it can.** It's stopped only by the season's
-  ends, or where a stay or a journey would have no days left. What it pushes keeps its length, and
-  goes no further than it has to. Moving a journey changes only the stays at its ends.
+  ends, by a booked stay, or where a stay or a journey would have no days left. What it pushes keeps
+  its length, and goes no further than it has to. Moving a journey changes only the stays at its
+  ends.
+- **A booked stay keeps its city and its dates** through any drag, new stay, removal of another
+  stay, new table or proposal, and marking one stay changes no other. That the page changes the trip
+  in no other way, apart from Undo, Redo and starting over, is only tested.
+- **A proposal keeps to the budget, and scores just what it says,** however early the search is
+  stopped. It has the same stays in the same order, and each journey has its length and is as near
+  to its old dates as the new stays allow. If the trip fits the budget, a proposal is better than
+  it. If it doesn't, there's always a proposal.
+- **No dates within the budget beat the "Best possible",** by complete springs, then sightings, then
+  fewer days. That covers trips that return to a city. How soon the search gets there is only
+  tested.
+- **The least budget is just that.** No dates fit a smaller one, and some fit it.
 - **The advice is the best of its kind,** by complete springs and then, in a tie, by sightings. No
   drag of the whole trip beats the shift that's offered, which is the shortest of its equals. Every
-  extra day that fits the season and would help is found, whatever it pushes, with the best first.
-  Each suggestion's score is that of the trip that its drag makes.
+  extra day that fits the season and the bookings and would help is found, whatever it pushes, with
+  the best first. Each suggestion's score is that of the trip that its drag makes.
 - **A suggested extra day never lowers the trip's score.** It adds one day to one stay, on the date
   that it names, and shortens nothing. If it pushes another stay, it says so, but that stay and its
   city may score less.
@@ -134,8 +155,8 @@ arrow keys, the day buttons and a click on a suggestion.
   one takes just it and one journey. With a new table, each stay keeps its dates and its city, and
   it's dropped only if the table lacks that city, which is then among those to warn of.
 - **Adding a stay moves nothing further than it has to.** It goes after just the stays whose middles
-  are before its own, with one travel day that touches it. No other dates for that route, with the new
-  stay on its days and the same lengths, would move any old stay or journey less.
+  are before its own, with one travel day that touches it. No other dates for that route, with the
+  new stay on its days and the same lengths, would move any old stay or journey less.
 - **The step that starts over with the sample** runs only after a yes to a question, wherever it's
   called from. What the question says, that the button takes that step, and the questions about the
   paste box are only tested.
@@ -148,11 +169,19 @@ arrow keys, the day buttons and a click on a suggestion.
 A plan that's made or loaded has to have a date for every city in every spring, no stay in a city
 that it lacks, and a possible trip. A saved one that doesn't is reported, and the sample is shown.
 
+Removing a booked stay, or using a table that lacks its city, is refused by the page, and checked
+again by the rule that would do it.
+
 ## What's only tested
 
 - Reading a pasted table into rows, with its headings and limits, and turning days into dates and
   back.
-- That a new stay is refused only for lack of room.
+- That a new stay is refused only for lack of room, or for a booking. Which booked stay is named as
+  being in the way of it, or of a drag.
+- That the search reaches "Best possible" on the sample, with every budget, and on 51 springs in six
+  cities. Of 2,500 such tables that were generated and tried once by hand, the hardest took a third
+  of the work that's allowed. The ten seconds were timed by hand, and the stop at eight is untested.
+- Reading the budget, withdrawing a proposal, and that the page takes the one that it shows.
 - The order of suggestions, or of days for +, that are equal in every way above. How many stays an
   extra day pushes, when it's any. How many days early or late a spring is.
 - All that the page draws and does: which drag or new stay each gesture asks for, its figures and
@@ -161,7 +190,8 @@ that it lacks, and a possible trip. A saved one that doesn't is reported, and th
 
 The scores, drags, advice and page are also compared with a plain version that goes a day at a time,
 in [model.tests](site/src/model.tests). Its trips lie at New Year, in April or against 30 June, and
-its blooms last from 1 to 14 days.
+its blooms last from 1 to 14 days. The search is compared with trying all the dates, for up to three
+stays in a few weeks.
 
 ## The code
 
@@ -172,13 +202,15 @@ It's all in site/src. These files have no vars or views:
 | season, forecast, trip, plan, sample | Days, springs, trips, and what's saved |
 | score, outcomes, advice, promises | The scores, the suggestions and the brief's rules |
 | changes, moves | Moving, stretching, adding and removing, and what each move has to do |
+| proposals, search | What may be proposed, and the search for the best dates |
+| question, windows, tally, outlook, shares, cuts, translation | How the search rules dates out, and why that's safe |
 | pasted, written_dates | Reading a table |
 | chart, itinerary, words | Geometry and wording |
 
-The shared state is in planner, dragging and spotlight, and the shortcuts are in commands. The other
-files are views, most with a style sheet beside them.
+The shared state is in planner, dragging, spotlight and best_dates, and the shortcuts are in
+commands. The other files are views, most with a style sheet beside them.
 
-The page uses Stet's look, data table, undo, dialogs, toasts, tooltips, shortcuts, uploads and icons.
-It leaves three parts that might seem to fit. extra/sortable puts rows in order, and
+The page uses Stet's look, data table, undo, dialogs, toasts, tooltips, shortcuts, uploads and
+icons. It leaves three parts that might seem to fit. extra/sortable puts rows in order, and
 widgets/range_slider has one range that can't be moved whole, but stays have dates and push each
 other. extra/zoomable pans by dragging, which here moves a stay, so the calendar scrolls instead.
