@@ -4,7 +4,7 @@ import ./proposals { max_budget }
 import ./question { Question, caught, days_in, is_allowed, length }
 import ./season { Span }
 import ./tally { Tally, count_open, count_over, ends_add_up }
-import ./windows { Window, are_within, least_days, spare_days, spare_days_suffice }
+import ./windows { Window, are_within, least_days, spare_days }
 
 // A merit counts blooms that are caught and days that are left over. A bloom outweighs any budget.
 pub const per_bloom = max_budget + 1

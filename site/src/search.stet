@@ -7,7 +7,7 @@ import ./proposals { Budget, Leader, Rating, is_choice, is_rating, moves_journey
 import ./question { Question, complete, dates_of, days_in, is_allowed, sightings_from }
 import ./season { Span }
 import ./shares
-import ./translation { are_dates_of, dates_do_as_well }
+import ./translation { dates_do_as_well }
 import ./trip { Trip }
 import ./windows {
   Window, are_within, hopeful_springs, is_hopeful, narrowed, spare_days, whole_season,

@@ -1,13 +1,13 @@
 // The search reasons about a Question and dates. These lemmas show that it overlooks no real trip
 // by doing so. Nothing here runs.
 import ./forecast { Spring }
-import ./proposals { days_observed, is_choice, is_rearranged }
+import ./proposals { days_observed, is_choice }
 import ./question {
   Question, complete, completes, days_in, is_allowed, is_first_seen, sightings_from,
 }
-import ./score { catches, sees }
+import ./score { sees }
 import ./season { Span }
-import ./trip { Block, City, Trip }
+import ./trip { City, Trip }
 
 pub spec fn are_dates_of(trip: Trip, dates: [Span]) -> Bool {
   dates.size == (trip.blocks.size + 1) / 2

@@ -1,8 +1,8 @@
 // The search for the best dates gives each stay a window of dates that it might have. This narrows
 // the windows, without losing any dates that would complete enough springs.
-import ./question { Question, Stop, caught, complete, completes, days_in, is_allowed, length }
+import ./question { Question, Stop, caught, complete, completes, is_allowed, length }
 import ./season { Span }
-import ./tally { Tally, ends_add_up, count_open, count_over }
+import ./tally { Tally }
 
 // Where a stay may begin and end, and the fewest days that it may have.
 pub data Window {
@@ -113,19 +113,6 @@ fn catching_enough(question: Question, windows: [Window], target: Int) -> List<W
   }
 
   narrow
-}
-
-// No stay has more days beyond its fewest than all of them have together.
-pub proof fn spare_days_suffice(windows: [Window], dates: [Span]) {
-  require are_within(windows, dates)
-  claim least_days(windows) <= days_in(dates)
-  claim every i, days in dates {
-    length(days) - windows[i].least <= days_in(dates) - least_days(windows)
-  }
-
-  if not dates.is_empty() {
-    spare_days_suffice(windows[..dates.size - 1], dates[..dates.size - 1])
-  }
 }
 
 // Each stay has to leave room for the journeys and the stays on both sides of it.
