@@ -2,7 +2,7 @@
 // dates that might beat it. Each step drops a branch that can't, or else cuts it in two.
 import ./cuts
 import ./forecast { Spring }
-import ./outlook { Outlook, merit }
+import ./outlook { Outlook, merit, per_bloom }
 import ./proposals { Budget, Leader, Rating, is_choice, is_rating, moves_journeys_least }
 import ./question { Question, complete, dates_of, days_in, is_allowed, sightings_from }
 import ./season { Span }
@@ -220,11 +220,23 @@ fn may_win_tie(
 
   effort += effort_to_look(question, windows)
   ahead = Outlook(question, windows, shares.for_sightings(question, windows))
+
+  // The outlook is a limit on the merit of all these dates.
+  prove every dates: List<Span> {
+    if is_allowed(question, dates) and are_within(windows, dates) {
+      days_in(dates) >= 0
+        and ahead.merit
+          >= per_bloom * sightings_from(question, dates, 0) + question.budget - days_in(dates)
+    }
+  }
+
   if ahead.merit > merit_of(leader) {
     dates = ahead.dates(question, windows, dates_of(leader.trip))
     consider(question, dates, leader.rating.score.complete, edit leader, edit effort)
   }
 
+  // Spare days never make up for a sighting.
+  prove 0 <= leader.rating.days <= leader.budget
   ahead.merit > merit_of(leader)
 }
 
