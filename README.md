@@ -10,6 +10,12 @@ tried only in Chromium.
     stet prove --thorough               # proves its claims
     stet test --thorough --scripts      # runs its tests
 
+## An open question
+
+Should "Use free days" stretch a booked stay? Its ticket says "every stay", and doesn't mention
+bookings, but a booked stay has to keep its dates until it's unmarked. For now that rule wins, and
+the free days beside a booked stay are left free.
+
 ## Using it
 
 It opens on 40 made-up springs, which aren't a forecast. The plan is saved in the browser.
@@ -26,6 +32,8 @@ It opens on 40 made-up springs, which aren't a forecast. The plan is saved in th
   its dates until it's unmarked. Only Undo, Redo and starting over can change that.
 - **Best dates** takes a budget of up to 181 observing days, and proposes dates for the same stays
   in the same order. Nothing changes until the proposal is taken, which is one step to undo.
+- **Use free days,** in the itinerary, stretches her stays out to the journeys on either side, so
+  that she observes for longer on the same trains. It's one step to undo.
 - **Paste springs** takes CSV, or cells from a spreadsheet:
 
       Spring, Kyoto, Sendai, Hirosaki
@@ -74,6 +82,18 @@ It opens on 40 made-up springs, which aren't a forecast. The plan is saved in th
 - If the trip fits the budget and nothing found beats it, nothing is proposed. If it doesn't fit,
   the proposal may score less than the trip.
 - Any change to the plan or the budget withdraws the proposal, and Undo doesn't bring it back.
+
+## Using free days
+
+- Free days before a journey go to the stay that she's leaving, and those after it go to the stay
+  that she's reaching. No journey changes, and the trip starts and ends on the same days.
+- A booked stay isn't stretched. The page says how many free days that leaves, and names each booked
+  stay that has any beside it.
+- Beside the button are the days that it adds, and the whole trip's score now and after: "Adds 14
+  days: 19 → 27 of 40 springs". Like the itinerary, that follows a drag once it's let go.
+- It never lowers the score of a stay, a city or the trip. It works even where it gains no spring,
+  and the budget in Best dates doesn't limit it.
+- If it would add no days, it's disabled, and the page says why.
 
 ## What was decided where the brief is silent
 
