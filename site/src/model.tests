@@ -113,6 +113,23 @@ pub fn dragged(blocks: [Block], grip: Grip, days: Int) -> List<Block> {
   now
 }
 
+// She observes on each free day wherever her journeys so far have taken her, unless that stay is
+// booked. This returns the new trip, and how many days it added.
+pub fn with_free_days_used(blocks: [Block]) -> (List<Block>, Int) {
+  var now: List<Block> = blocks, added = 0
+  if blocks.is_empty() { return (now, added) }
+  for day in blocks[0].days.first..=blocks[blocks.size - 1].days.last {
+    if blocks.any(block => block.days.first <= day <= block.days.last) { continue }
+    journeys = blocks.count(block => block.activity == :travel and block.days.last < day)
+    edit stay = now[2 * journeys]
+    if stay.is_booked { continue }
+    stay.days = Span { first: min(stay.days.first, day), last: max(stay.days.last, day) }
+    added += 1
+  }
+
+  (now, added)
+}
+
 // The greater of two ranks is the better trip.
 pub fn rank_of(blocks: [Block], forecast: Forecast) -> (Int, Int, Int) {
   score = score_of(blocks, forecast)
