@@ -42,6 +42,10 @@ pub view HelpDialog() {
         <b>"The best dates"</b>
         " catch the most springs, then make the most sightings, and then take the fewest days."
       </li>
+      <li>
+        <b>"Use free days,"</b>
+        " in the itinerary, stretches each stay that isn't booked out to the journeys on either side. No journey moves, and no score falls."
+      </li>
     </ul>
     <h3>"Keys"</h3>
     <p>

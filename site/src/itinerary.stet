@@ -56,7 +56,7 @@ pub fn totals(lines: [Line]) -> Text {
   "{observing} observing, {count_days(lines, :travel)} traveling and {count_days(lines, :free)} free."
 }
 
-fn count_days(lines: [Line], kind: Kind) -> Int {
+pub fn count_days(lines: [Line], kind: Kind) -> Int {
   claim result == days_listed(lines, kind)
 
   lines.filter(line => line.kind == kind).sum(line => line.days.length())

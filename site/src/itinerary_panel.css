@@ -1,3 +1,10 @@
+.free-days { display: flex; flex-wrap: wrap; align-items: center; gap: 0.4rem 0.7rem; margin-bottom: 0.7rem; outline: 0 }
+.free-days > div { display: contents }
+.free-days p { flex: 1 1 9rem; margin: 0; color: var(--muted-foreground); font-size: 0.85rem; line-height: 1.3; overflow-wrap: anywhere }
+.free-days .left-free { flex-basis: 100% }
+.free-days span { display: inline-block }
+.free-days b { color: var(--foreground) }
+
 ol { margin: 0; padding: 0; list-style: none }
 
 li {

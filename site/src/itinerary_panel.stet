@@ -1,10 +1,13 @@
-// The itinerary, to read or to copy into a message.
+// The itinerary, to read or to copy into a message, and the offer to use its free days.
 import icons { Icon }
 import widgets/toasts
+import ./free_days
 import ./itinerary
 import ./planner
+import ./words
 
 live lines = itinerary.lines(planner.trip, planner.forecast.cities, planner.springs)
+live offer = free_days.offer(planner.trip, planner.springs)
 
 action copy_itinerary() {
   skip if running
@@ -15,6 +18,13 @@ action copy_itinerary() {
   } else {
     toasts.show("This browser wouldn't copy it.", kind: :error)
   }
+}
+
+fn use_free_days() {
+  planner.set_trip(@offer?.trip else return)
+
+  // The button is now disabled, so it can't keep the focus.
+  Window.focus("free-days")
 }
 
 pub view ItineraryPanel() {
@@ -34,6 +44,7 @@ pub view ItineraryPanel() {
         <Icon name={icons.clipboard_copy}/>"Copy"
       </button>
     </header>
+    <FreeDays/>
     <ol>
       for i, line in @lines key i {
         <li data-kind={line.kind}>
@@ -47,4 +58,41 @@ pub view ItineraryPanel() {
       }
     </ol>
   </section>
+}
+
+view FreeDays() {
+  live in_way = free_days.bookings_in_way(planner.trip)
+
+  <div class="free-days" id="free-days" tabindex="-1">
+    <button
+      class="small"
+      aria-describedby="free-days-offer"
+      disabled={@offer is none}
+      on.click={use_free_days()}
+    >
+      <Icon name={icons.unfold_horizontal}/>"Use free days"
+    </button>
+    <div id="free-days-offer">
+      if @offer is some(offer) {
+        <p>
+          "Adds {offer.added_days.with_noun("day", "days")}: "
+          <span>"{offer.before} → " <b>{words.out_of(offer.after, planner.springs.size)}</b></span>
+        </p>
+      } else if @in_way.is_empty() {
+        <p>{why_no_free_days(planner.trip.stay_count())}</p>
+      }
+      if not @in_way.is_empty() {
+        left = itinerary.count_days(@lines, :free) - (@offer?.added_days else 0)
+        <p class="left-free">
+          "{left.with_noun("free day", "free days")} can't be used, since {planner.bookings_text(@in_way)}."
+        </p>
+      }
+    </div>
+  </div>
+}
+
+table why_no_free_days(stays: Size) -> Str {
+  0    => "Add a stay first."
+  1    => "A trip with one stay has no free days."
+  else => "She has no free days left."
 }

@@ -44,6 +44,12 @@ fn expect_shown(tab: BrowserTab, trip: [Block], forecast: Forecast) {
   expect tab.texts(css(".odds")) == ["{score.percent(expected.complete, total)}%"]
   expect tab.count(css(".blossoms .complete")) == expected.complete
   expect tab.count(css(".blossoms .seen")) == expected.sightings
+
+  (longer, added) = model.with_free_days_used(trip)
+  after = model.score_of(longer, forecast).complete
+  offer = "Adds {added.with_noun("day", "days")}: {expected.complete} → {after} {of_total}"
+  expect tab.is_disabled("Use free days") == (added == 0)
+  expect tab.texts(css("#free-days p")).has(offer) == (added > 0)
 }
 
 // No stay, journey or mark lies over the middle of another, which is where it's pressed.
@@ -96,6 +102,7 @@ type Step =
   | take_advice(is_shift: Bool)
   | add_stay(SomeCity)
   | book(u8)
+  | use_free_days
   | undo
 
 type Steps = List<Step> where it.size <= 6
@@ -160,6 +167,10 @@ fn take_step(tab: BrowserTab, step: Step, trip: [Block], forecast: Forecast) -> 
       var marked: List<Block> = trip
       if trip[at].activity != :travel { marked[at].is_booked = not trip[at].is_booked }
       marked
+    }
+    :use_free_days => {
+      if not tab.is_disabled("Use free days") { tab.click("Use free days") }
+      model.with_free_days_used(trip).0
     }
     :undo => {
       tab.press("ctrl+z")
