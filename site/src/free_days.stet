@@ -10,6 +10,15 @@ pub data Offer { trip: Trip, added_days: Int, before: Int, after: Int }
 
 // It's none if there are no days to add.
 pub fn offer(trip: Trip, springs: [Spring]) -> Offer? {
+  claim (result is none) == (stretch_stays(trip) == trip)
+  claim if result is some(offered) {
+    offered.trip == stretch_stays(trip)
+      and offered.added_days > 0
+      and observing_days(offered.trip) == observing_days(trip) + offered.added_days
+      and offered.before == trip_score(trip, springs).complete
+      and offered.after == trip_score(offered.trip, springs).complete
+  }
+
   longer = stretch_stays(trip)
   if longer == trip { return none }
   Offer {
@@ -22,6 +31,19 @@ pub fn offer(trip: Trip, springs: [Spring]) -> Offer? {
 
 // Stretches each stay that isn't booked out to the journeys on either side of it.
 pub fn stretch_stays(trip: Trip) -> Trip {
+  claim never panics
+  claim result.days() == trip.days()
+  claim result.blocks.size == trip.blocks.size and every i, was in trip.blocks {
+    now = result.blocks[i]
+    if was.is_booked or was.activity == :travel {
+      now == was
+    } else {
+      now == Block { ..was, days: now.days }
+        and (i == 0 or trip.blocks[i - 1].days.last + 1 == now.days.first)
+        and (i == trip.blocks.size - 1 or now.days.last + 1 == trip.blocks[i + 1].days.first)
+    }
+  }
+
   blocks = List.filled_by(trip.blocks.size, at => {
     block = trip.blocks[at]
     if block.is_booked or block.activity == :travel { return block }

@@ -3,6 +3,7 @@
 import ./advice { best_shift, extra_days, is_extra_day, losses }
 import ./changes { Grip }
 import ./forecast { Forecast, Row, Spring }
+import ./free_days { stretch_stays }
 import ./proposals { is_choice, observing_days, rate }
 import ./search { Search }
 import ./season { Day, Span }
@@ -315,4 +316,32 @@ pub proof fn no_dates_beat_the_best_possible(search: Search, by_hand: Trip) {
   spec springs = search.leader.springs
   spec best = search.answer().proposal else search.leader.trip
   claim not rate(by_hand, springs).beats(rate(best, springs))
+}
+
+// Using free days never lowers the score of a stay, a city or the trip.
+pub proof fn using_free_days_lowers_no_score(trip: Trip, springs: [Spring]) {
+  spec after = stretch_stays(trip)
+  claim every at, block in trip.blocks {
+    stay_score(after.blocks[at], springs) >= stay_score(block, springs)
+  }
+
+  claim every city: City {
+    city_score(after, city, springs) >= city_score(trip, city, springs)
+  }
+
+  claim trip_score(after, springs).complete >= trip_score(trip, springs).complete
+  claim trip_score(after, springs).sightings >= trip_score(trip, springs).sightings
+
+  longer_stays_never_lower_the_trip(trip, after, springs)
+}
+
+// Her tickets and her hotels still hold, and she's never asked to observe from a train.
+pub proof fn using_free_days_keeps_her_trains_and_bookings(trip: Trip, day: Int) {
+  spec after = stretch_stays(trip)
+  claim is_travel_day(after, day) == is_travel_day(trip, day)
+  claim every block in after.blocks {
+    if block.activity != :travel and block.days.has(day) { not is_travel_day(trip, day) }
+  }
+
+  claim every block in trip.blocks { not block.is_booked or after.blocks.has(block) }
 }
