@@ -152,8 +152,13 @@ arrow keys, the day buttons and a click on a suggestion.
   its length, and goes no further than it has to. Moving a journey changes only the stays at its
   ends.
 - **A booked stay keeps its city and its dates** through any drag, new stay, removal of another
-  stay, new table or proposal, and marking one stay changes no other. That the page changes the trip
-  in no other way, apart from Undo, Redo and starting over, is only tested.
+  stay, new table, proposal or use of free days, and marking one stay changes no other. That the
+  page changes the trip in no other way, apart from Undo, Redo and starting over, is only tested.
+- **Using free days stretches each stay that isn't booked right out to its journeys.** Every journey
+  keeps its dates, no travel day becomes an observing day, and the trip starts and ends on the same
+  days. It never lowers the score of a stay, a city or the trip.
+- **It adds just the days that it offers, and scores just what it says.** There's an offer whenever
+  it would add a day, and only then.
 - **A proposal keeps to the budget, and scores just what it says,** however early the search is
   stopped. It has the same stays in the same order, and each journey has its length and is as near
   to its old dates as the new stays allow. If the trip fits the budget, a proposal is better than
@@ -202,16 +207,18 @@ again by the rule that would do it.
   cities. Of 2,500 such tables that were generated and tried once by hand, the hardest took a third
   of the work that's allowed. The ten seconds were timed by hand, and the stop at eight is untested.
 - Reading the budget, withdrawing a proposal, and that the page takes the one that it shows.
+- That "Use free days" shows its offer and takes just that, why it's disabled, and which bookings
+  leave how many days free.
 - The order of suggestions, or of days for +, that are equal in every way above. How many stays an
   extra day pushes, when it's any. How many days early or late a spring is.
 - All that the page draws and does: which drag or new stay each gesture asks for, its figures and
   charts, a suggestion's gain, the selection, undo, saving and two open tabs. The sample's expected
   scores were worked out apart from this program.
 
-The scores, drags, advice and page are also compared with a plain version that goes a day at a time,
-in [model.tests](site/src/model.tests). Its trips lie at New Year, in April or against 30 June, and
-its blooms last from 1 to 14 days. The search is compared with trying all the dates, for up to three
-stays in a few weeks.
+The scores, drags, advice, free days and page are also compared with a plain version that goes a day
+at a time, in [model.tests](site/src/model.tests). Its trips lie at New Year, in April or against
+30 June, and its blooms last from 1 to 14 days. The search is compared with trying all the dates,
+for up to three stays in a few weeks.
 
 ## The code
 
@@ -222,6 +229,7 @@ It's all in site/src. These files have no vars or views:
 | season, forecast, trip, plan, sample | Days, springs, trips, and what's saved |
 | score, outcomes, advice, promises | The scores, the suggestions and the brief's rules |
 | changes, moves | Moving, stretching, adding and removing, and what each move has to do |
+| free_days | Stretching the stays over her free days, and what that gains |
 | proposals, search | What may be proposed, and the search for the best dates |
 | question, windows, tally, outlook, shares, cuts, translation | How the search rules dates out, and why that's safe |
 | pasted, written_dates | Reading a table |
