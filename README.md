@@ -130,11 +130,14 @@ It opens on 40 made-up springs, which aren't a forecast. The plan is saved in th
 
 ## What's proved
 
-These hold for every trip and every set of springs, whenever the calculation returns an answer.
-Dragging, adding a stay and removing one are also proved never to panic. The brief's three rules
-are in [promises.stet](site/src/promises.stet), and the rules for moves are in
-[moves.stet](site/src/moves.stet). A *drag* here is the one calculation behind the pointer, the
-arrow keys, the day buttons and a click on a suggestion.
+These hold for every trip and every set of springs. They're about the answers that the page works
+out. Reading a table, turning a gesture into a move and showing the answer are only tested.
+The calculations that drag, add, remove or book a stay, or stretch it over free days, are also
+proved never to crash. For the rest, including Best dates, that's only tested.
+
+A *drag* here is any move by the pointer, the arrow keys, the day buttons or a suggestion. The
+brief's three rules are in [promises.stet](site/src/promises.stet), and the rules for moves are in
+[moves.stet](site/src/moves.stet).
 
 - **Whole-trip chances count complete springs.** Once a table has been read, each row becomes just
   one spring, with its own dates in each city. The trip's score is just the number of rows in which
@@ -150,42 +153,45 @@ arrow keys, the day buttons and a click on a suggestion.
 - **A drag goes as far as it's asked, or else as far as it can.** It's stopped only by the season's
   ends, by a booked stay, or where a stay or a journey would have no days left. What it pushes keeps
   its length, and goes no further than it has to. Moving a journey changes only the stays at its
-  ends.
+  ends. The pointer can only ask for the days that the calendar shows, so a long move may take
+  several drags.
 - **A booked stay keeps its city and its dates** through any drag, new stay, removal of another
-  stay, new table, proposal or use of free days, and marking one stay changes no other. That the
-  page changes the trip in no other way, apart from Undo, Redo and starting over, is only tested.
+  stay, new table, proposal or use of free days, and marking one stay changes no other. Undo, Redo
+  and starting over can change it. That nothing else on the page can is only tested.
 - **Using free days stretches each stay that isn't booked right out to its journeys.** Every journey
   keeps its dates, no travel day becomes an observing day, and the trip starts and ends on the same
   days. It never lowers the score of a stay, a city or the trip.
-- **It adds just the days that it offers, and scores just what it says.** There's an offer whenever
-  it would add a day, and only then.
+- **Using free days adds just the days that it offers, and scores just what it says.** There's an
+  offer whenever it would add a day, and only then.
 - **A proposal keeps to the budget, and scores just what it says,** however early the search is
   stopped. It has the same stays in the same order, and each journey has its length and is as near
-  to its old dates as the new stays allow. If the trip fits the budget, a proposal is better than
-  it. If it doesn't, there's always a proposal.
+  to its old dates as the new stays allow. If the trip fits the budget, a proposal is better as a
+  whole, though a stay or a city may score less. If the trip is over a budget that isn't refused,
+  there's always a proposal.
 - **No dates within the budget beat the "Best possible",** by complete springs, then sightings, then
-  fewer days. That covers trips that return to a city. How soon the search gets there is only
-  tested.
-- **The least budget is just that.** No dates fit a smaller one, and some fit it.
+  fewer days, even if the trip returns to a city. That's for the same stays in the same order, with
+  the same bookings and lengths of journey. Changing any of those may do better.
+- **The least budget that a refusal gives is exact.** Some dates fit it, and none fit a smaller one.
 - **The advice is the best of its kind,** by complete springs and then, in a tie, by sightings. No
   drag of the whole trip beats the shift that's offered, which is the shortest of its equals. Every
   extra day that fits the season and the bookings and would help is found, whatever it pushes, with
-  the best first. Each suggestion's score is that of the trip that its drag makes.
+  the best first, and the page lists the first three. Each suggestion's score is that of the trip
+  once it's taken.
 - **A suggested extra day never lowers the trip's score.** It adds one day to one stay, on the date
   that it names, and shortens nothing. If it pushes another stay, it says so, but that stay and its
-  city may score less.
+  city may score less. It may also push a journey, which it doesn't mention.
 - **An extra day names just the stays that would catch fewer springs,** each once and in the trip's
-  order, with its score now and its score after the drag. Putting that into words is only tested.
+  order, with its score now and its score afterward.
 - **No stay is lost by accident.** Adding a stay loses, reorders and shortens nothing, and removing
   one takes just it and one journey. With a new table, each stay keeps its dates and its city, and
-  it's dropped only if the table lacks that city, which is then among those to warn of.
-- **Adding a stay moves nothing further than it has to.** It goes after just the stays whose middles
-  are before its own, with one travel day that touches it. No other dates for that route, with the
-  new stay on its days and the same lengths, would move any old stay or journey less.
-- **The step that starts over with the sample** runs only after a yes to a question, wherever it's
-  called from. What the question says, that the button takes that step, and the questions about the
-  paste box are only tested.
-- The days that + asks for catch as many springs as any others of that length.
+  it's dropped only if the table lacks that city, which is then listed for the warning. That the
+  remaining journeys keep their dates is only tested.
+- **Adding a stay moves nothing further than it has to.** It takes its place in the route by its
+  middle day, and gets one travel day right beside it. With that order and the same lengths, no old
+  stay or journey could have moved less.
+- **Starting over with the sample needs a yes to a question.** What the question says, and the
+  questions about the paste box, are only tested.
+- The + beside a city picks days that catch as many springs there as any others of that length.
 - A chance is within one point of the true share, and is 0% or 100% only if that's exact. For
   the figure that multiplies the cities' chances, that's only tested.
 
