@@ -56,3 +56,69 @@ These aren't counted as bugs, and most are deliberate, but each could hurt a use
    ends on 29 February, but a stay on just 1 March catches it.
 6. **The free days beside a booked stay aren't used,** which is README.md's open question. With
    Kyoto booked, the offer is 11 days and 26 of 40, not 14 days and 27. The page does say why.
+
+## 9 January 2027, at fef8dd8
+
+One small bug, in Best dates on a bad connection. No score was wrong, and no work was lost. The code
+hasn't changed since the review above, so its bug is still open. Cases are written as they are there.
+
+### What was tried
+
+All of it was on the built page, in Chromium, and where the review above didn't look.
+
+- A search whose script fails to load, loads late or loads on a second try, and 40 searches in a row.
+- Storage that's full or blocked, and coming back by Back, or to a frozen tab, after another tab has
+  changed the plan.
+- About 1,370 searches on trips of up to 14 stays, with up to 200 springs, long journeys, bookings,
+  returns to a city and routes against the front. Each proposal was taken and scored separately, and
+  a separate search tried to improve on it. None crashed or broke a rule, and no "Best possible" was
+  beaten. Another 108, with up to 20 cities and 500 springs, measured how good "Best found" is.
+- 900 tables built from known answers, with commas, tabs or semicolons, nine styles of date, cities
+  in rows, and names with separators, line breaks or markup. Each was read exactly, and came back
+  the same through "Edit the current springs".
+- Files with 16,384 columns or 65,000 empty rows, with old Mac or mixed line ends, or with the same
+  table twice. Pasting onto the page, into the budget and during a drag, and copying the itinerary.
+- Sorting and paging "Spring by spring", held keys, Tab order, taps beside a stay or on one that's
+  half hidden, two taps on "Take these dates", a width of 320 pixels, and high contrast.
+
+### The bug
+
+**On a slow connection, Best dates answers without searching, and can take over ten seconds.**
+README.md says that it "answers within ten seconds", that the same plan and budget get the same
+answer unless the device is too slow, and that the search reaches "Best possible" on the sample with
+every budget. The first "Find best dates" downloads `assets/worker-jobs-….js`. Open the page in a
+new browser profile, from a server that holds back just that file, as a train's Wi-Fi might.
+
+- Hold it for 9 seconds, and ask with a budget of 21. The right answer is "Best possible", with 29 of
+  40 springs, or else a message about the connection, as there is when the download fails. The page
+  says "Best found" and "The search was cut short", and proposes cutting every stay to its first
+  day: 19 → 8 of 40 springs, using 5 of the 21 days. Asking again gives the 29, in 0.1 seconds, but
+  nothing tells the user to.
+- With the sample's own budget of 22, it says that it "found no dates within 22 days that do better
+  than the trip as it is". Asking again gives 30 of 40.
+- Hold it for 30 seconds. The page shows "Searching…" for all 30, and then gives that same answer.
+
+A delay of 5 seconds does no harm.
+
+### For the owner to decide
+
+These are new, and aren't counted as bugs.
+
+1. **Just missing a stay adds another on top of it.** Click 5 pixels above Kyoto's bar, at 6 April,
+   or tap 3 pixels above it. That isn't the "empty day" that the page speaks of, but she gets a new
+   Kyoto stay of 5–7 April, her own is pushed to 9–13 April, and two journeys move. There's no
+   message, though Undo puts it back.
+2. **A row of averages counts as a spring.** `Spring,Kyoto / A,3/20 / B,4/20 / Mean,4/5` scores 33%,
+   where the two real springs give 0%. A 平年値 (normal) column counts too, beside the years under
+   地点名. The dialog counts the springs, but doesn't name them.
+3. **"Best found" can be well short on a large table,** even with no return to a city. With 500
+   generated springs, 10 cities and 13 days, it proposed dates that catch 141, where others catch
+   161. It does say that other dates may do better.
+4. **A full-width dash is refused.** `４月４日－８日` and `４／４－４／８` aren't taken as dates, though
+   both are with a plain `-`, and a Japanese keyboard types them. The message doesn't point to the
+   dash.
+5. **By Tab, only the last stay's day buttons can be reached,** since tabbing on from a stay selects
+   each later one. From Kyoto, the buttons that Tab arrives at are Hakodate's. So no key changes just
+   the first day of another stay, which takes a move and then a change of length.
+6. **High contrast draws an empty box at the start of every city's row,** which looks like a stay on
+   19–20 March.
