@@ -21,6 +21,9 @@ pub const commands: List<Command<Action>> = [
 var listener = shortcuts.Listener()
 
 pub fn press(event: KeyEvent) {
+  // These keys are heard all over the page, where a stay that's selected may be out of sight.
+  claim planner.remove_stay never called and planner.toggle_booked never called
+
   // This is the key that a Mac calls Delete.
   if event.key == "Backspace" and not event.in_text_field { return remove_selected_stay() }
   chosen = @listener.press(event, commands) else return

@@ -44,3 +44,72 @@ test "the keys that follow a removal don't go to the next stay" {
   tab.press("delete")
   expect tab.is_visible("Removed Hakodate, 4–8 May.") and is_focus_at_rest(tab)
 }
+
+fn booked_count(tab: BrowserTab) -> Int { tab.count(css(".stay.booked")) }
+
+// Tab finds every control, even one that's added later. The bar for the whole trip clears the
+// selection, so these walks stop short of it, and reach every other control with a stay selected.
+test "wherever the focus is, keys remove or book a stay only if it's on that stay or in its bar" {
+  set_time_limit(3m)
+  (start, way) = each(
+    ("Full bloom lasts", "tab"),
+    ("Add the best extra day", "shift+tab"),
+    ("Add the best extra day", "tab"),
+  )
+  tab = open_tab("/")
+  before = blocks(tab)
+  tab.focus(css("#block-2"))
+  tab.focus(start)
+  var controls = 0
+  while tab.count(css("main :focus:not(#whole-trip)")) == 1 {
+    if tab.count(css(".stay :focus, .inspector :focus")) == 1 {
+      tab.press("b")
+      expect booked_count(tab) == 1 and tab.count(css(".booked .selected")) == 1
+      tab.press("b")
+    } else {
+      for key in ["b", "delete", "backspace"] { tab.press(key) }
+    }
+
+    expect tab.count(css(".stay")) == 5 and booked_count(tab) == 0
+    tab.press(way)
+    controls += 1
+  }
+
+  expect controls > 10 and blocks(tab) == before and tab.count(css(".toast")) == 0
+}
+
+type Removal = delete | backspace | key_in_bar | button | redo | other_tab
+
+// Removes the stay at this position, while the focus is on it or in its bar.
+fn remove(tab: BrowserTab, at: Size, how: Removal) {
+  stay = css("#block-{at}")
+  tab.focus(stay)
+  match how {
+    :delete | :backspace => tab.press(how.name)
+    :key_in_bar => tab.press_in("Booked", "delete")
+    :button => tab.click("Remove stay")
+    :redo => {
+      for key in ["delete", "ctrl+z"] { tab.press(key) }
+      tab.press_in(stay, "ctrl+shift+z")
+    }
+    :other_tab => open_tab("/").press_in(stay, "delete")
+  }
+}
+
+test "however a stay goes or comes back, no other stay or journey is handed the focus" {
+  set_time_limit(3m)
+  how = each(Removal.delete, :backspace, :key_in_bar, :button, :redo, :other_tab)
+  at = each(0, 4, 8)
+  tab = open_tab("/")
+  var left = stays(tab)
+  gone = left.remove(at / 2)
+  remove(tab, at, how)
+  expect is_focus_at_rest(tab)
+  for key in ["delete", "b", "right", "shift+left"] { tab.press(key) }
+  expect stays(tab) == left
+  if how == :other_tab { return }
+
+  expect tab.is_visible("Removed {gone.cut_text(", catches").0}.")
+  tab.press_in(css("#block-1"), "ctrl+z")
+  expect stays(tab).size == 5 and is_focus_at_rest(tab)
+}
