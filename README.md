@@ -25,6 +25,10 @@ It opens on 40 made-up springs, which aren't a forecast. The plan is saved in th
   work too, Escape calls off a drag, and the last 100 changes can be undone.
 - **Add a stay** by clicking an empty day, or press + beside a city for its likeliest three days.
   From the keyboard, Tab to a city's row, pick the days with the arrow keys and press Enter.
+- **Remove a stay** with Delete, Backspace or "Remove stay". Those keys, and B, act only while the
+  focus is on the selected stay or in its bar under the calendar. The page says what went:
+  "Removed Kyoto, 4–8 Apr." Whenever a stay goes or comes back, even by Undo or in another tab, the
+  focus isn't handed to another stay or journey. It stays in or just under the calendar.
 - **Each blossom is a spring,** with a petal for each city. Pick one to lay it over the calendar.
 - **One extra day** and **Shift everything** say what would help most. Click one to take it. The
   shift chart is scaled to its tallest bar, which has its chance above it.

@@ -2,6 +2,7 @@
 import icons { Icon }
 import ./changes { Grip }
 import ./chart
+import ./commands
 import ./dragging
 import ./planner
 import ./score
@@ -29,6 +30,7 @@ pub view Stay(trip: Trip, at: Size, lanes: [City]) {
       grip={:middle(at)}
       id="block-{at}"
       aria-label="{planner.city_name(city)}, {dates}, catches {words.out_of(caught, total)}"
+      on.keydown={commands.press_on_block(at, event)}
     >
       // A short stay has room for its count, but not for the total.
       <span>

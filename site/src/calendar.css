@@ -2,6 +2,7 @@
   overflow: auto;
   max-height: 88vh;
   isolation: isolate;
+  outline: 0;
   scroll-padding: 4rem 1rem 0 10rem;
 }
 

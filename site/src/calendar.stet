@@ -27,7 +27,7 @@ pub view Calendar() {
     Window.scroll("calendar", (first_stay.x - field.x - 24.0).to_int_clamped(0, 10_000), 0)
   }
 
-  <div class="calendar" id="calendar">
+  <div class="calendar" id="calendar" tabindex="-1">
     <div
       class="sheet"
       class.many-lanes={@lanes.size > 9}
@@ -47,7 +47,9 @@ pub view Calendar() {
         <Backdrop/>
         for city in @lanes { <Lane city={city}/> }
         <ExtraDayMark lanes={@lanes}/>
-        for at, block in dragging.trip.blocks key at {
+        // Once a stay comes or goes, a position may belong to another. So they're all drawn anew,
+        // and the focus falls to the calendar.
+        for at, block in dragging.trip.blocks key (at, dragging.trip.blocks.size) {
           if block.activity == :travel {
             <Journey trip={dragging.trip} at={at} lanes={@lanes}/>
           } else {

@@ -60,5 +60,7 @@ pub view HelpDialog() {
       " adds a stay there."
     </p>
     <shortcuts.Sheet commands={commands.commands}/>
+    <p>"While the focus is on the selected stay, or in its bar under the calendar:"</p>
+    <shortcuts.Sheet commands={commands.stay_commands}/>
   </dialog.Dialog>
 }

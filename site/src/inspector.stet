@@ -1,6 +1,7 @@
 // The bar under the calendar. It has buttons for what's selected, or else a key to the drawing.
 import icons { Icon }
 import ./changes { Grip }
+import ./commands
 import ./dragging
 import ./planner
 import ./score
@@ -8,7 +9,11 @@ import ./season
 import ./words
 
 pub view Inspector() {
-  <div class="inspector" tabindex="-1">
+  <div
+    class="inspector"
+    tabindex="-1"
+    on.keydown={if planner.selected is some(at) { commands.press_on_block(at, event) }}
+  >
     if planner.selected is some(at) {
       <Selection at={at}/>
     } else if planner.trip.blocks.is_empty() {

@@ -89,8 +89,11 @@ pub fn add_stay(city: City, days: Span) {
 }
 
 pub fn remove_stay(at: Size) {
-  if @trip.blocks[at].is_booked { return warn_of_booking(@trip.blocks[at]) }
+  stay = @trip.blocks[at]
+  city = stay.city() else panic("only a stay can be removed")
+  if stay.is_booked { return warn_of_booking(stay) }
   set_trip(changes.remove_stay(@trip, at))
+  toasts.show("Removed {city_name(city)}, {stay.days.label()}.")
 }
 
 pub fn toggle_booked(at: Size) {
