@@ -1,5 +1,5 @@
-import test_tabs { css, open_tab }
-import ./page_helpers { blocks }
+import test_tabs { BrowserTab, css, open_tab }
+import ./page_helpers { blocks, book }
 
 with test_tabs
 
@@ -78,4 +78,63 @@ test "a stay that's added clear of the trip moves none of it" {
   expect blocks(tab)
     == ["Kyoto, 18–20 Mar, catches 0 of 40 springs", "Travel to Fukuoka, 21 Mar"] + before
   expect blocks(tab)[10] == "Hakodate, 4–8 May, catches 33 of 40 springs"
+}
+
+const kyoto = ".lane:nth-of-type(6)"
+const kanazawa = ".lane:nth-of-type(5)"
+
+// How far across a lane the middle of this date in April is. The calendar starts on 19 March.
+fn april(tab: BrowserTab, date: Int) -> F64 {
+  (F64(date) + 12.5) * tab.bounding_boxes(css(".date"))[0].width
+}
+
+fn click_at(tab: BrowserTab, lane: Str, x: F64, y: F64) {
+  tab.point_at(css(lane), x, y)
+  tab.pointer_down()
+  tab.pointer_up()
+}
+
+type Miss = click_above | double_click_above | tap_at_start | tap_at_end | enter
+
+test "just missing a stay selects it, and adds nothing" {
+  set_time_limit(2m)
+  miss = each(Miss.click_above, :double_click_above, :tap_at_start, :tap_at_end, :enter)
+  is_booked = each(false, true)
+  tab = open_tab("/")
+  if is_booked { book(tab, 2) }
+  tab.press("escape")
+  before = blocks(tab)
+  bar = tab.bounding_box(css("#block-2"))
+  top = bar.y - tab.bounding_box(css(kyoto)).y
+  match miss {
+    :click_above => click_at(tab, kyoto, april(tab, 6), top - 5.0)
+    :double_click_above => {
+      tab.point_at(css(kyoto), april(tab, 6), top - 5.0)
+      tab.double_click(css(kyoto))
+    }
+    :tap_at_start | :tap_at_end => {
+      date = if miss == :tap_at_start { 4 } else { 8 }
+      tab.finger_down(css(kyoto), april(tab, date), top + bar.height + 8.0)
+      tab.finger_up()
+    }
+    :enter => {
+      tab.focus("Pick days in Kyoto")
+      for _ in 0..3 { tab.press("right") }
+      tab.press_in("Pick days in Kyoto, 5–7 Apr", "enter")
+    }
+  }
+
+  expect blocks(tab) == before and tab.count(css(".toast, .new-stay")) == 0
+  expect tab.has_text(css(".selection"), "Kyoto 5 days") and tab.is_focused(css("#block-2"))
+  if is_booked { tab.click("Undo") }
+  expect tab.is_disabled("Undo")
+}
+
+test "a day beside her stay, or the same day in another city, still adds a stay" {
+  tab = open_tab("/")
+  click_at(tab, kyoto, april(tab, 10), 28.0)
+  expect blocks(tab)[4].starts_with("Kyoto, 9–11 Apr")
+  tab.click("Undo")
+  click_at(tab, kanazawa, april(tab, 6), 28.0)
+  expect blocks(tab).any(name => name.starts_with("Kanazawa, 5–7 Apr"))
 }
