@@ -46,6 +46,17 @@ pub fn score_of(blocks: [Block], forecast: Forecast) -> Score {
   Score { complete, sightings }
 }
 
+// The position of the stay that has her in this city on this day, if she's there.
+pub fn stay_on(blocks: [Block], city: City, day: Int) -> Size? {
+  for at, block in blocks {
+    for there in block.days.first..=block.days.last {
+      if there == day and block.activity == :stay(city) { return at }
+    }
+  }
+
+  none
+}
+
 // Moves a grip by one day, later if `by` is 1 and earlier if it's -1, if that can be done.
 pub fn nudge(blocks: [Block], grip: Grip, by: Int) -> List<Block>? {
   if not bookings_nudged(blocks, grip, by).is_empty() { return none }

@@ -3,13 +3,15 @@ import json
 import test_tabs { BoundingBox, BrowserTab, css, open_blank_tab, wait }
 import ./advice
 import ./changes
+import ./chart
 import ./forecast { Forecast }
-import ./helpers { Scene, SomeCity, stay, travel, trip_of }
+import ./helpers { Picks, Scene, SomeCity, stay, travel, trip_of }
 import ./model
 import ./page_helpers { blocks, drag_by }
 import ./pasted { read_forecast }
 import ./plan { Plan }
 import ./score
+import ./season { Span }
 import ./trip { Block }
 
 with test_tabs
@@ -158,6 +160,7 @@ fn take_step(tab: BrowserTab, step: Step, trip: [Block], forecast: Forecast) -> 
     :add_stay(city) => {
       tab.press_in(css("#picker-{city}"), "enter")
       days = advice.best_days(forecast.springs(), city, 3)
+      if model.stay_on(trip, city, days.first + 1) is not none { return trip }
       (longer, _) = changes.add_stay(trip_of(trip), city, days) else return trip
       longer.blocks
     }
@@ -201,6 +204,73 @@ test "the page agrees with the model after every key, button and suggestion" (
   }
 
   expect saved_blocks(tab) == trip
+}
+
+type Edge = day_before | first_day | last_day | day_after
+
+// Clicks a day in a city's row, clear of the bars, or picks it by the keys and presses Enter. It
+// returns whether a new stay was outlined there.
+fn choose_day(tab: BrowserTab, plan: Plan, city: SomeCity, day: Int, by_keys: Bool) -> Bool {
+  springs = plan.forecast.springs()
+  if by_keys {
+    tab.focus(css("#picker-{city}"))
+    ahead = day - (advice.best_days(springs, city, 3).first + 1)
+    for _ in 0..ahead.abs() {
+      tab.press(if ahead < 0 { "left" } else { "right" })
+    }
+  } else {
+    (field, lane) =
+      (tab.bounding_box(css("#field")), tab.bounding_box(css(":has(> #picker-{city})")))
+    shown = chart.days_to_show(springs, plan.trip)
+    x = (F64(day - shown.first) + 0.5) / F64(shown.length()) * field.width
+    tab.point_at(css("#field"), x, lane.y - field.y + 11.6)
+  }
+
+  is_outlined = tab.count(css(".new-stay")) == 1
+  if by_keys {
+    tab.press("enter")
+  } else {
+    tab.pointer_down()
+    tab.pointer_up()
+  }
+
+  is_outlined
+}
+
+test "a day in a city's row selects her stay if she's there, and otherwise adds one" (
+  scene: Scene,
+  picks: Picks?,
+  near: u8,
+  edge: Edge,
+  other_city: SomeCity?,
+  by_keys: Bool,
+) {
+  set_time_limit(3m)
+  trip = if picks is some(booked) { scene.booked_trip(booked) } else { scene.trip() }
+  if trip.blocks.is_empty() { return }
+  block = trip.blocks[2 * (Int(near) % trip.stay_count())]
+  city = other_city else (block.city() else panic("every other block is a stay"))
+  day = match edge {
+    :day_before => max(block.days.first - 1, 0)
+    :first_day => block.days.first
+    :last_day => block.days.last
+    :day_after => min(block.days.last + 1, 180)
+  }
+
+  plan = Plan { forecast: scene.forecast(), trip }
+  tab = open_with(plan)
+  is_outlined = choose_day(tab, plan, city, day, by_keys)
+
+  // At either end of the season, the three days aren't centered on the one that's pointed at.
+  middle = day.clamp(1, 179)
+  if model.stay_on(trip.blocks, city, if by_keys { middle } else { day }) is some(at) {
+    expect saved_blocks(tab) == trip.blocks and tab.is_disabled("Undo")
+    expect tab.is_focused(css("#block-{at}.selected"))
+    expect not is_outlined and tab.count(css(".toast")) == 0
+  } else {
+    added = changes.add_stay(trip, city, Span { first: middle - 1, last: middle + 1 })
+    expect is_outlined and saved_blocks(tab) == (added?.0 else trip).blocks
+  }
 }
 
 test "an end that's dragged too far pushes the trip up to 30 June, and stops there" {
