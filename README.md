@@ -24,7 +24,9 @@ It opens on 40 made-up springs, which aren't a forecast. The plan is saved in th
   what's in its way, and a travel day trades days between the stays that it touches. The arrow keys
   work too, Escape calls off a drag, and the last 100 changes can be undone.
 - **Add a stay** by clicking an empty day, or press + beside a city for its likeliest three days.
-  From the keyboard, Tab to a city's row, pick the days with the arrow keys and press Enter.
+  From the keyboard, Tab to a city's row, pick the days with the arrow keys and press Enter. A day
+  on which she's already in that city selects that stay instead, and no new one is outlined there.
+  Enter goes by the middle one of the three days.
 - **Remove a stay** with Delete, Backspace or "Remove stay". Those keys, and B, act only while the
   focus is on the selected stay or in its bar under the calendar. The page says what went:
   "Removed Kyoto, 4–8 Apr." Whenever a stay goes or comes back, even by Undo or in another tab, the

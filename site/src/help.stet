@@ -57,7 +57,7 @@ pub view HelpDialog() {
       <kbd>"Shift"</kbd>
       ", they change its length. In a city's row, they pick days, and "
       <kbd>"Enter"</kbd>
-      " adds a stay there."
+      " adds a stay there, or selects the one that she has."
     </p>
     <shortcuts.Sheet commands={commands.commands}/>
     <p>"While the focus is on the selected stay, or in its bar under the calendar:"</p>

@@ -16,6 +16,7 @@ button.name { display: block; flex: 0 1 auto; min-width: 0; width: auto; padding
 li .icon { flex: none; border-radius: 50% }
 
 .lane { position: relative; height: var(--lane-height); cursor: copy }
+.lane.over-stay { cursor: pointer }
 .lane:hover { background: color-mix(in srgb, var(--indigo) 3%, transparent) }
 
 .bloom { inset-block: 0.45rem; border-radius: 0.7rem; background: var(--deep-petal); opacity: 0.75 }

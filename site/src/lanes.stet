@@ -52,24 +52,37 @@ pub view CityLabel(city: City) {
   </li>
 }
 
+// A day on which she's in the city stands for that stay, so that a near miss adds nothing.
+fn is_there(city: City, day: Int) -> Bool { planner.trip.stay_on(city, day) is not none }
+
+fn choose_day(city: City, day: Int) {
+  match planner.trip.stay_on(city, day) {
+    some(at) => planner.go_to(at)
+    none => planner.add_stay(city, stay_around(day))
+  }
+}
+
 // Under the pointer, it shows the stay that a click would add.
 pub view Lane(city: City) {
   var pointed_at: Int? = none
+  live is_over_stay = @pointed_at is some(day) and is_there(city, day)
 
   <div
     class="lane"
+    class.over-stay={@is_over_stay}
     role="presentation"
     on.pointermove={@pointed_at = if event.touch { none } else { whole_day_under(event) }}
     on.pointerleave={@pointed_at = none}
     // A new stay can widen the calendar, so the rest of a double click would land on another day.
     on.click={
-      if event.click_count <= 1 { planner.add_stay(city, stay_around(whole_day_under(event))) }
+      day = whole_day_under(event)
+      if event.click_count <= 1 or is_there(city, day) { choose_day(city, day) }
     }
   >
     if spotlight.spring is some(spring) and spring.blooms.get(city) is some(bloom) {
       <div class="bloom placed" style.--first={bloom.first} style.--length={bloom.length()}></div>
     }
-    if @pointed_at is some(day) { <NewStay city={city} day={day}/> }
+    if @pointed_at is some(day) and not @is_over_stay { <NewStay city={city} day={day}/> }
     <DayPicker city={city}/>
   </div>
 }
@@ -78,6 +91,7 @@ pub view Lane(city: City) {
 view DayPicker(city: City) {
   var picked: Int? = none
   live days = stay_around(@picked else dragging.shown_days.first)
+  live middle = @days.first + new_stay_days / 2
   live label = "Pick days in {planner.city_name(city)}"
 
   fn pick(day: Int) {
@@ -97,10 +111,10 @@ view DayPicker(city: City) {
     on.keydown.right.prevent={if @picked is some(day) { pick(day + 1) }}
     on.click={
       event.stop_propagation()
-      planner.add_stay(city, @days)
+      choose_day(city, @middle)
     }
   ></button>
-  if @picked is some(day) { <NewStay city={city} day={day}/> }
+  if @picked is some(day) and not is_there(city, @middle) { <NewStay city={city} day={day}/> }
 }
 
 view NewStay(city: City, day: Int) {

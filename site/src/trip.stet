@@ -63,6 +63,16 @@ pub fn Trip.stay_count(self) -> Size { (@blocks.size + 1) / 2 }
 
 pub fn Trip.booked_stays(self) -> List<Block> { @blocks.filter(block => block.is_booked) }
 
+// The position of the stay that has her in this city on this day, if she's there.
+pub fn Trip.stay_on(self, city: City, day: Int) -> Size? {
+  claim if result is some(at) { at < @blocks.size }
+  claim every at, block in @blocks {
+    (result == at) == (block.activity == :stay(city) and block.days.first <= day <= block.days.last)
+  }
+
+  @blocks.find_where(block => block.city() == city and block.days.has(day))
+}
+
 // The cities on the route, in the order that she first reaches them.
 pub fn Trip.cities(self) -> List<City> {
   claim every city: City {

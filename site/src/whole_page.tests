@@ -273,6 +273,14 @@ test "a day in a city's row selects her stay if she's there, and otherwise adds 
   }
 }
 
+test "on 1 January, a click goes by that day, and Enter by the middle of 1–3 January" {
+  (day, by_keys) = each((0, false), (1, true))
+  plan = Plan { forecast: read_forecast("Naha\n1/1", 1), trip: trip_of([stay(0, day, day)]) }
+  tab = open_with(plan)
+  expect not choose_day(tab, plan, 0, 0, by_keys)
+  expect tab.is_focused(css("#block-0.selected")) and tab.is_disabled("Undo")
+}
+
 test "an end that's dragged too far pushes the trip up to 30 June, and stops there" {
   forecast = read_forecast("Nemuro,Wakkanai\n6/22-6/22,6/30\n6/26,6/20-6/28\n6/27,6/27", 5)
   trip = trip_of([stay(0, 170, 172), travel(173, 174), stay(1, 176, 178)])
