@@ -322,3 +322,25 @@ test "a table that lacks a booked city is refused, and any other keeps the booki
   use_springs(tab, "Spring,Sendai\nA,4/15")
   expect blocks(tab) == ["Sendai, 15–18 Apr, catches 1 of 1 spring"]
 }
+
+test "ditto marks are refused, and a name with quotation marks is kept through an edit" {
+  tab = open_tab("/")
+  tab.click("Paste springs")
+  tab.type("Table of springs", "Kyoto\n3/30\n\"\n\"\n4/8")
+  expect tab.texts(css(".verdict li, .verdict p"))
+    == ["Line 3 has a cell that's only a quotation mark. Write the cell out."]
+  expect tab.is_disabled("Use these springs")
+
+  tab.type("Table of springs", "")
+  tab.paste(
+    "Table of springs",
+    "Spring\tKyoto\tSendai\nThe \"warm\" one\t3/30\t4/8\nCold\t4/8\t4/18",
+  )
+  expect tab.has_text(css(".verdict"), "Found 2 springs in 2 cities")
+  tab.click("Use these springs")
+  tab.click("Paste springs")
+  tab.click("Edit the current springs")
+  tab.click("Use these springs")
+  expect tab.has_text(css(".headline"), "in 1 of 2 springs")
+  expect tab.texts(css(".springs .link")) == [`The "warm" one`, "Cold"]
+}

@@ -276,3 +276,28 @@ fn one_spring_in(count: Int) -> Text {
 
 expect problems(one_spring_in(60)).is_empty()
 expect problems(one_spring_in(61)) == ["There are 61 cities, and the page takes up to 60."]
+
+fn ditto_on(line: Int) -> List<Text> {
+  ["Line {line} has a cell that's only a quotation mark. Write the cell out."]
+}
+
+fn names(text: Str) -> List<Text> { read_forecast(text, 5).rows.map(row => row.name) }
+
+test "a ditto mark gets the table refused, naming its line" {
+  text = each(
+    "Spring\tKyoto\nWarm\t3/30\n\"\t3/20\n\"\t4/2\nCold\t4/8",
+    "Spring,Kyoto\nWarm,3/30\n\",3/20\n\",4/2\nCold,4/8",
+    "Kyoto\n3/30\n\"\n\"\n4/8",
+  )
+  expect problems(text) == ditto_on(3)
+}
+
+test "a quotation mark inside a name is an ordinary character" {
+  between = each("\t", ",")
+  text = "Spring,Kyoto,Sendai\nThe \"warm\" one,3/30,4/8\nCold,4/8,4/18".replace(",", between)
+  expect problems(text).is_empty()
+  expect names(text) == [`The "warm" one`, "Cold"]
+}
+
+expect names("Spring,Kyoto\n\"Warm, \"\"very\"\"\",3/30\nCold,4/8") == [`Warm, "very"`, "Cold"]
+expect names("Spring,Kyoto\n\"Warm\nand wet\",3/30\nCold,4/8") == ["Warm\nand wet", "Cold"]
