@@ -301,3 +301,52 @@ test "a quotation mark inside a name is an ordinary character" {
 
 expect names("Spring,Kyoto\n\"Warm, \"\"very\"\"\",3/30\nCold,4/8") == [`Warm, "very"`, "Cold"]
 expect names("Spring,Kyoto\n\"Warm\nand wet\",3/30\nCold,4/8") == ["Warm\nand wet", "Cold"]
+
+table Name              | written: Str        | read: Str {
+  plain                 | "Warm"              | "Warm"
+  with_pair             | `The "warm" one`    | `The "warm" one`
+  with_inches           | `5" of rain`        | `5" of rain`
+  ending_in_mark        | `Snow of 5"`        | `Snow of 5"`
+  with_two_together     | `a""b`              | `a""b`
+  quoted                | `"Warm, ""very"""`  | `Warm, "very"`
+  quoted_mark           | `""""`              | `"`
+  quoted_comma_first    | `", and wet"`       | ", and wet"
+  quoted_semicolon_last | `"Warm;"`           | "Warm;"
+  quoted_lines          | "\"Warm\nand wet\"" | "Warm\nand wet"
+  closed_on_next_line   | "\"Warm\n\""        | "Warm"
+}
+
+type Names = List<Name> where 1 <= it.size <= 5
+type Dittos = List<(u8, u8)> where it.size <= 3
+type LineEnd = unix | windows | old_mac
+
+test "whatever its quotation marks, a table keeps every spring, or names its first ditto mark" (
+  drawn: Names,
+  dittos: Dittos,
+  separator: Separator,
+  line_end: LineEnd,
+  is_padded: Bool,
+) {
+  var grid: Grid = [["Spring", "Kyoto", `Sendai 38°16'05" N`]]
+  for i, name in drawn { grid.push([name.written, "4/{i + 1}", "5/{i + 1}"]) }
+  for (row, column) in dittos { grid[Int(row) % grid.size][Int(column) % 3] = `"` }
+
+  between = [",", ";", "\t"][Int(separator)]
+  lines = grid.map(row => row.join(if is_padded { " {between} " } else { between }))
+  text = lines.map(line => line + ["\n", "\r\n", "\r"][Int(line_end)]).join("")
+  if grid.find_where(row => row.has(`"`)) is some(row) {
+    before = grid[..row].flat_map(cells => cells) + grid[row][..grid[row].find(`"`) else 0]
+    expect problems(text) == ditto_on(1 + row + before.count(cell => cell.has('\n')))
+    return
+  }
+
+  expect problems(text).is_empty()
+  forecast = read_forecast(text, 5)
+  expect forecast.cities == grid[0][1..] and forecast.rows.size == drawn.size
+  for i, name in drawn {
+    blooms: List<Bloom> = [Bloom { first: 90 + i }, Bloom { first: 120 + i }]
+    expect forecast.rows[i] == Row { name: name.read, blooms }
+  }
+
+  expect read_forecast(write_forecast(forecast), 5) == forecast
+}
