@@ -61,6 +61,18 @@ It opens on 40 made-up springs, which aren't a forecast. The plan is saved in th
   hint to put `Spring` or `City` at the top left. A refused table with only one cell in its first
   row is told to separate its columns with commas or tabs.
 
+  A cell that's only a quotation mark, as a ditto mark is, gets the table refused, with the first
+  such line. In a cell that doesn't begin with one, a quotation mark is an ordinary character. Any
+  other cell that begins with one is quoted, as in CSV, so a name can hold a separator or a line
+  break, and `""""` is a name that's one mark. That has two limits:
+
+  - A quoted cell runs on to the mark that closes it, even on a later line. So if a name's opening
+    mark is left unclosed, and a later cell ends in one, the rows between become part of that name,
+    and those springs are lost with no warning.
+  - An opening mark with a separator or a line break right after it is taken for a ditto mark,
+    unless it's closed on the same line by a mark that doesn't stand alone. So `", and wet"` is a
+    name, but `","` is refused.
+
 ## Booked stays
 
 - A booked stay can't be moved, stretched, trimmed or removed. Whatever would push or trim it stops
@@ -244,7 +256,7 @@ It's all in site/src. These files have no vars or views:
 | free_days | Stretching the stays over her free days, and what that gains |
 | proposals, search | What may be proposed, and the search for the best dates |
 | question, windows, tally, outlook, shares, cuts, translation | How the search rules dates out, and why that's safe |
-| pasted, written_dates | Reading a table |
+| pasted, dittos, written_dates | Reading a table |
 | chart, itinerary, words | Geometry and wording |
 
 The shared state is in planner, dragging, spotlight and best_dates, and the shortcuts are in

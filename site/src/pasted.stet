@@ -1,6 +1,7 @@
 // Reads a pasted table of springs, and writes one that can be pasted back.
 import csv
 import unicode
+import ./dittos
 import ./forecast { Bloom, BloomDays, Forecast, Row, max_cities, max_springs }
 import ./written_dates { DateProblem, read_bloom, write_bloom }
 
@@ -88,7 +89,13 @@ fn problem(sentence: Str) -> Unreadable { Unreadable { problems: [sentence] } }
 // Returns a rectangle of trimmed cells, without the empty rows and columns that a spreadsheet adds.
 fn read_grid(text: Str) -> Grid {
   separator = csv.guess_separator(text)
-  repaired = csv.repair(text, separator, csv.Leniency { trim_around_quotes: true })
+
+  // A ditto mark near the top can spoil that guess, so there's another that ignores all marks.
+  check_for_dittos(text, csv.guess_separator(text.replace(`"`, "")))
+  check_for_dittos(text, separator)
+
+  leniency = csv.Leniency { quotes: :allow_bare, trim_around_quotes: true }
+  repaired = csv.repair(text, separator, leniency)
   rows = csv.rows(repaired, separator) catch error {
     fail problem("Line {error.line} can't be split into cells. Check its quotation marks.")
   }
@@ -96,6 +103,11 @@ fn read_grid(text: Str) -> Grid {
   filled =
     rows.map(row => row.map(cell => Text(unicode.trim(cell)))).filter(cells => has_text(cells))
   flipped(flipped(filled).filter(cells => has_text(cells)))
+}
+
+fn check_for_dittos(text: Str, separator: csv.Separator) {
+  line = dittos.first_line(text, separator) else return
+  fail problem("Line {line} has a cell that's only a quotation mark. Write the cell out.")
 }
 
 fn has_text(cells: [Text]) -> Bool { cells.any(cell => not cell.is_empty()) }

@@ -292,6 +292,18 @@ test "a ditto mark gets the table refused, naming its line" {
   expect problems(text) == ditto_on(3)
 }
 
+// These marks hide the tabs, and the table could pass for one of a single column.
+expect problems("Spring\tKyoto\t\"\n\"\t4/1\t\"") == ditto_on(1)
+
+// These make the semicolon the likeliest separator once the marks are left out.
+expect problems("Spring,\"a;b;c\"\n\"d;e\",4/1\n\",4/2\n\";f\",4/3") == ditto_on(3)
+
+expect problems("\u{feff}\"\tKyoto\nA\t4/1") == ditto_on(1)
+expect problems("Spring,Kyoto\r\r\n\r\r\n\u{3000}\"\u{3000},4/1") == ditto_on(3)
+
+// A name whose quotation mark is left open runs on to the next one, as README.md says.
+expect names("Spring,Kyoto\n\"Warm,3/30\n\",4/8") == ["Warm,3/30"]
+
 test "a quotation mark inside a name is an ordinary character" {
   between = each("\t", ",")
   text = "Spring,Kyoto,Sendai\nThe \"warm\" one,3/30,4/8\nCold,4/8,4/18".replace(",", between)
