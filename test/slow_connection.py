@@ -5,9 +5,11 @@ A page test can't delay a worker's download, so this drives Chromium itself, in 
 visits run side by side, each in a browser of its own, and take about 40 seconds in all.
 """
 import contextlib
+import datetime
 import http.server
 import json
 import os
+import random
 import shutil
 import subprocess
 import tempfile
@@ -94,6 +96,21 @@ class Visit:
         assert "exceptionDetails" not in reply, reply
         return reply["result"].get("value")
 
+    def plan_the_largest_table(self):
+        """Its search takes some seconds, so a delay can leave time for just a part of it."""
+        rng, new_year = random.Random(1), datetime.date(2027, 1, 1)
+        rows = [[f"City {city}" for city in range(60)]]
+        for _ in range(500):
+            days = [20 + 2 * city + rng.randrange(16) for city in range(60)]
+            rows.append([str(new_year + datetime.timedelta(day)) for day in days])
+
+        self.run(f"""
+            await click("Paste springs")
+            await type("textarea", {json.dumps(rows)}.join("\\n"))
+            await click("Use these springs")
+            for (let city = 0; city < 60; city += 8) await click("Add a stay in City " + city)
+        """)
+
     def shown(self):
         return self.run('return (text(".finding") + " " + text(".proposal")).trim()')
 
@@ -110,18 +127,16 @@ class Visit:
         return self.shown()
 
 
-def is_best_for_21_days(shown):
-    return shown.startswith("Best possible") and "19 → 29 of 40 springs" in shown
-
-
 def a_short_delay_does_no_harm(visit):
     shown = visit.ask(21)
-    assert is_best_for_21_days(shown), shown
+    assert shown.startswith("Best possible") and "19 → 29 of 40 springs" in shown, shown
 
 
-def a_delay_gets_the_answer_or_a_message(visit):
-    shown = visit.ask(21)
-    assert is_best_for_21_days(shown) or shown == NOT_LOADED, shown
+def no_delay_changes_the_dates(visit):
+    slow = visit.ask(21)
+    visit.server.delay = 0
+    fast = visit.ask(21)
+    assert fast.startswith("Best") and slow in (fast, NOT_LOADED), (slow, fast)
 
 
 def a_late_download_changes_nothing(visit):
@@ -133,21 +148,26 @@ def a_late_download_changes_nothing(visit):
     a_short_delay_does_no_harm(visit)
 
 
+# The delays lie on each side of the eight seconds that a search may take, and of the ten in all.
 CASES = [
-    (5, a_short_delay_does_no_harm),
-    (9, a_delay_gets_the_answer_or_a_message),
-    (30, a_late_download_changes_nothing),
+    ("sample", 5, a_short_delay_does_no_harm),
+    *[("sample", delay, no_delay_changes_the_dates) for delay in (7.5, 8.3, 9, 9.7, 11)],
+    *[("largest", delay, no_delay_changes_the_dates) for delay in (7.9, 8.8)],
+    ("sample", 30, a_late_download_changes_nothing),
 ]
 
 
 def main():
     with contextlib.ExitStack() as cleanup, ThreadPoolExecutor(len(CASES)) as pool:
-        # All the browsers start first, so that none is timed while another is starting.
-        visits = [Visit(delay, cleanup) for delay, _ in CASES]
-        runs = [pool.submit(check, visit) for visit, (_, check) in zip(visits, CASES)]
-        for run, (delay, check) in zip(runs, CASES):
-            error = run.exception()
-            print(f"{check.__name__}, at {delay} s: {'ok' if error is None else repr(error)}")
+        # All the browsers get ready first, so that none is timed while another is starting.
+        visits = [Visit(delay, cleanup) for _, delay, _ in CASES]
+        for visit, (table, _, _) in zip(visits, CASES):
+            if table == "largest":
+                visit.plan_the_largest_table()
+
+        runs = [pool.submit(check, visit) for visit, (_, _, check) in zip(visits, CASES)]
+        for run, (table, delay, check) in zip(runs, CASES):
+            print(f"{check.__name__}, {table}, {delay} s: {run.exception() or 'ok'!r}")
 
     return int(any(run.exception() for run in runs))
 
