@@ -94,6 +94,10 @@ It opens on 40 made-up springs, which aren't a forecast. The plan is saved in th
 - The search stops after a fixed amount of work, so the same plan and budget get the same answer.
   That took up to four seconds in Chromium, with up to 500 springs, 60 cities and 91 stays. A device
   that's too slow for it is stopped after eight seconds, and its "Best found" may vary.
+- The search is downloaded when it's first asked for, and a slow connection never changes its dates.
+  If the download leaves it no time to finish within nine seconds, the page says that it couldn't be
+  loaded, and proposes nothing. A download that ends later changes nothing, and asking again then
+  works. Until it ends, Chromium may make a new request wait for that same download.
 - Among equal dates it leans toward those that a stay has now. A trip that returns to a city several
   times is harder to search, and more often gets "Best found".
 - The budget follows the trip's own number of days until one is typed. A typed one isn't saved.

@@ -67,7 +67,7 @@ class Visit:
         # Chromium takes its commands on descriptor 3, and answers on 4.
         self.browser = cleanup.enter_context(subprocess.Popen(
             ["sh", "-c", 'exec "$@" 3<&0 4>&1 >/dev/null 2>&1', "sh", CHROMIUM, *flags],
-            stdin=subprocess.PIPE, stdout=subprocess.PIPE,
+            stdin=subprocess.PIPE, stdout=subprocess.PIPE, env={**os.environ, "TMPDIR": profile},
         ))
         cleanup.callback(self.browser.terminate)
 
@@ -97,7 +97,7 @@ class Visit:
         return reply["result"].get("value")
 
     def plan_the_largest_table(self):
-        """Its search takes some seconds, so a delay can leave time for just a part of it."""
+        """Its search takes a second or more, so a delay can leave time for just a part of it."""
         rng, new_year = random.Random(1), datetime.date(2027, 1, 1)
         rows = [[f"City {city}" for city in range(60)]]
         for _ in range(500):

@@ -9,6 +9,9 @@ import ./search { Answer, Search }
 const time_limit = 8s
 const effort_between_looks = 20_000_000
 
+// An answer is due in ten seconds, download and all. The last is for the work that's under way.
+const deadline = 9s
+
 pub type Stage = idle | refused(Text) | searching | answered(Budget, Answer)
 
 var latest: Stage = :idle
@@ -40,7 +43,7 @@ pub fn type_budget(text: Str) {
 pub action ask() {
   skip if running
 
-  (trip, springs, started) = (planner.trip, planner.springs, Clock.monotonic())
+  (trip, springs, asked_at) = (planner.trip, planner.springs, Clock.monotonic())
   @asked_about = planner.plan
   budget = read_budget() catch Refusal { reason } {
     @latest = :refused(reason)
@@ -48,13 +51,20 @@ pub action ask() {
   }
 
   @latest = :searching
-  var kept = await worker.keep(() => Search(trip, springs, budget)) else {
-    @latest = :refused("The search couldn't be loaded. Check the connection, and try again.")
-    return
-  }
+  var kept = await race(
+    () => await worker.keep(() => Search(trip, springs, budget)),
+    () => {
+      await sleep(deadline)
+      none
+    },
+  ) else return blame_connection()
 
+  // The download takes nothing from the search's own time, since that would change the dates. If
+  // there isn't time for both, nothing is proposed.
+  loaded_at = Clock.monotonic()
   var is_over = false
-  while not is_over and Clock.monotonic() - started < time_limit {
+  while not is_over and Clock.monotonic() - loaded_at < time_limit {
+    if Clock.monotonic() - asked_at >= deadline { return blame_connection() }
     is_over = await kept.run((edit it) => {
       it.advance(effort_between_looks)
       it.is_over()
@@ -62,6 +72,10 @@ pub action ask() {
   }
 
   @latest = :answered(budget, await kept.run(it => it.answer()))
+}
+
+fn blame_connection() {
+  @latest = :refused("The search couldn't be loaded. Check the connection, and try again.")
 }
 
 data Refusal { reason: Text }
