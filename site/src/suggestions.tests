@@ -1,5 +1,5 @@
 import test_tabs { css, open_tab, wait }
-import ./page_helpers { blocks, book, use_springs }
+import ./page_helpers { blocks, book, drag_by, use_springs }
 
 with test_tabs
 
@@ -86,4 +86,30 @@ test "with a booking, no extra day would change it, and there's no shift" {
   expect tab.count(css("#shift button")) == 0
   expect tab.texts(css("#shift p"))
     == ["The whole trip can't be shifted while Kyoto is booked for 4–8 Apr."]
+}
+
+test "an extra day names the journey that it moves, and so does the yellow +" {
+  (is_longer, dates) = each((false, "27 Apr"), (true, "26–27 Apr"))
+  tab = open_tab("/")
+  drag_by(tab, "Travel to Hirosaki, 23 Apr", 4.0)
+  if is_longer { tab.click("First day earlier") }
+  moves = "Moves the journey of {dates} a day earlier"
+  expect tab.texts(css("#extra-day li"))[0]
+    == "Hirosaki, arrive a day earlier Adds 27 Apr {moves} +5 springs"
+  expect tab.attribute("Add the best extra day", "data-tip")
+    == "The best extra day: +5 springs. {moves}"
+  tab.click("Add the best extra day")
+  expect blocks(tab)[5] == "Travel to Hirosaki, {if is_longer { "25–26" } else { "26" }} Apr"
+}
+
+test "an extra day names several journeys in the trip's order, or none" {
+  tab = open_tab("/")
+  tab.click("Use free days")
+  listed = tab.texts(css("#extra-day li"))
+  expect listed.any(
+    it => it.starts_with(
+      "Hakodate, arrive a day earlier Adds 3 May, and moves 4 other stays Sendai falls from 38 to 37 of 40 springs Moves the journeys of 3 Apr, 12 Apr, 23 Apr and 3 May a day earlier +"
+    )
+  )
+  expect listed.any(it => it.starts_with("Fukuoka, arrive a day earlier Adds 29 Mar +"))
 }
