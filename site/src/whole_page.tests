@@ -89,6 +89,29 @@ fn costs(before: [Block], after: [Block], forecast: Forecast) -> List<Text> {
   phrases
 }
 
+// What it has to say of the journeys. That's one sentence, or none if they all keep their dates.
+fn journeys_moved(before: [Block], after: [Block]) -> List<Text> {
+  var dates = List<Text>(), ways = Set<Text>()
+  for at, block in before {
+    if block.activity != :travel or after[at] == block { continue }
+    dates.push(block.days.label())
+    way = if after[at].days.first < block.days.first { Way.earlier } else { Way.later }
+    expect after[at].days == block.days.shifted(way.days())
+    ways.add(way.name)
+  }
+
+  last = dates.pop() else return []
+  named = if dates.is_empty() {
+    "journey of {last}"
+  } else {
+    "journeys of {dates.join(", ")} and {last}"
+  }
+
+  var sentences = List<Text>()
+  for way in ways { sentences.push("Moves the {named} a day {way}") }
+  sentences
+}
+
 fn saved_blocks(tab: BrowserTab) -> List<Block> {
   saved = json.try_decode<Plan>(tab.stored(:local, "plan") else "") else panic("it was saved")
   saved.trip.blocks
@@ -204,6 +227,29 @@ test "the page agrees with the model after every key, button and suggestion" (
   }
 
   expect saved_blocks(tab) == trip
+}
+
+test "each extra day, and the yellow +, names just the journeys that move when it's taken" (
+  scene: Scene,
+) {
+  set_time_limit(3m)
+  (trip, forecast) = (scene.trip().blocks, scene.forecast())
+  if advice.extra_days(scene.trip(), scene.springs()).is_empty() { return }
+  tab = open_with(Plan { forecast, trip: scene.trip() })
+  tip = tab.attribute("Add the best extra day", "data-tip") else ""
+  for rank in 1..=tab.count(css("#extra-day li")) {
+    button = "#extra-day li:nth-child({rank}) button"
+    named = tab.texts(css("{button} small")).filter(line => line.contains("journey"))
+    tab.press_in(css(button), "enter")
+    after = saved_blocks(tab)
+    expect after != trip and named == journeys_moved(trip, after)
+    if rank == 1 {
+      best = "The best extra day: {gain(trip, after, forecast)}"
+      expect tip == ([best] + costs(trip, after, forecast) + named).join(". ")
+    }
+
+    tab.press("ctrl+z")
+  }
 }
 
 type Edge = day_before | first_day | last_day | day_after
