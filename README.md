@@ -131,8 +131,9 @@ It opens on 40 made-up springs, which aren't a forecast. The plan is saved in th
   The old journey to the next stay has to come after it, so that's in the way if it was earlier.
 - Extra days are suggested and ranked by the whole trip, even where one costs another stay or owes
   its gain to pushing it. A suggestion says how many other stays it moves, and names each that would
-  catch fewer springs, in the trip's order: "Sendai falls from 2 to 1 of 2 springs". The tip on the
-  yellow + names them too.
+  catch fewer springs, in the trip's order: "Sendai falls from 2 to 1 of 2 springs". Then it names
+  each journey that it moves, by its present dates and in the same order: "Moves the journey of
+  27 Apr a day earlier". The tip on the yellow + names those stays and journeys too.
 - The calendar runs from January to June, and has no year and no 29 February. So in a leap year, a
   stay or a bloom that crosses the end of February is a day out. Pasted years are ignored,
   29 February is read as the 28th, and 4/5 and 4-5 are 5 April.
@@ -201,7 +202,10 @@ brief's three rules are in [promises.stet](site/src/promises.stet), and the rule
   once it's taken.
 - **A suggested extra day never lowers the trip's score.** It adds one day to one stay, on the date
   that it names, and shortens nothing. If it pushes another stay, it says so, but that stay and its
-  city may score less. It may also push a journey, which it doesn't mention.
+  city may score less.
+- **An extra day names just the journeys that move when it's taken,** each once and in the trip's
+  order. Each goes by one day: earlier if she arrives earlier, and later if she leaves later.
+  Putting that into words is only tested.
 - **An extra day names just the stays that would catch fewer springs,** each once and in the trip's
   order, with its score now and its score afterward.
 - **No stay is lost by accident.** Adding a stay loses, reorders and shortens nothing, and removing

@@ -185,6 +185,25 @@ pub fn stays_pushed(trip: Trip, extra: Suggestion) -> Int {
   pushed
 }
 
+// The positions of the journeys that an extra day would move, in the trip's order.
+pub fn journeys_moved(trip: Trip, extra: Suggestion) -> List<Size> {
+  spec taken = changes.drag(trip, extra.grip, extra.days).blocks
+  claim every at, block in trip.blocks {
+    result.has(at) == (block.activity == :travel and taken[at].days != block.days)
+  }
+
+  claim every at in result { at < trip.blocks.size }
+  claim every i in 1..result.size { result[i - 1] < result[i] }
+
+  after = changes.drag(trip, extra.grip, extra.days)
+  var moved = List<Size>()
+  for at, block in trip.blocks {
+    if block.activity == :travel and after.blocks[at].days != block.days { moved.push(at) }
+  }
+
+  moved
+}
+
 // The stay at this position catches `before` springs, and would catch only `after`.
 pub data Loss { at: Size, city: City, before: Int, after: Int }
 

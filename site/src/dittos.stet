@@ -16,7 +16,9 @@ pub fn first_line(text: Str, separator: csv.Separator) -> Int? {
         return i + 1
       }
 
-      if has_odd_marks(piece) { is_in_quotes = not is_in_quotes and piece.trim().starts_with(mark) }
+      if has_odd_marks(piece) {
+        is_in_quotes = not is_in_quotes and piece.trim().starts_with(mark)
+      }
     }
   }
 

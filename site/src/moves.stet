@@ -361,3 +361,21 @@ pub proof fn trips_are_short(blocks: [Block]) {
 
   prove every i in 0..blocks.size { i <= blocks[i].days.first }
 }
+
+// What's pushed goes away from the end that pushes it, and no further than that end went.
+pub proof fn pushes_pass_on(was: [Block], now: [Block], at: Size, first: Int, last: Int, i: Size) {
+  require is_possible(was) and at < was.size and i < was.size
+  require is_placed(was, now, at, first, last)
+  claim if i > at {
+    0 <= now[i].days.last - was[i].days.last <= max(last - was[at].days.last, 0)
+  }
+
+  claim if i < at {
+    0 <= was[i].days.first - now[i].days.first <= max(was[at].days.first - first, 0)
+  }
+
+  decreases (i - at).abs()
+
+  if i > at + 1 { pushes_pass_on(was, now, at, first, last, i - 1) }
+  if i < at - 1 { pushes_pass_on(was, now, at, first, last, i + 1) }
+}

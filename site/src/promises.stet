@@ -232,6 +232,33 @@ pub proof fn an_extra_day_hides_no_cost(trip: Trip, springs: [Spring], rank: Siz
   }
 }
 
+// No train changes without a word: a journey that it names goes by just a day, earlier if she
+// arrives earlier and later if she leaves later, and every other keeps its dates.
+pub proof fn an_extra_day_hides_no_change_of_train(trip: Trip, springs: [Spring], rank: Size) {
+  require rank < extra_days(trip, springs).size
+
+  spec extra = extra_days(trip, springs)[rank]
+  spec after = changes.drag(trip, extra.grip, extra.days)
+  claim extra.days == -1 or extra.days == 1
+  claim every at, block in trip.blocks {
+    if block.activity == :travel {
+      moved_by = if advice.journeys_moved(trip, extra).has(at) { extra.days } else { 0 }
+      after.blocks[at].days.first == block.days.first + moved_by
+        and after.blocks[at].days.last == block.days.last + moved_by
+    }
+  }
+
+  if extra.grip.position() is some(stay) {
+    spec days = after.blocks[stay].days
+    prove every at in 0..trip.blocks.size {
+      at == stay
+        or 0 <= (after.blocks[at].days.first - trip.blocks[at].days.first) * extra.days <= 1
+    } by {
+      moves.pushes_pass_on(trip.blocks, after.blocks, stay, days.first, days.last, at)
+    }
+  }
+}
+
 // Take any other trip that has the new stay on its days, and the old blocks in the same order and
 // at their old lengths. Adding the stay moves no block further than that trip does. So a block that
 // could have been left where it was is left there.

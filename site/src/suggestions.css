@@ -1,6 +1,7 @@
 .advice { display: flex; flex-direction: column; gap: 0.35rem; padding-bottom: 0.6rem; outline: 0; transition: opacity 0.2s }
-/* Above the calendar, it keeps room for three costs, so that the calendar doesn't jump for them. */
-@media (width > 40rem) { .advice { min-height: 14.25rem } }
+/* Above the calendar, it keeps room for four lines of costs and journeys, so that the calendar
+   doesn't jump for them. */
+@media (width > 40rem) { .advice { min-height: 15.2rem } }
 .stale { opacity: 0.45 }
 .nothing { margin: auto 0; padding-block: 0.35rem; color: var(--muted-foreground); font-size: 0.85rem }
 
@@ -21,7 +22,7 @@ li { margin: 0 }
   text-align: start;
 }
 .extra small { display: block; font-size: 0.74rem }
-.cost { color: var(--foreground); font-weight: 600 }
+.cost, .moved { color: var(--foreground); font-weight: 600 }
 li:first-child .extra, .extra.best { background: color-mix(in srgb, var(--pollen) 18%, transparent) }
 .extra:hover, li:first-child .extra:hover { background: color-mix(in srgb, var(--pollen) 34%, transparent) }
 .gain { color: var(--primary-text); font-weight: 600; white-space: nowrap }

@@ -50,6 +50,7 @@ view ExtraDay(extra: Suggestion) {
         }
       </small>
       for i, cost in costs(extra) key i { <small class="cost">{cost}</small> }
+      if journey_change(extra) is some(change) { <small class="moved">{change}</small> }
     </span>
     <span class="gain">{gain(extra)}</span>
   </button>
@@ -64,7 +65,7 @@ pub view ExtraDayMark(lanes: [City]) {
   <button
     class="plain mark placed"
     aria-label="Add the best extra day"
-    data-tip={(["The best extra day: {gain(best)}"] + costs(best)).join(". ")}
+    data-tip={tip(best)}
     style.--first={advice.added_day(planner.trip, best)}
     style.--lane={chart.lane_of(planner.trip, at, lanes)}
     on.click={planner.move(best.grip, best.days)}
@@ -147,6 +148,20 @@ fn costs(extra: Suggestion) -> List<Text> {
     left = words.out_of(loss.after, planner.springs.size)
     "{planner.city_name(loss.city)} falls from {loss.before} to {left}"
   })
+}
+
+fn journey_change(extra: Suggestion) -> Text? {
+  moved = advice.journeys_moved(planner.trip, extra)
+  if moved.is_empty() { return none }
+  journeys = if moved.size == 1 { "journey" } else { "journeys" }
+  dates = words.listed(moved.map(at => planner.trip.blocks[at].days.label()))
+  "Moves the {journeys} of {dates} a day {if extra.days < 0 { "earlier" } else { "later" }}"
+}
+
+fn tip(best: Suggestion) -> Text {
+  var sentences = ["The best extra day: {gain(best)}"] + costs(best)
+  if journey_change(best) is some(change) { sentences.push(change) }
+  sentences.join(". ")
 }
 
 fn why_not(otherwise: Str) -> Text {

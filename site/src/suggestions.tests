@@ -8,7 +8,7 @@ test "the best extra days are listed, and taking one gains what it said" {
   expect tab.texts(css("#extra-day li")) == [
     "Hirosaki, arrive a day earlier Adds 27 Apr +5 springs",
     "Kyoto, leave a day later Adds 9 Apr +1 spring",
-    "Fukuoka, leave a day later Adds 3 Apr, and moves 1 other stay Kyoto falls from 32 to 29 of 40 springs +1 spring",
+    "Fukuoka, leave a day later Adds 3 Apr, and moves 1 other stay Kyoto falls from 32 to 29 of 40 springs Moves the journey of 3 Apr a day later +1 spring",
   ]
   tab.click(css("#extra-day li:first-child button"))
   expect tab.has_text(css(".headline"), "in 24 of 40 springs")
@@ -58,6 +58,8 @@ test "the calendar stays under the pointer when a suggestion's cost comes or goe
   expect tab.count(css(".cost")) == 1
   tab.press_in(css("#block-2"), "shift+right")
   expect tab.count(css(".cost")) == 0 and tab.bounding_box(css(".cards")).height == height
+  tab.click("Use free days")
+  expect tab.count(css(".moved")) == 1 and tab.bounding_box(css(".cards")).height == height
 }
 
 // She's in Kyoto on 4–8 April. Going later catches first one of these springs and then both.

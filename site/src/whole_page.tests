@@ -368,11 +368,13 @@ test "an extra day names the stay that it costs, with the score that it then sho
   trip = trip_of([stay(0, 90, 92), travel(93, 93), stay(1, 94, 96)])
   tab = open_with(Plan { forecast, trip })
   expect tab.texts(css("#extra-day li")) == [
-    "Kyoto, leave a day later Adds 4 Apr, and moves 1 other stay Sendai falls from 2 to 1 of 2 springs +1 spring",
+    "Kyoto, leave a day later Adds 4 Apr, and moves 1 other stay Sendai falls from 2 to 1 of 2 springs Moves the journey of 4 Apr a day later +1 spring",
   ]
   tab.hover("Add the best extra day")
   wait(1s)
-  expect tab.is_visible("The best extra day: +1 spring. Sendai falls from 2 to 1 of 2 springs")
+  expect tab.is_visible(
+    "The best extra day: +1 spring. Sendai falls from 2 to 1 of 2 springs. Moves the journey of 4 Apr a day later"
+  )
   tab.click(css("#extra-day button"))
   expect blocks(tab)[2] == "Sendai, 6–8 Apr, catches 1 of 2 springs"
 }
@@ -391,7 +393,7 @@ test "an extra day names its costs in the trip's order, and not the table's" {
   ]
   expect tab.texts(css("#extra-day li:first-child .cost")) == falls
   expect tab.attribute("Add the best extra day", "data-tip")
-    == "The best extra day: +1 spring. {falls[0]}. {falls[1]}"
+    == "The best extra day: +1 spring. {falls[0]}. {falls[1]}. Moves the journeys of 2 Apr, 4 Apr and 6 Apr a day later"
   tab.click("Add the best extra day")
   expect tab.texts(css(".stay b")) == ["1", "3", "1", "1"]
 }
