@@ -42,15 +42,18 @@ pub view Stay(trip: Trip, at: Size, lanes: [City]) {
     if block.is_booked {
       <span class="lock"><Icon name={icons.lock}/></span>
     } else {
+      // A tap ends in a mousedown, which would take the focus off the stay that it has selected.
       <span
         class="handle at-start"
         on.pointerdown={dragging.grab(:start(at), event)}
         on.pointermove={}
+        on.mousedown.prevent={}
       ></span>
       <span
         class="handle at-end"
         on.pointerdown={dragging.grab(:end(at), event)}
         on.pointermove={}
+        on.mousedown.prevent={}
       ></span>
     }
   </div>

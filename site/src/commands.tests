@@ -113,3 +113,11 @@ test "however a stay goes or comes back, no other stay or journey is handed the 
   tab.press_in(css("#block-1"), "ctrl+z")
   expect stays(tab).size == 5 and is_focus_at_rest(tab)
 }
+
+test "a tap on a stay's end leaves the focus on the stay, where Delete reaches it" {
+  end = each("at-start", "at-end")
+  tab = open_tab("/")
+  tab.tap(css(".stay:has(#block-2) .{end}"))
+  tab.press("delete")
+  expect tab.is_visible("Removed Kyoto, 4–8 Apr.")
+}
