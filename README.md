@@ -10,12 +10,6 @@ tried only in Chromium.
     stet prove --thorough               # proves its claims
     stet test --thorough --scripts      # runs its tests
 
-## An open question
-
-Should "Use free days" stretch a booked stay? Its ticket says "every stay", and doesn't mention
-bookings, but a booked stay has to keep its dates until it's unmarked. For now that rule wins, and
-the free days beside a booked stay are left free.
-
 ## Using it
 
 It opens on 40 made-up springs, which aren't a forecast. The plan is saved in the browser.
@@ -123,6 +117,8 @@ It opens on 40 made-up springs, which aren't a forecast. The plan is saved in th
   she sees every city on her route. If she visits a city twice, either stay will do.
 - Every spring counts equally. Ties between suggestions go to the most *sightings*, where a sighting
   is one city seen in one spring.
+- A row of averages, such as `Mean` or `平年値`, counts as a spring like any other. So does such a
+  column, if the cities are in rows. Leave it out of the table if it shouldn't.
 - There's at least one travel day between two stays, even two in a row in one city. The page doesn't
   know how far apart cities are. Days that are neither a stay nor travel are free, and she doesn't
   observe on them.

@@ -283,6 +283,8 @@ fn ditto_on(line: Int) -> List<Text> {
 
 fn names(text: Str) -> List<Text> { read_forecast(text, 5).rows.map(row => row.name) }
 
+expect names("Spring,Kyoto\nA,3/20\nB,4/20\nMean,4/5") == ["A", "B", "Mean"]
+
 test "a ditto mark gets the table refused, naming its line" {
   text = each(
     "Spring\tKyoto\nWarm\t3/30\n\"\t3/20\n\"\t4/2\nCold\t4/8",
