@@ -211,6 +211,10 @@ brief's three rules are in [promises.stet](site/src/promises.stet), and the rule
 - **Adding a stay moves nothing further than it has to.** It takes its place in the route by its
   middle day, and gets one travel day right beside it. With that order and the same lengths, no old
   stay or journey could have moved less.
+- **The shortcuts that work all over the page never remove or book a stay,** except as Undo or Redo.
+  That Delete, Backspace and B are heard only on the selected stay and in its bar is only tested.
+- The stay that's found for a day in a city's row is the one that has her there on that day, and
+  none is found on any other day. That a click or Enter then selects it is only tested.
 - **Starting over with the sample needs a yes to a question.** What the question says, and the
   questions about the paste box, are only tested.
 - The + beside a city picks days that catch as many springs there as any others of that length.
@@ -227,21 +231,24 @@ again by the rule that would do it.
 
 ## What's only tested
 
-- Reading a pasted table into rows, with its headings and limits, and turning days into dates and
-  back.
+- Reading a pasted table into rows, with its headings, quotation marks and limits, and turning days
+  into dates and back.
 - That a new stay is refused only for lack of room, or for a booking. Which booked stay is named as
   being in the way of it, or of a drag.
 - That the search reaches "Best possible" on the sample, with every budget, and on 51 springs in six
   cities. Of 2,500 such tables that were generated and tried once by hand, the hardest took a third
-  of the work that's allowed. The ten seconds were timed by hand, and the stop at eight is untested.
+  of the work that's allowed. The stop at eight seconds, on a slow device, is untested.
+- That a slow download gets the same dates or the message about the connection, within ten seconds.
+  [slow_connection.py](test/slow_connection.py) tries that on the built page, in real time, and
+  needs Python and Chromium.
 - Reading the budget, withdrawing a proposal, and that the page takes the one that it shows.
 - That "Use free days" shows its offer and takes just that, why it's disabled, and which bookings
   leave how many days free.
 - The order of suggestions, or of days for +, that are equal in every way above. How many stays an
   extra day pushes, when it's any. How many days early or late a spring is.
 - All that the page draws and does: which drag or new stay each gesture asks for, its figures and
-  charts, a suggestion's gain, the selection, undo, saving and two open tabs. The sample's expected
-  scores were worked out apart from this program.
+  charts, a suggestion's gain, the selection, the focus, undo, saving and two open tabs. The
+  sample's expected scores were worked out apart from this program.
 
 The scores, drags, advice, free days and page are also compared with a plain version that goes a day
 at a time, in [model.tests](site/src/model.tests). Its trips lie at New Year, in April or against
