@@ -27,7 +27,9 @@ var listener = shortcuts.Listener()
 
 pub fn press(event: KeyEvent) {
   // These keys are heard all over the page, where a stay that's selected may be out of sight.
+  // So apart from Undo and Redo, they make no change to the plan.
   claim planner.remove_stay never called and planner.toggle_booked never called
+  claim planner.set_plan never called
 
   chosen = @listener.press(event, commands) else return
   match chosen {
