@@ -1,5 +1,5 @@
 import test_tabs { css, open_tab }
-import ./page_helpers { blocks, book, use_springs }
+import ./page_helpers { blocks, book, click_here, point_at_day, use_springs }
 
 with test_tabs
 
@@ -49,12 +49,9 @@ test "every stay can be removed, and a trip begun again" {
 
 test "a click on an empty day adds the stay that was shown there" {
   tab = open_tab("/")
-  kanazawa = css(".lane:nth-of-type(5)")
-  day_width = tab.bounding_boxes(css(".date"))[0].width
-  tab.point_at(kanazawa, 23.5 * day_width, 28.0)
+  point_at_day(tab, "Kanazawa", "11 Apr")
   expect tab.texts(css(".new-stay")) == ["11 Apr: 55% in bloom"]
-  tab.pointer_down()
-  tab.pointer_up()
+  click_here(tab)
   expect blocks(tab)[3..6] == [
     "Travel to Kanazawa, 9 Apr",
     "Kanazawa, 10–12 Apr, catches 31 of 40 springs",
@@ -129,11 +126,9 @@ test "a new stay that would push a booked one is refused, naming it" {
   tab = open_tab("/")
   book(tab, 2)
   before = blocks(tab)
-  day_width = tab.bounding_boxes(css(".date"))[0].width
-  tab.point_at(css(".lane:nth-of-type(5)"), 22.5 * day_width, 28.0)
+  point_at_day(tab, "Kanazawa", "10 Apr")
   expect tab.texts(css(".new-stay"))[0].starts_with("10 Apr")
-  tab.pointer_down()
-  tab.pointer_up()
+  click_here(tab)
   expect tab.is_visible("There's no room for that stay, since Kyoto is booked for 4–8 Apr.")
   expect blocks(tab) == before
 }

@@ -1,33 +1,30 @@
-import test_tabs { BrowserTab, css, open_tab }
-import ./page_helpers { blocks, book }
+import test_tabs { css, open_tab }
+import ./page_helpers {
+  blocks, book, clear_of_bars, click_day, click_here, mid_row, pick_days, point_at_day, row_of,
+  x_of,
+}
 
 with test_tabs
 
-const akita = ".lane:nth-of-type(3)"
-
 test "a double click near the end of the calendar adds just one stay" {
   tab = open_tab("/")
-  day_width = tab.bounding_boxes(css(".date"))[0].width
-  tab.point_at(css(akita), 58.5 * day_width, 28.0)
-  tab.double_click(css(akita))
+  point_at_day(tab, "Akita", "16 May")
+  tab.double_click(css("#field"))
   expect blocks(tab)[9..]
     == ["Travel to Akita, 14 May", "Akita, 15–17 May, catches 0 of 40 springs"]
 }
 
-// The calendar has 60 days. A stay's bar covers only the middle of its lane's height.
+// The calendar runs from 19 March to 17 May.
 test "anywhere in a lane, a double click does what one click does, in one step to undo" {
   set_time_limit(2m)
   tab = open_tab("/")
-  day_width = tab.bounding_boxes(css(".date"))[0].width
-  for day in [0.5, 2.5, 30.5, 57.5, 59.5] {
-    for height in [12.0, 28.0] {
-      tab.point_at(css(akita), day * day_width, height)
-      tab.pointer_down()
-      tab.pointer_up()
+  for date in ["19 Mar", "21 Mar", "18 Apr", "15 May", "17 May"] {
+    for y in [clear_of_bars, mid_row] {
+      click_day(tab, "Akita", date, y: y)
       after_one = blocks(tab)
       tab.click("Undo")
-      tab.point_at(css(akita), day * day_width, height)
-      tab.double_click(css(akita))
+      point_at_day(tab, "Akita", date, y: y)
+      tab.double_click(css("#field"))
       expect blocks(tab).size == 11 and blocks(tab) == after_one
       tab.click("Undo")
       expect tab.is_disabled("Undo")
@@ -49,19 +46,16 @@ test "the keyboard can add a second stay in a city" {
 test "in every city, the keyboard shows and adds just what the pointer does, at either end" {
   set_time_limit(2m)
   tab = open_tab("/")
-  day_width = tab.bounding_boxes(css(".date"))[0].width
   for lane, city in tab.texts(css(".cities .name")) {
-    (day, key) = if lane % 2 == 0 { (0.5, "left") } else { (59.5, "right") }
-    tab.point_at(css(".lane:nth-of-type({lane + 1})"), day * day_width, 28.0)
+    (date, way) = if lane % 2 == 0 { ("19 Mar", -1) } else { ("17 May", 1) }
+    point_at_day(tab, city, date)
     pointed_at = tab.texts(css(".new-stay"))
-    tab.pointer_down()
-    tab.pointer_up()
+    click_here(tab)
     by_pointer = blocks(tab)
     tab.click("Undo")
 
     // That's more presses than it takes, so the day also has to stop at the calendar's edge.
-    tab.focus("Pick days in {city}")
-    for _ in 0..55 { tab.press(key) }
+    pick_days(tab, city, 55 * way)
     expect tab.texts(css(".new-stay")) == pointed_at
     tab.press("space")
     expect blocks(tab).size == 11 and blocks(tab) == by_pointer
@@ -72,26 +66,11 @@ test "in every city, the keyboard shows and adds just what the pointer does, at 
 test "a stay that's added clear of the trip moves none of it" {
   tab = open_tab("/")
   before = blocks(tab)
-  tab.focus("Pick days in Kyoto")
-  for _ in 0..15 { tab.press("left") }
+  pick_days(tab, "Kyoto", -15)
   tab.press("enter")
   expect blocks(tab)
     == ["Kyoto, 18–20 Mar, catches 0 of 40 springs", "Travel to Fukuoka, 21 Mar"] + before
   expect blocks(tab)[10] == "Hakodate, 4–8 May, catches 33 of 40 springs"
-}
-
-const kyoto = ".lane:nth-of-type(6)"
-const kanazawa = ".lane:nth-of-type(5)"
-
-// How far across a lane the middle of this date in April is. The calendar starts on 19 March.
-fn april(tab: BrowserTab, date: Int) -> F64 {
-  (F64(date) + 12.5) * tab.bounding_boxes(css(".date"))[0].width
-}
-
-fn click_at(tab: BrowserTab, lane: Str, x: F64, y: F64) {
-  tab.point_at(css(lane), x, y)
-  tab.pointer_down()
-  tab.pointer_up()
 }
 
 type Miss = click_above | double_click_above | tap_at_start | tap_at_end | enter
@@ -104,22 +83,21 @@ test "just missing a stay selects it, and adds nothing" {
   if is_booked { book(tab, 2) }
   tab.press("escape")
   before = blocks(tab)
-  bar = tab.bounding_box(css("#block-2"))
-  top = bar.y - tab.bounding_box(css(kyoto)).y
+  (row, bar) = (row_of(tab, "Kyoto"), tab.bounding_box(css("#block-2")))
+  top = bar.y - tab.bounding_box(row).y
   match miss {
-    :click_above => click_at(tab, kyoto, april(tab, 6), top - 5.0)
-    :double_click_above => {
-      tab.point_at(css(kyoto), april(tab, 6), top - 5.0)
-      tab.double_click(css(kyoto))
+    :click_above | :double_click_above => {
+      point_at_day(tab, "Kyoto", "6 Apr", y: top - 5.0)
+      expect tab.count(css(".lane.over-stay")) == 1
+      if miss == :click_above { click_here(tab) } else { tab.double_click(css("#field")) }
     }
     :tap_at_start | :tap_at_end => {
-      date = if miss == :tap_at_start { 4 } else { 8 }
-      tab.finger_down(css(kyoto), april(tab, date), top + bar.height + 8.0)
+      date = if miss == :tap_at_start { "4 Apr" } else { "8 Apr" }
+      tab.finger_down(row, x_of(tab, date), top + bar.height + 8.0)
       tab.finger_up()
     }
     :enter => {
-      tab.focus("Pick days in Kyoto")
-      for _ in 0..3 { tab.press("right") }
+      pick_days(tab, "Kyoto", 3)
       tab.press_in("Pick days in Kyoto, 5–7 Apr", "enter")
     }
   }
@@ -132,9 +110,9 @@ test "just missing a stay selects it, and adds nothing" {
 
 test "a day beside her stay, or the same day in another city, still adds a stay" {
   tab = open_tab("/")
-  click_at(tab, kyoto, april(tab, 10), 28.0)
+  click_day(tab, "Kyoto", "10 Apr")
   expect blocks(tab)[4].starts_with("Kyoto, 9–11 Apr")
   tab.click("Undo")
-  click_at(tab, kanazawa, april(tab, 6), 28.0)
+  click_day(tab, "Kanazawa", "6 Apr")
   expect blocks(tab).any(name => name.starts_with("Kanazawa, 5–7 Apr"))
 }

@@ -31,3 +31,51 @@ pub fn book(tab: BrowserTab, at: Size) {
   tab.click(css("#block-{at}"))
   tab.click("Booked")
 }
+
+// Heights in a city's row, in pixels from its top. The second is in the gap between a journey on
+// the row's edge and the handles of a stay.
+pub const mid_row = 28.0
+pub const clear_of_bars = 11.6
+
+pub fn row_of(tab: BrowserTab, city: Str) -> Text {
+  lane = tab.texts(css(".cities .name")).find(city) else panic("{city} has no row")
+  css(".lane:nth-of-type({lane + 1})")
+}
+
+// How far across a row the middle of a date such as "6 Apr" is, going by the calendar's ruler.
+pub fn x_of(tab: BrowserTab, date: Str) -> F64 {
+  (months, boxes) = (tab.texts(css(".month")), tab.bounding_boxes(css(".date")))
+  var month = 0
+  for i, number in tab.texts(css(".date")) {
+    if i > 0 and number == "1" { month += 1 }
+    if date == "{number} {months[month].first_bytes(3)}" {
+      return boxes[i].x + boxes[i].width / 2.0 - boxes[0].x
+    }
+  }
+
+  panic("{date} isn't on the calendar")
+}
+
+// It points within the whole field, since a one-day stay's number lies over its row.
+pub fn point_at_day(tab: BrowserTab, city: Str, date: Str, y: F64 = mid_row) {
+  row_top = tab.bounding_box(row_of(tab, city)).y - tab.bounding_box(css("#field")).y
+  tab.point_at(css("#field"), x_of(tab, date), row_top + y)
+}
+
+pub fn click_here(tab: BrowserTab) {
+  tab.pointer_down()
+  tab.pointer_up()
+}
+
+pub fn click_day(tab: BrowserTab, city: Str, date: Str, y: F64 = mid_row) {
+  point_at_day(tab, city, date, y: y)
+  click_here(tab)
+}
+
+// Focuses a city's row, which picks its likeliest days, and moves those by the arrow keys.
+pub fn pick_days(tab: BrowserTab, city: Str, days_later: Int) {
+  tab.focus("Pick days in {city}")
+  for _ in 0..days_later.abs() {
+    tab.press(if days_later < 0 { "left" } else { "right" })
+  }
+}

@@ -3,11 +3,10 @@ import json
 import test_tabs { BoundingBox, BrowserTab, css, open_blank_tab, wait }
 import ./advice
 import ./changes
-import ./chart
 import ./forecast { Forecast }
 import ./helpers { Picks, Scene, SomeCity, stay, travel, trip_of }
 import ./model
-import ./page_helpers { blocks, drag_by }
+import ./page_helpers { blocks, clear_of_bars, click_here, drag_by, pick_days, point_at_day }
 import ./pasted { read_forecast }
 import ./plan { Plan }
 import ./score
@@ -254,35 +253,6 @@ test "each extra day, and the yellow +, names just the journeys that move when i
 
 type Edge = day_before | first_day | last_day | day_after
 
-// Clicks a day in a city's row, clear of the bars, or picks it by the keys and presses Enter. It
-// returns whether a new stay was outlined there.
-fn choose_day(tab: BrowserTab, plan: Plan, city: SomeCity, day: Int, by_keys: Bool) -> Bool {
-  springs = plan.forecast.springs()
-  if by_keys {
-    tab.focus(css("#picker-{city}"))
-    ahead = day - (advice.best_days(springs, city, 3).first + 1)
-    for _ in 0..ahead.abs() {
-      tab.press(if ahead < 0 { "left" } else { "right" })
-    }
-  } else {
-    (field, lane) =
-      (tab.bounding_box(css("#field")), tab.bounding_box(css(":has(> #picker-{city})")))
-    shown = chart.days_to_show(springs, plan.trip)
-    x = (F64(day - shown.first) + 0.5) / F64(shown.length()) * field.width
-    tab.point_at(css("#field"), x, lane.y - field.y + 11.6)
-  }
-
-  is_outlined = tab.count(css(".new-stay")) == 1
-  if by_keys {
-    tab.press("enter")
-  } else {
-    tab.pointer_down()
-    tab.pointer_up()
-  }
-
-  is_outlined
-}
-
 test "a day in a city's row selects her stay if she's there, and otherwise adds one" (
   scene: Scene,
   picks: Picks?,
@@ -303,9 +273,16 @@ test "a day in a city's row selects her stay if she's there, and otherwise adds 
     :day_after => min(block.days.last + 1, 180)
   }
 
-  plan = Plan { forecast: scene.forecast(), trip }
-  tab = open_with(plan)
-  is_outlined = choose_day(tab, plan, city, day, by_keys)
+  tab = open_with(Plan { forecast: scene.forecast(), trip })
+  name = scene.forecast().cities[city]
+  if by_keys {
+    pick_days(tab, name, day - (advice.best_days(scene.springs(), city, 3).first + 1))
+  } else {
+    point_at_day(tab, name, season.label(day), y: clear_of_bars)
+  }
+
+  is_outlined = tab.count(css(".new-stay")) == 1
+  if by_keys { tab.press("enter") } else { click_here(tab) }
 
   // At either end of the season, the three days aren't centered on the one that's pointed at.
   middle = day.clamp(1, 179)
@@ -323,7 +300,14 @@ test "on 1 January, a click goes by that day, and Enter by the middle of 1–3 J
   (day, by_keys) = each((0, false), (1, true))
   plan = Plan { forecast: read_forecast("Naha\n1/1", 1), trip: trip_of([stay(0, day, day)]) }
   tab = open_with(plan)
-  expect not choose_day(tab, plan, 0, 0, by_keys)
+  if by_keys {
+    pick_days(tab, "Naha", -1)
+  } else {
+    point_at_day(tab, "Naha", "1 Jan", y: clear_of_bars)
+  }
+
+  expect tab.count(css(".new-stay")) == 0
+  if by_keys { tab.press("enter") } else { click_here(tab) }
   expect tab.is_focused(css("#block-0.selected")) and tab.is_disabled("Undo")
 }
 
