@@ -1,21 +1,11 @@
 import random
-import test_tabs { BrowserTab, becomes_true, css, open_tab, wait }
-import ./page_helpers { blocks, book, use_springs }
+import test_tabs { BrowserTab, css, open_tab, wait }
+import ./page_helpers { blocks, book, find_best_dates, use_springs }
 import ./season
 
 with test_tabs
 
 const take_it = "Take these dates"
-
-fn ask(tab: BrowserTab) {
-  tab.click("Find best dates")
-  expect becomes_true(10s, () => not tab.is_visible("Searching…"))
-}
-
-fn ask_with(tab: BrowserTab, budget: Str) {
-  tab.type("Observing days", budget)
-  ask(tab)
-}
 
 fn finding(tab: BrowserTab) -> Text { tab.texts(css(".finding p")).join("") }
 fn figures(tab: BrowserTab) -> List<Text> { tab.texts(css(".proposal dd")) }
@@ -25,7 +15,7 @@ test "the best dates are shown, taken in one step, and then can't be bettered" {
   tab = open_tab("/")
   before = blocks(tab)
   expect tab.value("Observing days") == "22"
-  ask(tab)
+  find_best_dates(tab)
   expect finding(tab) == "Best possible No dates within 22 days do better than these."
   expect figures(tab) == ["19 → 30 of 40 springs (48% → 75%)", "151 → 174", "22 → 22"]
   expect stays(tab) == [
@@ -41,7 +31,7 @@ test "the best dates are shown, taken in one step, and then can't be bettered" {
   tab.click(take_it)
   expect tab.has_text(css(".headline"), "in 30 of 40 springs") and finding(tab) == ""
   expect tab.texts(css(".stay b")) == ["33", "34", "35", "35", "37"]
-  ask(tab)
+  find_best_dates(tab)
   expect finding(tab)
     == "Best possible No dates within 22 days do better than the trip as it is, so nothing is proposed."
   expect not tab.is_visible(take_it)
@@ -51,11 +41,11 @@ test "the best dates are shown, taken in one step, and then can't be bettered" {
 
 test "other budgets get their own dates, even ones that score less than the trip" {
   tab = open_tab("/")
-  ask_with(tab, "14")
+  find_best_dates(tab, budget: "14")
   expect figures(tab) == ["19 → 26 of 40 springs (48% → 65%)", "151 → 158", "22 → 14"]
-  ask_with(tab, "60")
+  find_best_dates(tab, budget: "60")
   expect figures(tab) == ["19 → 32 of 40 springs (48% → 80%)", "151 → 187", "22 → 38"]
-  ask_with(tab, "5")
+  find_best_dates(tab, budget: "5")
   expect figures(tab) == ["19 → 16 of 40 springs (48% → 40%)", "151 → 130", "22 → 5"]
   tab.click(take_it)
   expect tab.has_text(css(".headline"), "in 16 of 40 springs")
@@ -66,25 +56,25 @@ test "a budget that's too small, too large or not a whole number is refused" {
   set_time_limit(2m)
   tab = open_tab("/")
   for budget in ["4", "0", "-3"] {
-    ask_with(tab, budget)
+    find_best_dates(tab, budget: budget)
     expect finding(tab).starts_with("That's too few. She needs at least 5 days")
   }
 
   for budget in ["182", "", "7.5", "ten", "99999999999999999999"] {
-    ask_with(tab, budget)
+    find_best_dates(tab, budget: budget)
     expect finding(tab) == "The budget has to be a whole number of days, from 5 to 181."
   }
 
-  ask_with(tab, " 181 ")
+  find_best_dates(tab, budget: " 181 ")
   expect tab.is_visible(take_it)
 }
 
 test "a booked stay keeps its dates, and counts toward the budget" {
   tab = open_tab("/")
   book(tab, 2)
-  ask_with(tab, "8")
+  find_best_dates(tab, budget: "8")
   expect finding(tab).starts_with("That's too few. She needs at least 9 days")
-  ask_with(tab, "22")
+  find_best_dates(tab, budget: "22")
   expect stays(tab)[1] == "Kyoto 4–8 Apr, booked 32 of 40"
   expect tab.is_visible("She travels on 3 Apr, 12 Apr, 23 Apr and 2 May.")
   tab.click(take_it)
@@ -110,7 +100,7 @@ test "any change withdraws a proposal, and Undo doesn't bring it back" {
   set_time_limit(2m)
   change = each(Change.move, :booking, :bloom_length, :table, :other_tab, :budget, :dismissal)
   tab = open_tab("/")
-  ask_with(tab, "14")
+  find_best_dates(tab, budget: "14")
   expect tab.is_visible(take_it)
   make(tab, change)
   expect not tab.is_visible(take_it) and finding(tab) == ""
@@ -125,7 +115,7 @@ test "a change during the search calls it off" {
   make(tab, :booking)
   wait(10s)
   expect finding(tab) == ""
-  ask(tab)
+  find_best_dates(tab)
   expect stays(tab)[2] == "Sendai 15–18 Apr, booked 31 of 40"
 }
 
@@ -143,7 +133,7 @@ test "a proposal fits a phone" {
   tab = open_tab("/")
   tab.resize(360, 800)
   book(tab, 0)
-  ask(tab)
+  find_best_dates(tab)
   panel = tab.bounding_box(css("#best-dates"))
   for cell in tab.bounding_boxes(css(".proposal td")) {
     expect cell.x + cell.width < panel.x + panel.width
@@ -155,11 +145,11 @@ test "a proposal fits a phone" {
 test "a longer journey can cost the only spring" {
   tab = open_tab("/")
   use_springs(tab, "Spring,Kyoto,Sendai\nA,4/1 to 4/1,4/3 to 4/3")
-  ask_with(tab, "9")
+  find_best_dates(tab, budget: "9")
   expect stays(tab) == ["Kyoto 1 Apr 1 of 1", "Sendai 3 Apr 1 of 1"]
   expect figures(tab) == ["0 → 1 of 1 spring (0% → 100%)", "0 → 2", "9 → 2"]
   tab.press_in(css("#block-1"), "shift+right")
-  ask(tab)
+  find_best_dates(tab)
   expect finding(tab).starts_with("Best possible")
   expect figures(tab) == ["0 → 0 of 1 spring (0% → 0%)", "0 → 1", "9 → 2"]
 }
@@ -175,12 +165,12 @@ test "a search of the largest table is cut short, says so, and scores what it sa
   tab = open_tab("/")
   use_springs(tab, table)
   for stop in 0..8 { tab.click("Add a stay in City {stop * 8}") }
-  ask_with(tab, "64")
+  find_best_dates(tab, budget: "64")
   expect finding(tab)
     == "Best found The search was cut short, so other dates within 64 days may do better than these."
   promised = tab.texts(css(".proposal dd b"))[0]
   tab.click(take_it)
   expect tab.has_text(css(".headline"), "in {promised}.") and not promised.starts_with("0 ")
-  ask(tab)
+  find_best_dates(tab)
   expect finding(tab).starts_with("Best found The search was cut short")
 }

@@ -1,5 +1,5 @@
 import test_tabs { BrowserTab, css, open_tab }
-import ./page_helpers { blocks }
+import ./page_helpers { Removal, blocks, find_best_dates, remove_stay }
 
 with test_tabs
 
@@ -16,8 +16,7 @@ test "keys that are pressed in Best dates leave the selected stay alone" {
   tab = open_tab("/")
   before = blocks(tab)
   tab.click(css("#block-2"))
-  tab.type("Observing days", "4")
-  tab.click("Find best dates")
+  find_best_dates(tab, budget: "4")
   for key in ["backspace", "delete", "b"] { tab.press(key) }
   expect blocks(tab) == before and tab.is_disabled("Undo")
   expect tab.has_text(css(".headline"), "in 19 of 40 springs")
@@ -78,24 +77,6 @@ test "wherever the focus is, keys remove or book a stay only if it's on that sta
   expect controls > 10 and blocks(tab) == before and tab.count(css(".toast")) == 0
 }
 
-type Removal = delete | backspace | key_in_bar | button | redo | other_tab
-
-// Removes the stay at this position, while the focus is on it or in its bar.
-fn remove(tab: BrowserTab, at: Size, how: Removal) {
-  stay = css("#block-{at}")
-  tab.focus(stay)
-  match how {
-    :delete | :backspace => tab.press(how.name)
-    :key_in_bar => tab.press_in("Booked", "delete")
-    :button => tab.click("Remove stay")
-    :redo => {
-      for key in ["delete", "ctrl+z"] { tab.press(key) }
-      tab.press_in(stay, "ctrl+shift+z")
-    }
-    :other_tab => open_tab("/").press_in(stay, "delete")
-  }
-}
-
 test "however a stay goes or comes back, no other stay or journey is handed the focus" {
   set_time_limit(3m)
   how = each(Removal.delete, :backspace, :key_in_bar, :button, :redo, :other_tab)
@@ -103,7 +84,7 @@ test "however a stay goes or comes back, no other stay or journey is handed the 
   tab = open_tab("/")
   var left = stays(tab)
   gone = left.remove(at / 2)
-  remove(tab, at, how)
+  remove_stay(tab, at, how: how)
   expect is_focus_at_rest(tab)
   for key in ["delete", "b", "right", "shift+left"] { tab.press(key) }
   expect stays(tab) == left

@@ -1,5 +1,5 @@
 import test_tabs { css, open_tab }
-import ./page_helpers { blocks, book, click_here, point_at_day, use_springs }
+import ./page_helpers { blocks, book, click_here, point_at_day, remove_stay, use_springs }
 
 with test_tabs
 
@@ -36,10 +36,7 @@ test "Delete removes one stay, even if it's pressed twice" {
 
 test "every stay can be removed, and a trip begun again" {
   tab = open_tab("/")
-  for _ in 0..5 {
-    tab.click(css("#block-0"))
-    tab.click("Remove stay")
-  }
+  for _ in 0..5 { remove_stay(tab, 0) }
 
   expect tab.has_text(css(".inspector"), "She has nowhere to go yet.")
   tab.click("Add a stay in Akita")

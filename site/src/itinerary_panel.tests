@@ -1,5 +1,5 @@
-import test_tabs { BrowserTab, becomes_true, css, open_tab }
-import ./page_helpers { blocks, book, drag_by, use_springs }
+import test_tabs { BrowserTab, css, open_tab }
+import ./page_helpers { blocks, book, drag_by, find_best_dates, remove_stay, use_springs }
 
 with test_tabs
 
@@ -34,11 +34,6 @@ const stretched_sample: List<Text> = [
 ]
 
 fn offered(tab: BrowserTab) -> List<Text> { tab.texts(css("#free-days p")) }
-
-fn find_best_dates(tab: BrowserTab) {
-  tab.click("Find best dates")
-  expect becomes_true(10s, () => tab.is_visible("Take these dates"))
-}
 
 test "the sample's free days are offered, used and saved" {
   tab = open_tab("/")
@@ -76,8 +71,7 @@ test "the offer follows the plan, and keeps the trip's first and last days" {
 
 test "free days can be used past the budget, and where they gain no spring" {
   tab = open_tab("/")
-  tab.type("Observing days", "22")
-  find_best_dates(tab)
+  find_best_dates(tab, budget: "22")
   tab.click("Take these dates")
   expect offered(tab) == ["Adds 15 days: 30 → 30 of 40 springs"]
   tab.click(use_them)
@@ -92,6 +86,7 @@ test "free days can be used past the budget, and where they gain no spring" {
 test "using free days withdraws a proposal, and takes none of its dates" {
   tab = open_tab("/")
   find_best_dates(tab)
+  expect tab.is_visible("Take these dates")
   tab.click(use_them)
   expect blocks(tab) == stretched_sample and not tab.is_visible("Take these dates")
 }
@@ -124,11 +119,6 @@ test "a journey of two days keeps them both" {
   tab.click(use_them)
   expect blocks(tab)[1..]
     == ["Travel to Sendai, 12–13 Apr", "Sendai, 14–18 Apr, catches 1 of 4 springs"]
-}
-
-fn remove_stay(tab: BrowserTab, at: Int) {
-  tab.click(css("#block-{at}"))
-  tab.click("Remove stay")
 }
 
 test "there are no free days to use with one stay, or with none" {

@@ -1,4 +1,20 @@
-import test_tabs { BrowserTab, css }
+// The steps and questions that several files of page tests share.
+import json
+import test_tabs { BrowserTab, becomes_true, css, open_blank_tab, open_tab }
+import ./plan { Plan }
+import ./trip { Block }
+
+pub fn open_with(plan: Plan) -> BrowserTab {
+  tab = open_blank_tab()
+  tab.store(:local, "plan", json.encode(plan))
+  tab.visit("/")
+  tab
+}
+
+pub fn saved_blocks(tab: BrowserTab) -> List<Block> {
+  saved = json.try_decode<Plan>(tab.stored(:local, "plan") else "") else panic("it was saved")
+  saved.trip.blocks
+}
 
 // What each stay and journey is called, in the order of the trip.
 pub fn blocks(tab: BrowserTab) -> List<Text> {
@@ -30,6 +46,31 @@ pub fn use_springs(tab: BrowserTab, table: Str) {
 pub fn book(tab: BrowserTab, at: Size) {
   tab.click(css("#block-{at}"))
   tab.click("Booked")
+}
+
+pub type Removal = delete | backspace | key_in_bar | button | redo | other_tab
+
+// Removes the stay at this position, while the focus is on it or in its bar.
+pub fn remove_stay(tab: BrowserTab, at: Size, how: Removal = :button) {
+  stay = css("#block-{at}")
+  if how == :button { tab.click(stay) } else { tab.focus(stay) }
+  match how {
+    :delete | :backspace => tab.press(how.name)
+    :key_in_bar => tab.press_in("Booked", "delete")
+    :button => tab.click("Remove stay")
+    :redo => {
+      for key in ["delete", "ctrl+z"] { tab.press(key) }
+      tab.press_in(stay, "ctrl+shift+z")
+    }
+    :other_tab => open_tab("/").press_in(stay, "delete")
+  }
+}
+
+// Types a budget, if one is given, and waits for the answer.
+pub fn find_best_dates(tab: BrowserTab, budget: Str? = none) {
+  if budget is some(days) { tab.type("Observing days", days) }
+  tab.click("Find best dates")
+  expect becomes_true(10s, () => not tab.is_visible("Searching…"))
 }
 
 // Heights in a city's row, in pixels from its top. The second is in the gap between a journey on

@@ -1,12 +1,13 @@
 // The whole page, opened on generated plans and compared with the model.
-import json
-import test_tabs { BoundingBox, BrowserTab, css, open_blank_tab, wait }
+import test_tabs { BoundingBox, BrowserTab, css, wait }
 import ./advice
 import ./changes
 import ./forecast { Forecast }
 import ./helpers { Picks, Scene, SomeCity, stay, travel, trip_of }
 import ./model
-import ./page_helpers { blocks, clear_of_bars, click_here, drag_by, pick_days, point_at_day }
+import ./page_helpers {
+  blocks, clear_of_bars, click_here, drag_by, open_with, pick_days, point_at_day, saved_blocks,
+}
 import ./pasted { read_forecast }
 import ./plan { Plan }
 import ./score
@@ -14,13 +15,6 @@ import ./season { Span }
 import ./trip { Block }
 
 with test_tabs
-
-fn open_with(plan: Plan) -> BrowserTab {
-  tab = open_blank_tab()
-  tab.store(:local, "plan", json.encode(plan))
-  tab.visit("/")
-  tab
-}
 
 // Reads back the dates and the scores that are on the page.
 fn expect_shown(tab: BrowserTab, trip: [Block], forecast: Forecast) {
@@ -109,11 +103,6 @@ fn journeys_moved(before: [Block], after: [Block]) -> List<Text> {
   var sentences = List<Text>()
   for way in ways { sentences.push("Moves the {named} a day {way}") }
   sentences
-}
-
-fn saved_blocks(tab: BrowserTab) -> List<Block> {
-  saved = json.try_decode<Plan>(tab.stored(:local, "plan") else "") else panic("it was saved")
-  saved.trip.blocks
 }
 
 type Way = earlier | later
