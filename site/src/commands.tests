@@ -1,5 +1,5 @@
 import test_tabs { BrowserTab, css, open_tab }
-import ./page_helpers { Removal, blocks, find_best_dates, remove_stay }
+import ./page_helpers { Removal, blocks, book, find_best_dates, remove_stay }
 
 with test_tabs
 
@@ -31,17 +31,26 @@ test "Backspace in a stay's bar removes it, and says so" {
   expect tab.has_text(css(".headline"), "in 20 of 40 springs")
 }
 
-test "the keys that follow a removal don't go to the next stay" {
+test "Delete removes one stay, and the keys that follow don't go to the next" {
+  (at, city, dates) = each((0, "Fukuoka", "30 Mar – 2 Apr"), (2, "Kyoto", "4–8 Apr"))
   tab = open_tab("/")
-  (before, others) = (blocks(tab), stays(tab)[1..])
-  tab.click(css("#block-0"))
+  (before, others) = (blocks(tab), stays(tab).filter(name => not name.starts_with(city)))
+  tab.click(css("#block-{at}"))
   for key in ["delete", "delete", "right"] { tab.press(key) }
-  expect stays(tab) == others and tab.is_visible("Removed Fukuoka, 30 Mar – 2 Apr.")
+  expect stays(tab) == others and tab.is_visible("Removed {city}, {dates}.")
+  expect tab.is_visible("Add a stay in {city}")
   tab.click("Undo")
   expect blocks(tab) == before and tab.is_disabled("Undo")
   tab.click(css("#block-8"))
   tab.press("delete")
   expect tab.is_visible("Removed Hakodate, 4–8 May.") and is_focus_at_rest(tab)
+}
+
+test "Delete removes the stay that has the focus, and not one that was clicked before" {
+  tab = open_tab("/")
+  tab.click(css("#block-0"))
+  tab.press_in(css("#block-4"), "backspace")
+  expect tab.texts(css(".stay")) == ["30/40", "32/40", "25/40", "33/40"]
 }
 
 fn booked_count(tab: BrowserTab) -> Int { tab.count(css(".stay.booked")) }
@@ -101,4 +110,15 @@ test "a tap on a stay's end leaves the focus on the stay, where Delete reaches i
   tab.tap(css(".stay:has(#block-2) .{end}"))
   tab.press("delete")
   expect tab.is_visible("Removed Kyoto, 4–8 Apr.")
+}
+
+test "no key moves, stretches, trims or removes a booked stay" {
+  set_time_limit(2m)
+  key = each("left", "right", "shift+left", "shift+right", "delete", "backspace")
+  tab = open_tab("/")
+  book(tab, 2)
+  before = blocks(tab)
+  tab.press_in("Kyoto, 4–8 Apr, booked, catches 32 of 40 springs", key)
+  expect blocks(tab) == before
+  expect tab.is_visible("Kyoto is booked for 4–8 Apr, and can't be changed until it's unmarked.")
 }

@@ -1,5 +1,8 @@
 import test_tabs { css, open_tab }
-import ./page_helpers { blocks, book, drag_by, pull }
+import ./helpers { stay, travel, trip_of }
+import ./page_helpers { blocks, book, drag_by, open_with, pull, saved_blocks }
+import ./pasted { read_forecast }
+import ./plan { Plan }
 
 with test_tabs
 
@@ -128,4 +131,31 @@ test "a journey that's dragged away from a booked stay leaves a free day" {
     "4–8 Apr Kyoto Booked 80%",
   ]
   expect tab.count(css(".toast")) == 0
+}
+
+test "an end that's dragged too far pushes the trip up to 30 June, and stops there" {
+  forecast = read_forecast("Nemuro,Wakkanai\n6/22-6/22,6/30\n6/26,6/20-6/28\n6/27,6/27", 5)
+  start = trip_of([stay(0, 170, 172), travel(173, 174), stay(1, 176, 178)])
+  tab = open_with(Plan { forecast, trip: start })
+  expect tab.has_text(css(".headline"), "in 0 of 3 springs")
+  drag_by(tab, css(".stay:has(#block-0) .at-end"), 7.0)
+  expect blocks(tab) == [
+    "Nemuro, 20–25 Jun, catches 1 of 3 springs",
+    "Travel to Wakkanai, 26–27 Jun",
+    "Wakkanai, 28–30 Jun, catches 3 of 3 springs",
+  ]
+
+  // Nemuro's other two blooms begin while she's on the train, and there's no room for another day.
+  expect tab.has_text(css(".headline"), "in 1 of 3 springs")
+  expect tab.is_visible("No single extra day would catch any more.")
+  expect tab.is_disabled("1 day later: outside the season")
+}
+
+test "a travel day between two stays in one city can be dragged, though it's the best extra day" {
+  forecast = read_forecast("Kyoto,Sendai\n4/1,4/10\n4/3,4/20", 1)
+  start = trip_of([stay(0, 90, 91), travel(92, 92), stay(0, 93, 96)])
+  tab = open_with(Plan { forecast, trip: start })
+  expect tab.is_visible("Add the best extra day")
+  drag_by(tab, "Travel to Kyoto, 3 Apr", 2.0)
+  expect saved_blocks(tab) == [stay(0, 90, 93), travel(94, 94), stay(0, 95, 96)]
 }

@@ -1,8 +1,11 @@
 import test_tabs { css, open_tab }
+import ./helpers { stay, trip_of }
 import ./page_helpers {
-  blocks, book, clear_of_bars, click_day, click_here, mid_row, pick_days, point_at_day, row_of,
-  x_of,
+  blocks, book, clear_of_bars, click_day, click_here, mid_row, open_with, pick_days, point_at_day,
+  row_of, saved_blocks, use_springs, x_of,
 }
+import ./pasted { read_forecast }
+import ./plan { Plan }
 
 with test_tabs
 
@@ -115,4 +118,60 @@ test "a day beside her stay, or the same day in another city, still adds a stay"
   tab.click("Undo")
   click_day(tab, "Kanazawa", "6 Apr")
   expect blocks(tab).any(name => name.starts_with("Kanazawa, 5–7 Apr"))
+}
+
+test "a click on an empty day adds the stay that was shown there" {
+  tab = open_tab("/")
+  point_at_day(tab, "Kanazawa", "11 Apr")
+  expect tab.texts(css(".new-stay")) == ["11 Apr: 55% in bloom"]
+  click_here(tab)
+  expect blocks(tab)[3..6] == [
+    "Travel to Kanazawa, 9 Apr",
+    "Kanazawa, 10–12 Apr, catches 31 of 40 springs",
+    "Travel to Sendai, 13 Apr",
+  ]
+}
+
+test "on 1 January, a click goes by that day, and Enter by the middle of 1–3 January" {
+  (day, by_keys) = each((0, false), (1, true))
+  plan = Plan { forecast: read_forecast("Naha\n1/1", 1), trip: trip_of([stay(0, day, day)]) }
+  tab = open_with(plan)
+  if by_keys {
+    pick_days(tab, "Naha", -1)
+  } else {
+    point_at_day(tab, "Naha", "1 Jan", y: clear_of_bars)
+  }
+
+  expect tab.count(css(".new-stay")) == 0
+  if by_keys { tab.press("enter") } else { click_here(tab) }
+  expect tab.is_focused(css("#block-0.selected")) and tab.is_disabled("Undo")
+}
+
+test "a stay that would push the trip out of the season is refused" {
+  tab = open_tab("/")
+  use_springs(tab, "Naha,Nago\n1/1,1/4")
+  tab.click("Add a stay in Naha")
+  tab.click("Add a stay in Nago")
+  expect tab.is_visible("There's no room for that stay between January and June.")
+  expect blocks(tab) == ["Naha, 1–3 Jan, catches 1 of 1 spring"]
+}
+
+test "a stay with no room moves nothing, however often it's asked for" {
+  forecast = read_forecast("Kyoto,Sendai\n6/30,6/30", 1)
+  trip = trip_of([stay(0, 180, 180)])
+  tab = open_with(Plan { forecast, trip })
+  for _ in 0..2 { tab.press_in(css("#picker-1"), "enter") }
+  expect tab.is_visible("There's no room for that stay between January and June.")
+  expect saved_blocks(tab) == trip.blocks and tab.is_disabled("Undo")
+}
+
+test "a new stay that would push a booked one is refused, naming it" {
+  tab = open_tab("/")
+  book(tab, 2)
+  before = blocks(tab)
+  point_at_day(tab, "Kanazawa", "10 Apr")
+  expect tab.texts(css(".new-stay"))[0].starts_with("10 Apr")
+  click_here(tab)
+  expect tab.is_visible("There's no room for that stay, since Kyoto is booked for 4–8 Apr.")
+  expect blocks(tab) == before
 }

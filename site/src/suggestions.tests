@@ -1,5 +1,8 @@
 import test_tabs { css, open_tab, wait }
-import ./page_helpers { blocks, book, drag_by, use_springs }
+import ./helpers { stay, travel, trip_of }
+import ./page_helpers { blocks, book, drag_by, open_with, use_springs }
+import ./pasted { read_forecast }
+import ./plan { Plan }
 
 with test_tabs
 
@@ -114,4 +117,39 @@ test "an extra day names several journeys in the trip's order, or none" {
     )
   )
   expect listed.any(it => it.starts_with("Fukuoka, arrive a day earlier Adds 29 Mar +"))
+}
+
+test "an extra day names the stay that it costs, with the score that it then shows" {
+  forecast = read_forecast("Spring,Kyoto,Sendai\nA,4/4,4/5\nB,3/20,4/1", 5)
+  trip = trip_of([stay(0, 90, 92), travel(93, 93), stay(1, 94, 96)])
+  tab = open_with(Plan { forecast, trip })
+  expect tab.texts(css("#extra-day li")) == [
+    "Kyoto, leave a day later Adds 4 Apr, and moves 1 other stay Sendai falls from 2 to 1 of 2 springs Moves the journey of 4 Apr a day later +1 spring",
+  ]
+  tab.hover("Add the best extra day")
+  wait(1s)
+  expect tab.is_visible(
+    "The best extra day: +1 spring. Sendai falls from 2 to 1 of 2 springs. Moves the journey of 4 Apr a day later"
+  )
+  tab.click(css("#extra-day button"))
+  expect blocks(tab)[2] == "Sendai, 6–8 Apr, catches 1 of 2 springs"
+}
+
+test "an extra day names its costs in the trip's order, and not the table's" {
+  forecast =
+    read_forecast("Akita,Sendai,Nara,Kyoto\n4/7,4/5,4/3,4/2\n4/3,4/1,4/3,3/1\n4/3,4/9,4/3,3/1", 5)
+  trip = trip_of([
+    stay(3, 90, 90), travel(91, 91), stay(2, 92, 92), travel(93, 93), stay(1, 94, 94),
+    travel(95, 95), stay(0, 96, 96),
+  ])
+  tab = open_with(Plan { forecast, trip })
+  falls: List<Text> = [
+    "Sendai falls from 2 to 1 of 3 springs",
+    "Akita falls from 3 to 1 of 3 springs",
+  ]
+  expect tab.texts(css("#extra-day li:first-child .cost")) == falls
+  expect tab.attribute("Add the best extra day", "data-tip")
+    == "The best extra day: +1 spring. {falls[0]}. {falls[1]}. Moves the journeys of 2 Apr, 4 Apr and 6 Apr a day later"
+  tab.click("Add the best extra day")
+  expect tab.texts(css(".stay b")) == ["1", "3", "1", "1"]
 }

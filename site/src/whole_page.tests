@@ -1,14 +1,13 @@
 // The whole page, opened on generated plans and compared with the model.
-import test_tabs { BoundingBox, BrowserTab, css, wait }
+import test_tabs { BoundingBox, BrowserTab, css }
 import ./advice
 import ./changes
 import ./forecast { Forecast }
-import ./helpers { Picks, Scene, SomeCity, stay, travel, trip_of }
+import ./helpers { Picks, Scene, SomeCity, trip_of }
 import ./model
 import ./page_helpers {
-  blocks, clear_of_bars, click_here, drag_by, open_with, pick_days, point_at_day, saved_blocks,
+  blocks, clear_of_bars, click_here, open_with, pick_days, point_at_day, saved_blocks,
 }
-import ./pasted { read_forecast }
 import ./plan { Plan }
 import ./score
 import ./season { Span }
@@ -283,101 +282,4 @@ test "a day in a city's row selects her stay if she's there, and otherwise adds 
     added = changes.add_stay(trip, city, Span { first: middle - 1, last: middle + 1 })
     expect is_outlined and saved_blocks(tab) == (added?.0 else trip).blocks
   }
-}
-
-test "on 1 January, a click goes by that day, and Enter by the middle of 1–3 January" {
-  (day, by_keys) = each((0, false), (1, true))
-  plan = Plan { forecast: read_forecast("Naha\n1/1", 1), trip: trip_of([stay(0, day, day)]) }
-  tab = open_with(plan)
-  if by_keys {
-    pick_days(tab, "Naha", -1)
-  } else {
-    point_at_day(tab, "Naha", "1 Jan", y: clear_of_bars)
-  }
-
-  expect tab.count(css(".new-stay")) == 0
-  if by_keys { tab.press("enter") } else { click_here(tab) }
-  expect tab.is_focused(css("#block-0.selected")) and tab.is_disabled("Undo")
-}
-
-test "an end that's dragged too far pushes the trip up to 30 June, and stops there" {
-  forecast = read_forecast("Nemuro,Wakkanai\n6/22-6/22,6/30\n6/26,6/20-6/28\n6/27,6/27", 5)
-  trip = trip_of([stay(0, 170, 172), travel(173, 174), stay(1, 176, 178)])
-  tab = open_with(Plan { forecast, trip })
-  expect tab.has_text(css(".headline"), "in 0 of 3 springs")
-  drag_by(tab, css(".stay:has(#block-0) .at-end"), 7.0)
-  expect blocks(tab) == [
-    "Nemuro, 20–25 Jun, catches 1 of 3 springs",
-    "Travel to Wakkanai, 26–27 Jun",
-    "Wakkanai, 28–30 Jun, catches 3 of 3 springs",
-  ]
-
-  // Nemuro's other two blooms begin while she's on the train, and there's no room for another day.
-  expect tab.has_text(css(".headline"), "in 1 of 3 springs")
-  expect tab.is_visible("No single extra day would catch any more.")
-  expect tab.is_disabled("1 day later: outside the season")
-}
-
-test "the last 100 changes can be undone, and no more" {
-  set_time_limit(2m)
-  forecast = read_forecast("Naha\n1/2", 5)
-  tab = open_with(Plan { forecast, trip: trip_of([stay(0, 0, 0)]) })
-  for _ in 0..101 { tab.press_in(css("#block-0"), "right") }
-  for _ in 0..100 { tab.press("ctrl+z") }
-  expect blocks(tab) == ["Naha, 2 Jan, catches 1 of 1 spring"] and tab.is_disabled("Undo")
-}
-
-test "a travel day between two stays in one city can be dragged, though it's the best extra day" {
-  forecast = read_forecast("Kyoto,Sendai\n4/1,4/10\n4/3,4/20", 1)
-  trip = trip_of([stay(0, 90, 91), travel(92, 92), stay(0, 93, 96)])
-  tab = open_with(Plan { forecast, trip })
-  expect tab.is_visible("Add the best extra day")
-  drag_by(tab, "Travel to Kyoto, 3 Apr", 2.0)
-  expect saved_blocks(tab) == [stay(0, 90, 93), travel(94, 94), stay(0, 95, 96)]
-}
-
-test "an extra day names the stay that it costs, with the score that it then shows" {
-  forecast = read_forecast("Spring,Kyoto,Sendai\nA,4/4,4/5\nB,3/20,4/1", 5)
-  trip = trip_of([stay(0, 90, 92), travel(93, 93), stay(1, 94, 96)])
-  tab = open_with(Plan { forecast, trip })
-  expect tab.texts(css("#extra-day li")) == [
-    "Kyoto, leave a day later Adds 4 Apr, and moves 1 other stay Sendai falls from 2 to 1 of 2 springs Moves the journey of 4 Apr a day later +1 spring",
-  ]
-  tab.hover("Add the best extra day")
-  wait(1s)
-  expect tab.is_visible(
-    "The best extra day: +1 spring. Sendai falls from 2 to 1 of 2 springs. Moves the journey of 4 Apr a day later"
-  )
-  tab.click(css("#extra-day button"))
-  expect blocks(tab)[2] == "Sendai, 6–8 Apr, catches 1 of 2 springs"
-}
-
-test "an extra day names its costs in the trip's order, and not the table's" {
-  forecast =
-    read_forecast("Akita,Sendai,Nara,Kyoto\n4/7,4/5,4/3,4/2\n4/3,4/1,4/3,3/1\n4/3,4/9,4/3,3/1", 5)
-  trip = trip_of([
-    stay(3, 90, 90), travel(91, 91), stay(2, 92, 92), travel(93, 93), stay(1, 94, 94),
-    travel(95, 95), stay(0, 96, 96),
-  ])
-  tab = open_with(Plan { forecast, trip })
-  falls: List<Text> = [
-    "Sendai falls from 2 to 1 of 3 springs",
-    "Akita falls from 3 to 1 of 3 springs",
-  ]
-  expect tab.texts(css("#extra-day li:first-child .cost")) == falls
-  expect tab.attribute("Add the best extra day", "data-tip")
-    == "The best extra day: +1 spring. {falls[0]}. {falls[1]}. Moves the journeys of 2 Apr, 4 Apr and 6 Apr a day later"
-  tab.click("Add the best extra day")
-  expect tab.texts(css(".stay b")) == ["1", "3", "1", "1"]
-}
-
-test "a stay with no room moves nothing, however often it's asked for" {
-  forecast = read_forecast("Kyoto,Sendai\n6/30,6/30", 1)
-  trip = trip_of([stay(0, 180, 180)])
-  tab = open_with(Plan { forecast, trip })
-  for _ in 0..2 {
-    expect take_step(tab, :add_stay(1), trip.blocks, forecast) == trip.blocks
-  }
-
-  expect saved_blocks(tab) == trip.blocks and tab.is_disabled("Undo")
 }
