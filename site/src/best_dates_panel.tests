@@ -82,6 +82,17 @@ test "a booked stay keeps its dates, and counts toward the budget" {
   expect blocks(tab)[2].starts_with("Kyoto, 4–8 Apr, booked")
 }
 
+test "with every stay booked, the trip is the best possible, and its days are the least budget" {
+  tab = open_tab("/")
+  for at in 0..=8 by 2 { book(tab, at) }
+  find_best_dates(tab)
+  expect finding(tab)
+    == "Best possible No dates within 22 days do better than the trip as it is, so nothing is proposed."
+  expect not tab.is_visible(take_it)
+  find_best_dates(tab, budget: "21")
+  expect finding(tab).starts_with("That's too few. She needs at least 22 days")
+}
+
 type Change = move | booking | bloom_length | table | other_tab | budget | dismissal
 
 fn make(tab: BrowserTab, change: Change) {

@@ -122,3 +122,13 @@ test "no key moves, stretches, trims or removes a booked stay" {
   expect blocks(tab) == before
   expect tab.is_visible("Kyoto is booked for 4–8 Apr, and can't be changed until it's unmarked.")
 }
+
+test "Ctrl and an arrow move nothing, and Delete and B pass over a stay that Escape has cleared" {
+  tab = open_tab("/")
+  before = blocks(tab)
+  tab.click(css("#block-2"))
+  for key in ["ctrl+right", "escape"] { tab.press(key) }
+  expect tab.is_focused(css("#block-2")) and tab.count(css(".stay .selected")) == 0
+  for key in ["delete", "b"] { tab.press(key) }
+  expect blocks(tab) == before and tab.is_disabled("Undo")
+}

@@ -24,6 +24,27 @@ test "a stay is scored as it's dragged, and the drag is one step to undo" {
   expect blocks(tab)[6] == "Hirosaki, 25–28 Apr, catches 36 of 40 springs"
 }
 
+test "the headline follows a drag, but the advice and the panels wait until it's let go" {
+  tab = open_tab("/")
+  pull(tab, hirosaki, -3.0)
+  expect tab.has_text(css(".headline"), "in 24 of 40 springs")
+  expect not tab.is_visible("Add the best extra day")
+  expect tab.texts(css(".itinerary li")).has("28 Apr – 1 May Hirosaki 63%")
+  expect tab.has_text(css("#free-days"), ": 19 → 27 of 40 springs")
+  expect tab.has_text(css(".springs hgroup"), comparison(48, 24))
+
+  tab.pointer_up()
+  expect tab.is_visible("Add the best extra day")
+  expect tab.texts(css(".itinerary li")).has("25–28 Apr Hirosaki 90%")
+  expect tab.has_text(css("#free-days"), ": 24 → 27 of 40 springs")
+  expect tab.has_text(css(".springs hgroup"), comparison(60, 35))
+  expect tab.texts(css("#extra-day li"))[0] == "Sendai, arrive a day earlier Adds 14 Apr +1 spring"
+}
+
+fn comparison(chance: Int, multiplied: Int) -> Text {
+  "gives {chance}%, where multiplying the cities' chances would give about {multiplied}%."
+}
+
 test "each end of a stay can be dragged" {
   tab = open_tab("/")
   drag_by(tab, css(".stay:has(#block-6) .at-start"), -2.0)

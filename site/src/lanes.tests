@@ -175,3 +175,14 @@ test "a new stay that would push a booked one is refused, naming it" {
   expect tab.is_visible("There's no room for that stay, since Kyoto is booked for 4–8 Apr.")
   expect blocks(tab) == before
 }
+
+test "a new stay that would push two booked ones names both" {
+  tab = open_tab("/")
+  for at in [0, 2] { book(tab, at) }
+  before = blocks(tab)
+  click_day(tab, "Kanazawa", "3 Apr")
+  expect blocks(tab) == before
+  expect tab.is_visible(
+    "There's no room for that stay, since Fukuoka is booked for 30 Mar – 2 Apr and Kyoto is booked for 4–8 Apr."
+  )
+}

@@ -344,3 +344,38 @@ test "ditto marks are refused, and a name with quotation marks is kept through a
   expect tab.has_text(css(".headline"), "in 1 of 2 springs")
   expect tab.texts(css(".springs .link")) == [`The "warm" one`, "Cold"]
 }
+
+test "a table that lacks two booked cities names both, in the trip's order" {
+  tab = open_tab("/")
+  for at in [4, 2] { book(tab, at) }
+  tab.click("Paste springs")
+  tab.type("Table of springs", "Spring,Fukuoka\nA,3/30")
+  expect tab.is_disabled("Use these springs")
+  expect tab.texts(css(".verdict .danger")) == [
+    "This table can't be used, since it lacks a city where a stay is booked: Kyoto is booked for 4–8 Apr and Sendai is booked for 15–18 Apr. Add the city, or unmark the stay.",
+  ]
+}
+
+test "a table with none of her cities leaves no stays, until the sample is brought back" {
+  tab = open_tab("/")
+  use_springs(tab, "Spring|Nara\nA|4/1")
+  expect tab.is_visible("The trip is now scored against 1 spring in 1 city.")
+  expect tab.texts(css(".odds, .headline h2")) == ["0%", "No stays yet"]
+  expect tab.texts(css(".advice p")) == ["Add a stay first.", "Add a stay first."]
+  for button in ["Paste springs", "Start over with the sample", "Start over"] { tab.click(button) }
+  expect tab.is_visible("The sample is back. Undo returns to your plan.")
+}
+
+test "a table with spaces and several styles of date is warned about, scored and advised on" {
+  tab = open_tab("/")
+  tab.click("Paste springs")
+  tab.paste(
+    "Table of springs",
+    "Spring, Kyoto, Sendai, Hirosaki\nWarm, 3/30, 4/8, 4/21\nCold, 4/8 to 4/14, 18 Apr, 5月1日",
+  )
+  expect tab.texts(css(".verdict .warning"))
+    == ["There are no dates for Fukuoka and Hakodate, so she'll no longer stay there."]
+  tab.click("Use these springs")
+  expect tab.has_text(css(".headline"), "in 1 of 2 springs")
+  expect tab.texts(css("#extra-day li")) == ["Kyoto, arrive a day earlier Adds 3 Apr +1 sighting"]
+}

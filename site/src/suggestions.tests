@@ -153,3 +153,18 @@ test "an extra day names its costs in the trip's order, and not the table's" {
   tab.click("Add the best extra day")
   expect tab.texts(css(".stay b")) == ["1", "3", "1", "1"]
 }
+
+test "with two bookings, the shift's card names the first on the route, and counts them" {
+  tab = open_tab("/")
+  for at in [4, 2] { book(tab, at) }
+  expect tab.texts(css("#shift p")) == [
+    "The whole trip can't be shifted while Kyoto is booked for 4–8 Apr. In all, 2 stays are booked.",
+  ]
+}
+
+test "with every stay booked, there's no extra day" {
+  tab = open_tab("/")
+  for at in 0..=8 by 2 { book(tab, at) }
+  expect tab.texts(css("#extra-day p"))
+    == ["No single extra day would catch any more without changing a booked stay."]
+}

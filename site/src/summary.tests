@@ -49,3 +49,12 @@ test "pointing at a blossom shows its spring only for the moment" {
   tab.press("escape")
   expect tab.has_text(css(".caption p"), "Each blossom is a spring")
 }
+
+test "the first step back shows the latest spring, and the next step on wraps round" {
+  tab = open_tab("/")
+  tab.press("[")
+  expect tab.texts(css(".caption p"))
+    == ["Spring 5, 8 days late. She misses Fukuoka, Kyoto, Sendai, Hirosaki and Hakodate."]
+  tab.click("Later spring")
+  expect tab.texts(css(".caption p"))[0].starts_with("Spring 20, 5 days early.")
+}
