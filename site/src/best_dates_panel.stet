@@ -75,8 +75,7 @@ view Finding(budget: Budget, answer: Answer) {
 
 view Proposal(trip: Trip, rating: Rating) {
   live now = proposals.rate(planner.trip, planner.springs)
-  live journeys =
-    trip.blocks.filter(block => block.activity == :travel).map(block => block.days.label())
+  live journeys = trip.journeys().map(days => days.label())
 
   <div class="proposal">
     <div class="stack">
@@ -108,13 +107,14 @@ data Entry { position: Int, city: Text, dates: Text, catches: Text }
 Entry is fields.Fields
 
 fn entries(trip: Trip) -> List<Entry> {
-  List.filled_by(trip.stay_count(), position => {
-    stay = trip.blocks[2 * position]
+  stays = trip.stays()
+  List.filled_by(stays.size, position => {
+    stay = stays[position]
     Entry {
       position,
-      city: planner.city_name(stay.city() else panic("every other block is a stay")),
+      city: planner.city_name(stay.city),
       dates: stay.days.label() + if stay.is_booked { ", booked" } else { "" },
-      catches: "{stay_score(stay, planner.springs)} of {planner.springs.size}",
+      catches: "{stay_score(stay.block(), planner.springs)} of {planner.springs.size}",
     }
   })
 }

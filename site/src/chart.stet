@@ -62,8 +62,7 @@ pub fn journey_lanes(trip: Trip, at: Size, lanes: [City]) -> (Int, Int) {
 }
 
 pub fn lane_of(trip: Trip, at: Size, lanes: [City]) -> Int {
-  city = trip.blocks[at].city() else panic("only a stay has a lane")
-  lanes.find(city) else panic("every city has a lane")
+  lanes.find(trip.stay_at(at).city) else panic("every city has a lane")
 }
 
 // An SVG path from the end of each stay, through the journey, to the start of the next.

@@ -38,7 +38,7 @@ pub fn lines(trip: Trip, cities: [Text], springs: [Spring]) -> List<Line> {
         is_booked: block.is_booked,
       }
       :travel => {
-        next = trip.blocks[at + 1].city() else panic("a journey leads to a stay")
+        next = trip.stay_at(at + 1).city
         Line { kind: :travel, days: block.days, title: "Travel to {cities[next]}" }
       }
     })

@@ -4,7 +4,7 @@ import ./forecast { Spring }
 import ./moves
 import ./score { Score, trip_score }
 import ./season { Span }
-import ./trip { Block, Trip }
+import ./trip { Block, Stay, Trip, interleave }
 
 pub const max_budget = season.last_day + 1
 
@@ -78,15 +78,18 @@ pub fn with_dates(trip: Trip, dates: [Span]) -> Trip? {
     is_rearranged(trip, other) and moves_journeys_least(trip, other)
   }
 
-  blocks = List.filled_by(trip.blocks.size, i => {
-    block = trip.blocks[i]
-    if block.activity != :travel { return Block { ..block, days: dates[i / 2] } }
-    latest = dates[i / 2 + 1].first - block.days.length()
-    first = max(min(block.days.first, latest), dates[i / 2].last + 1)
-    Block { ..block, days: block.days.shifted(first - block.days.first) }
-  })
+  (stays, journeys) = (trip.stays(), trip.journeys())
+  new_stays = List.filled_by(stays.size, i => Stay { ..stays[i], days: dates[i] })
+  new_journeys =
+    List.filled_by(journeys.size, i => fit_between(journeys[i], dates[i], dates[i + 1]))
+  changes.redated(trip, interleave(new_stays, new_journeys))
+}
 
-  changes.redated(trip, blocks)
+// Moves a journey as little as it takes to lie between two stays.
+fn fit_between(journey: Span, before: Span, after: Span) -> Span {
+  latest = after.first - journey.length()
+  first = max(min(journey.first, latest), before.last + 1)
+  journey.shifted(first - journey.first)
 }
 
 pub data Rating { score: Score, days: Int }

@@ -3,7 +3,7 @@
 import ./forecast { Spring }
 import ./proposals { Budget }
 import ./season { Span }
-import ./trip { Trip }
+import ./trip { Stay, Trip }
 
 // A stay on the route. It has its city's bloom in each spring, the days of travel after it, and the
 // positions of the other stays in its city.
@@ -16,30 +16,34 @@ pub data Question { route: List<Stop>, spring_count: Size, budget: Budget }
 pub fn Question.new(trip: Trip, springs: [Spring], budget: Budget) -> Question {
   claim result.budget == budget and result.is_about(trip, springs)
 
-  route = List.filled_by(trip.stay_count(), i => stop_at(trip, springs, i))
+  (stays, journeys) = (trip.stays(), trip.journeys())
+  route = List.filled_by(stays.size, i => Stop {
+    blooms: springs.map(spring => spring.blooms[stays[i].city]),
+    journey: Size(journeys.get(i)?.length() else 0),
+    twins: twins_of(stays, i),
+  })
+
   Question { route, spring_count: springs.size, budget }
 }
 
-fn stop_at(trip: Trip, springs: [Spring], i: Size) -> Stop {
-  claim result.is_about(trip, springs, i)
+fn twins_of(stays: [Stay], i: Size) -> List<Size> {
+  require i < stays.size
+  claim every other: Size {
+    result.has(other) == (other != i and stays.get(other)?.city == stays[i].city)
+  }
 
-  city = trip.blocks[2 * i].city() else panic("every other block is a stay")
   var twins = List<Size>()
-  for other in 0..trip.stay_count() {
-    if other != i and trip.blocks[2 * other].activity == :stay(city) { twins.push(other) }
+  for other, stay in stays {
+    if other != i and stay.city == stays[i].city { twins.push(other) }
   }
 
-  Stop {
-    blooms: springs.map(spring => spring.blooms[city]),
-    journey: Size(trip.blocks.get(2 * i + 1)?.days.length() else 0),
-    twins,
-  }
+  twins
 }
 
 pub fn dates_of(trip: Trip) -> List<Span> {
   claim never panics
 
-  List.filled_by(trip.stay_count(), i => trip.blocks[2 * i].days)
+  trip.stays().map(stay => stay.days)
 }
 
 // The rest says what the search's claims mean by dates and their score. Nothing below runs.

@@ -56,10 +56,8 @@ pub fn Search.new(trip: Trip, springs: [Spring], budget: Budget) -> Search {
     and result.leader.springs == springs
     and result.leader.budget == budget
 
-  windows = List.filled_by(trip.stay_count(), i => {
-    stay = trip.blocks[2 * i]
-    if stay.is_booked { Window.just(stay.days) } else { whole_season }
-  })
+  windows =
+    trip.stays().map(stay => if stay.is_booked { Window.just(stay.days) } else { whole_season })
 
   Search {
     leader: Leader(trip, springs, budget),

@@ -16,6 +16,17 @@ pub fn Block.city(self) -> City? {
   }
 }
 
+// A block that's known not to be a journey, and so has a city.
+pub data Stay { city: City, days: Span, is_booked: Bool }
+
+pub fn Block.stay(self) -> Stay? {
+  Stay { city: try @city(), days: @days, is_booked: @is_booked }
+}
+
+pub fn Stay.block(self) -> Block {
+  Block { activity: :stay(@city), days: @days, is_booked: @is_booked }
+}
+
 // Any day that no block covers is free. She doesn't observe on a free day.
 pub type Trip { pub readonly blocks: List<Block> }
   claim is_possible(@blocks)
@@ -60,6 +71,39 @@ pub fn Trip.days(self) -> Span? {
 }
 
 pub fn Trip.stay_count(self) -> Size { (@blocks.size + 1) / 2 }
+
+pub fn Trip.stay_at(self, at: Size) -> Stay {
+  require at < @blocks.size and @blocks[at].activity != :travel
+  claim result.block() == @blocks[at]
+
+  @blocks[at].stay() else panic("a block that isn't a journey is a stay")
+}
+
+// Her stays, in order.
+pub fn Trip.stays(self) -> List<Stay> {
+  claim result.size == @stay_count()
+  claim every i, stay in result { stay.block() == @blocks[2 * i] }
+
+  List.filled_by(@stay_count(), i => @stay_at(2 * i))
+}
+
+// The days of each journey. Journey i leads from stay i to the next.
+pub fn Trip.journeys(self) -> List<Span> {
+  claim result.size == @blocks.size / 2
+  claim every i, days in result { days == @blocks[2 * i + 1].days }
+
+  List.filled_by(@blocks.size / 2, i => @blocks[2 * i + 1].days)
+}
+
+// Puts stays and journeys back together as blocks.
+pub fn interleave(stays: [Stay], journeys: [Span]) -> List<Block> {
+  require journeys.size == max(stays.size - 1, 0)
+
+  List.filled_by(stays.size + journeys.size, at => {
+    if at % 2 == 0 { return stays[at / 2].block() }
+    Block { activity: :travel, days: journeys[at / 2] }
+  })
+}
 
 pub fn Trip.booked_stays(self) -> List<Block> { @blocks.filter(block => block.is_booked) }
 

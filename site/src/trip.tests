@@ -1,4 +1,4 @@
-import ./helpers { stay, travel, trip_of }
+import ./helpers { Picks, Scene, booked, stay, travel, trip_of }
 
 test "a trip may have free days, and may go back to a city" {
   trip =
@@ -8,6 +8,21 @@ test "a trip may have free days, and may go back to a city" {
 }
 
 expect Trip.empty().days() is none
+
+test "a trip gives its stays and its journeys, in order" {
+  trip = trip_of([stay(2, 10, 12), travel(13, 14), booked(0, 16, 16)])
+  expect trip.stays() == [
+    Stay { city: 2, days: Span { first: 10, last: 12 }, is_booked: false },
+    Stay { city: 0, days: Span { first: 16, last: 16 }, is_booked: true },
+  ]
+  expect trip.stay_at(2) == trip.stays()[1]
+  expect trip.journeys() == [Span { first: 13, last: 14 }]
+}
+
+test "its stays and journeys make the same trip again" (scene: Scene, picks: Picks) {
+  trip = scene.booked_trip(picks)
+  expect interleave(trip.stays(), trip.journeys()) == trip.blocks
+}
 
 test "she can't travel on a day of a stay" {
   expect Trip.of([stay(0, 10, 12), travel(12, 12), stay(1, 14, 15)]) is none

@@ -252,13 +252,13 @@ test "a day in a city's row selects her stay if she's there, and otherwise adds 
   set_time_limit(3m)
   trip = if picks is some(booked) { scene.booked_trip(booked) } else { scene.trip() }
   if trip.blocks.is_empty() { return }
-  block = trip.blocks[2 * (Int(near) % trip.stay_count())]
-  city = other_city else (block.city() else panic("every other block is a stay"))
+  stay = trip.stays()[Int(near) % trip.stay_count()]
+  city = other_city else stay.city
   day = match edge {
-    :day_before => max(block.days.first - 1, 0)
-    :first_day => block.days.first
-    :last_day => block.days.last
-    :day_after => min(block.days.last + 1, 180)
+    :day_before => max(stay.days.first - 1, 0)
+    :first_day => stay.days.first
+    :last_day => stay.days.last
+    :day_after => min(stay.days.last + 1, 180)
   }
 
   tab = open_with(Plan { forecast: scene.forecast(), trip })
