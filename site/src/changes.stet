@@ -4,7 +4,7 @@ import ./moves {
   is_pushed_later,
 }
 import ./season { Span }
-import ./trip { Block, City, Trip, is_possible }
+import ./trip { Block, City, Stay, Trip, is_possible }
 
 // What's taken hold of: the whole trip, or the block at some position, or one of that block's ends.
 pub type Grip = whole | middle(Size) | start(Size) | end(Size)
@@ -63,24 +63,26 @@ pub fn move(trip: Trip, grip: Grip, days: Int) -> Trip? {
 }
 
 // The booked stay that stops a drag short, if that's what stops it.
-pub fn booking_in_way(trip: Trip, grip: Grip, days: Int) -> Block? {
+pub fn booking_in_way(trip: Trip, grip: Grip, days: Int) -> Stay? {
   claim if result is some(stay) {
-    stay.is_booked and trip.blocks.has(stay) and not can_move(trip, grip, days)
+    stay.is_booked and trip.blocks.has(stay.block()) and not can_move(trip, grip, days)
   }
 
   if move(trip, grip, days) is not none { return none }
-  at = grip.position() else return trip.blocks.first_where(block => block.is_booked)
+  at = grip.position() else return trip.booked_stays().first()
   held = try trip.blocks.get(at)
-  if held.is_booked { return held }
+  if held.is_booked { return held.stay() }
   if (grip is :start(_) and days > 0) or (grip is :end(_) and days < 0) { return none }
 
   // A journey pushes nothing, so it only meets the stays at its ends.
   reach = if grip is :middle(_) and held.activity == :travel { 1 } else { trip.blocks.size }
-  if days < 0 {
+  nearest = if days < 0 {
     trip.blocks[max(at - reach, 0)..at].last_where(block => block.is_booked)
   } else {
     trip.blocks[at + 1..min(at + 1 + reach, trip.blocks.size)].first_where(block => block.is_booked)
   }
+
+  nearest?.stay()
 }
 
 // Each booked stay has the same place in the trip, the same city and the same dates.
@@ -251,8 +253,8 @@ pub fn add_stay(trip: Trip, city: City, days: Span) -> (Trip, Size)? {
 }
 
 // The booked stays that a new stay on these days would push.
-pub fn bookings_in_way_of_stay(trip: Trip, city: City, days: Span) -> List<Block> {
-  claim every stay in result { stay.is_booked and trip.blocks.has(stay) }
+pub fn bookings_in_way_of_stay(trip: Trip, city: City, days: Span) -> List<Stay> {
+  claim every stay in result { stay.is_booked and trip.blocks.has(stay.block()) }
   claim result.is_empty() or add_stay(trip, city, days) is none
 
   if days.first < 0 or days.last > season.last_day { return [] }
@@ -260,18 +262,18 @@ pub fn bookings_in_way_of_stay(trip: Trip, city: City, days: Span) -> List<Block
   bookings_pushed(trip, blocks, position)
 }
 
-fn bookings_pushed(trip: Trip, blocks: [Block], position: Size) -> List<Block> {
-  claim every stay in result { stay.is_booked and trip.blocks.has(stay) }
+fn bookings_pushed(trip: Trip, blocks: [Block], position: Size) -> List<Stay> {
+  claim every stay in result { stay.is_booked and trip.blocks.has(stay.block()) }
   claim result.is_empty() == every i, block in trip.blocks {
     if block.is_booked {
       blocks.get(if i < position - 1 { i } else { i + 2 }) == block
     }
   }
 
-  var pushed = List<Block>()
+  var pushed = List<Stay>()
   for i, block in trip.blocks {
     place = if i < position - 1 { i } else { i + 2 }
-    if block.is_booked and blocks.get(place) != block { pushed.push(block) }
+    if block.is_booked and blocks.get(place) != block { pushed.push(trip.stay_at(i)) }
   }
 
   pushed

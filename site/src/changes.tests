@@ -1,4 +1,6 @@
-import ./helpers { FewDays, Picks, Scene, SomeCity, SomeDay, booked, stay, travel, trip_of }
+import ./helpers {
+  FewDays, Picks, Scene, SomeCity, SomeDay, as_blocks, booked, stay, travel, trip_of,
+}
 import ./model
 import ./sample { sample_plan }
 
@@ -131,7 +133,7 @@ test "with bookings, every drag agrees with the model, and names the stay that s
       stopped = model.dragged(trip.blocks, grip, by * distance)
       in_way = model.bookings_nudged(stopped, grip, by)
       named = booking_in_way(trip, grip, by * (distance + 1))
-      expect if named is some(stay) { in_way.has(stay) } else { in_way.is_empty() }
+      expect if named is some(stay) { in_way.has(stay.block()) } else { in_way.is_empty() }
     }
   }
 }
@@ -141,21 +143,22 @@ test "a journey leaves a booked stay behind, and stops when it comes back to it"
   away = drag(tight, :middle(1), 2)
   expect away.blocks == [booked(0, 10, 12), travel(15, 15), stay(1, 16, 18)]
   expect drag(away, :middle(1), -9) == tight
-  expect booking_in_way(away, :middle(1), -9) == booked(0, 10, 12)
+  expect booking_in_way(away, :middle(1), -9)?.block() == booked(0, 10, 12)
   expect booking_in_way(away, :middle(1), 9) is none
 }
 
 test "a new stay in Kanazawa is refused if its travel day would be in the booked stay in Kyoto" {
   trip = set_booked(sample_plan.trip, 2, true)
   expect add_stay(trip, 2, Span { first: 98, last: 100 }) is none
-  expect bookings_in_way_of_stay(trip, 2, Span { first: 98, last: 100 }) == [booked(1, 93, 97)]
+  expect as_blocks(bookings_in_way_of_stay(trip, 2, Span { first: 98, last: 100 }))
+    == [booked(1, 93, 97)]
   expect add_stay(trip, 2, Span { first: 99, last: 100 })
     == (trip_of(trip.blocks[..3] + [travel(98, 98), stay(2, 99, 100)] + trip.blocks[3..]), 4)
 }
 
 test "a booking that's pushed off the season is still what's in a new stay's way" {
   trip = trip_of([booked(0, 0, 3)])
-  expect bookings_in_way_of_stay(trip, 1, Span { first: 2, last: 4 }) == trip.blocks
+  expect as_blocks(bookings_in_way_of_stay(trip, 1, Span { first: 2, last: 4 })) == trip.blocks
 }
 
 test "bookings refuse a new stay just when it would move them, and change it in no other way" (
@@ -174,7 +177,7 @@ test "bookings refuse a new stay just when it would move them, and change it in 
     if block.is_booked and now != block { pushed.push(block) }
   }
 
-  expect bookings_in_way_of_stay(trip, city, days) == pushed
+  expect as_blocks(bookings_in_way_of_stay(trip, city, days)) == pushed
   expect add_stay(trip, city, days)
     == if pushed.is_empty() { (trip_of(expected), at) } else { none }
 }

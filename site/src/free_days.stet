@@ -3,7 +3,7 @@ import ./forecast { Spring }
 import ./proposals { observing_days }
 import ./score { trip_score }
 import ./season { Span }
-import ./trip { Block, Trip }
+import ./trip { Block, Stay, Trip }
 
 // `before` and `after` are how many springs the whole trip catches.
 pub data Offer { trip: Trip, added_days: Int, before: Int, after: Int }
@@ -54,10 +54,10 @@ pub fn stretch_stays(trip: Trip) -> Trip {
 }
 
 // The booked stays that have free days beside them, which are left free.
-pub fn bookings_in_way(trip: Trip) -> List<Block> {
-  var in_way = List<Block>()
+pub fn bookings_in_way(trip: Trip) -> List<Stay> {
+  var in_way = List<Stay>()
   for at, block in trip.blocks {
-    if block.is_booked and room_for(trip, at) != block.days { in_way.push(block) }
+    if block.is_booked and room_for(trip, at) != block.days { in_way.push(trip.stay_at(at)) }
   }
 
   in_way

@@ -1,5 +1,5 @@
 import ./forecast { Forecast }
-import ./helpers { Picks, Scene, booked, stay, travel, trip_of }
+import ./helpers { Picks, Scene, as_blocks, booked, stay, travel, trip_of }
 import ./model
 
 test "free days go to the stay on their side of a journey, even between stays in one city" {
@@ -18,7 +18,7 @@ test "a booked stay isn't stretched, and is in the way only if it has free days 
   trip = trip_of([booked(0, 2, 5), travel(6, 7), stay(1, 9, 9), travel(13, 13), booked(2, 16, 17)])
   expect stretch_stays(trip).blocks
     == [booked(0, 2, 5), travel(6, 7), stay(1, 8, 12), travel(13, 13), booked(2, 16, 17)]
-  expect bookings_in_way(trip) == [booked(2, 16, 17)]
+  expect as_blocks(bookings_in_way(trip)) == [booked(2, 16, 17)]
 }
 
 test "nothing is offered for one stay, or for none" {

@@ -1,6 +1,6 @@
 import ./forecast { Bloom, BloomDays, Forecast, Row, Spring }
 import ./season { Span }
-import ./trip { Block, City, Trip }
+import ./trip { Block, City, Stay, Trip }
 
 pub fn stay(city: City, first: Int, last: Int) -> Block {
   Block { activity: :stay(city), days: Span { first, last } }
@@ -13,6 +13,8 @@ pub fn booked(city: City, first: Int, last: Int) -> Block {
 pub fn travel(first: Int, last: Int) -> Block {
   Block { activity: :travel, days: Span { first, last } }
 }
+
+pub fn as_blocks(stays: [Stay]) -> List<Block> { stays.map(stay => stay.block()) }
 
 pub fn trip_of(blocks: [Block]) -> Trip { Trip.of(blocks) else panic("that trip is impossible") }
 

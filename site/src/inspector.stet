@@ -72,7 +72,8 @@ view Stepper(label: Str, day: Int, grip: Grip) {
 view Step(label: Str, grip: Grip, days: Int, children: view()) {
   // If another stay's booking is in the way, a press says which.
   in_way = changes.booking_in_way(planner.trip, grip, days)
-  has_news = in_way is not none and in_way != planner.trip.blocks.get(grip.position() else 0)
+  has_news =
+    in_way is not none and in_way?.block() != planner.trip.blocks.get(grip.position() else 0)
 
   <button
     class="icon small"

@@ -7,7 +7,7 @@ import ./forecast { Forecast, bloom_season }
 import ./pasted { Unreadable }
 import ./planner
 import ./sample { sample_plan }
-import ./trip { Block }
+import ./trip { Stay }
 import ./words
 
 const problems_listed = 4
@@ -32,7 +32,7 @@ live reading = read(@draft)
 live lost_bookings = if @reading is :good(forecast) {
   planner.plan.bookings_missing_from(forecast)
 } else {
-  List<Block>()
+  List<Stay>()
 }
 
 fn read(text: Str) -> Reading {

@@ -3,7 +3,7 @@ import json { Json }
 import unicode
 import ./changes
 import ./forecast { Forecast }
-import ./trip { Block, City, Trip }
+import ./trip { Block, City, Stay, Trip }
 
 pub data Plan { forecast: Forecast, trip: Trip }
   where trip.blocks.all(block => (block.city() else 0) < forecast.cities.size)
@@ -75,16 +75,15 @@ pub fn Plan.cities_missing_from(self, forecast: Forecast) -> List<Text> {
 }
 
 // The booked stays whose cities a new forecast leaves out. It can't be used while there are any.
-pub fn Plan.bookings_missing_from(self, forecast: Forecast) -> List<Block> {
+pub fn Plan.bookings_missing_from(self, forecast: Forecast) -> List<Stay> {
   claim every block in @trip.blocks {
-    result.has(block) == (block.is_booked and @carried(block, forecast) is none)
+    result.any(stay => stay.block() == block)
+      == (block.is_booked and @carried(block, forecast) is none)
   }
 
-  claim every stay in result { @trip.blocks.has(stay) }
+  claim every stay in result { @trip.blocks.has(stay.block()) }
 
-  @trip.booked_stays().filter(
-    stay => stay.city() is some(city) and find_city(forecast, @forecast.cities[city]) is none
-  )
+  @trip.booked_stays().filter(stay => find_city(forecast, @forecast.cities[stay.city]) is none)
 }
 
 fn find_city(forecast: Forecast, name: Str) -> City? {

@@ -1,4 +1,4 @@
-import ./helpers { booked, stay, travel, trip_of }
+import ./helpers { as_blocks, booked, stay, travel, trip_of }
 import ./pasted { read_forecast }
 
 fn three_cities() -> Plan {
@@ -28,7 +28,7 @@ test "a plan reads back, unless it's been changed to break a rule" {
 
 test "a booking follows its city into a new forecast, and is named if that lacks it" {
   plan = Plan { ..three_cities(), trip: changes.set_booked(three_cities().trip, 2, true) }
-  expect plan.bookings_missing_from(read_forecast("Kyoto,Akita\n4/2,4/21", 5))
+  expect as_blocks(plan.bookings_missing_from(read_forecast("Kyoto,Akita\n4/2,4/21", 5)))
     == [booked(1, 99, 101)]
   expect plan.with_forecast(read_forecast("SENDAI\n4/2", 5)).trip.blocks == [booked(0, 99, 101)]
   expect json.try_decode<Plan>(json.encode(plan)) == plan

@@ -8,7 +8,7 @@ import ./plan { Plan }
 import ./sample { sample_plan }
 import ./score
 import ./season { Span }
-import ./trip { Block, City, Trip }
+import ./trip { City, Stay, Trip }
 import ./words
 
 const warning_time = 5s
@@ -46,11 +46,8 @@ pub fn go_to(at: Size) {
 }
 
 // Such as "Kyoto is booked for 4–8 Apr", for one stay or several.
-pub fn bookings_text(stays: [Block]) -> Text {
-  words.listed(stays.map(stay => {
-    city = stay.city() else panic("only a stay can be booked")
-    "{city_name(city)} is booked for {stay.days.label()}"
-  }))
+pub fn bookings_text(stays: [Stay]) -> Text {
+  words.listed(stays.map(stay => "{city_name(stay.city)} is booked for {stay.days.label()}"))
 }
 
 pub fn move(grip: Grip, days: Int) {
@@ -58,7 +55,7 @@ pub fn move(grip: Grip, days: Int) {
   set_trip(changes.drag(@trip, grip, days))
 }
 
-fn warn_of_booking(stay: Block) {
+fn warn_of_booking(stay: Stay) {
   warn_once("{bookings_text([stay])}, and can't be changed until it's unmarked.")
 }
 
@@ -89,11 +86,10 @@ pub fn add_stay(city: City, days: Span) {
 }
 
 pub fn remove_stay(at: Size) {
-  stay = @trip.blocks[at]
-  city = stay.city() else panic("only a stay can be removed")
+  stay = @trip.stay_at(at)
   if stay.is_booked { return warn_of_booking(stay) }
   set_trip(changes.remove_stay(@trip, at))
-  toasts.show("Removed {city_name(city)}, {stay.days.label()}.")
+  toasts.show("Removed {city_name(stay.city)}, {stay.days.label()}.")
 }
 
 pub fn toggle_booked(at: Size) {

@@ -105,7 +105,7 @@ pub fn interleave(stays: [Stay], journeys: [Span]) -> List<Block> {
   })
 }
 
-pub fn Trip.booked_stays(self) -> List<Block> { @blocks.filter(block => block.is_booked) }
+pub fn Trip.booked_stays(self) -> List<Stay> { @stays().filter(stay => stay.is_booked) }
 
 // The position of the stay that has her in this city on this day, if she's there.
 pub fn Trip.stay_on(self, city: City, day: Int) -> Size? {
