@@ -1,7 +1,8 @@
-// The ways to change a trip. Each proposes some blocks, and `Trip.of` decides whether they'll do.
+// The ways to change a trip. A change of dates works out some new blocks, which have to pass two
+// checks: `bookings_changed` finds no booked stay that differs, and `Trip.of` makes a trip of them.
 import ./moves {
   can_move, can_place, is_added, is_alike, is_farthest, is_moved, is_placed, is_pushed_earlier,
-  is_pushed_later,
+  is_pushed_later, keeps_bookings, position_after_adding,
 }
 import ./season { Span }
 import ./trip { Block, City, Stay, Trip, is_possible }
@@ -85,22 +86,22 @@ pub fn booking_in_way(trip: Trip, grip: Grip, days: Int) -> Stay? {
   nearest?.stay()
 }
 
-// Each booked stay has the same place in the trip, the same city and the same dates.
-fn keeps_bookings(was: [Block], now: [Block]) -> Bool {
-  claim result == every i, block in was {
-    if block.is_booked { now.get(i) == block }
-  }
+// The booked stays in `was` that aren't just the same, and at the same positions, in `now`.
+fn bookings_changed(was: [Block], now: [Block]) -> List<Stay> {
+  claim result.is_empty() == keeps_bookings(was, now)
+  claim every stay in result { stay.is_booked and was.has(stay.block()) }
 
+  var changed = List<Stay>()
   for i, block in was {
-    if block.is_booked and now.get(i) != block { return false }
+    if block.is_booked and now.get(i) != block and block.stay() is some(stay) { changed.push(stay) }
   }
 
-  true
+  changed
 }
 
-// These blocks as a trip, if they make one and keep the old one's bookings.
+// The trip with these blocks for its own, if they pass both checks.
 pub fn redated(trip: Trip, take blocks: List<Block>) -> Trip? {
-  if keeps_bookings(trip.blocks, blocks) { Trip.of(blocks) } else { none }
+  if bookings_changed(trip.blocks, blocks).is_empty() { Trip.of(blocks) } else { none }
 }
 
 fn span(first: Int, last: Int) -> Span? {
@@ -218,73 +219,59 @@ fn move_journey(trip: Trip, at: Size, days: Int) -> Trip? {
     blocks[at + 1].days = try span(moved.last + 1, after.last)
   }
 
-  Trip.of(blocks)
+  redated(trip, blocks)
 }
 
-// Adds a stay, with a day's travel to it, and returns the new trip and the stay's position there.
-// It's none if that would push a booked stay, or push something out of the season.
-pub fn add_stay(trip: Trip, city: City, days: Span) -> (Trip, Size)? {
+// The longer trip and the new stay's position there, or else why there's no room for it.
+pub type Addition = added(Trip, Size) | pushes_bookings(List<Stay>) | leaves_season
+
+// Adds a stay, with a day's travel to it, and pushes the rest of the trip out of their way.
+pub fn add_stay(trip: Trip, city: City, days: Span) -> Addition {
   claim never panics
-  claim if result is some((longer, at)) {
+  claim if result is :added(longer, at) {
     longer.blocks.get(at) == Block { activity: :stay(city), days }
       and longer.blocks.size == (if trip.blocks.is_empty() { 1 } else { trip.blocks.size + 2 })
   }
 
   // The rest of the trip may be pushed along, but none of it is lost, reordered or shortened.
-  claim if result is some((longer, at)) {
+  claim if result is :added(longer, at) {
     every i, block in trip.blocks {
-      longer.blocks.get(if i < at - 1 { i } else { i + 2 }) is some(now) and is_alike(block, now)
+      longer.blocks.get(position_after_adding(i, at)) is some(now) and is_alike(block, now)
     }
   }
 
   // And none of it goes further than it has to.
-  claim if result is some((longer, at)) { is_added(trip.blocks, longer.blocks, at) }
+  claim if result is :added(longer, at) { is_added(trip.blocks, longer.blocks, at) }
 
-  claim if result is some((longer, _)) {
+  claim if result is :added(longer, _) {
     every block in trip.blocks {
       if block.is_booked { longer.blocks.has(block) }
     }
   }
 
-  if days.first < 0 or days.last > season.last_day { return none }
-  (blocks, position) = with_stay(trip, city, days)
-  if not bookings_pushed(trip, blocks, position).is_empty() { return none }
-  (try Trip.of(blocks), position)
-}
-
-// The booked stays that a new stay on these days would push.
-pub fn bookings_in_way_of_stay(trip: Trip, city: City, days: Span) -> List<Stay> {
-  claim every stay in result { stay.is_booked and trip.blocks.has(stay.block()) }
-  claim result.is_empty() or add_stay(trip, city, days) is none
-
-  if days.first < 0 or days.last > season.last_day { return [] }
-  (blocks, position) = with_stay(trip, city, days)
-  bookings_pushed(trip, blocks, position)
-}
-
-fn bookings_pushed(trip: Trip, blocks: [Block], position: Size) -> List<Stay> {
-  claim every stay in result { stay.is_booked and trip.blocks.has(stay.block()) }
-  claim result.is_empty() == every i, block in trip.blocks {
-    if block.is_booked {
-      blocks.get(if i < position - 1 { i } else { i + 2 }) == block
-    }
+  claim if result is :pushes_bookings(pushed) {
+    not pushed.is_empty()
+      and every stay in pushed { stay.is_booked and trip.blocks.has(stay.block()) }
   }
 
-  var pushed = List<Stay>()
-  for i, block in trip.blocks {
-    place = if i < position - 1 { i } else { i + 2 }
-    if block.is_booked and blocks.get(place) != block { pushed.push(trip.stay_at(i)) }
-  }
+  if days.first < 0 or days.last > season.last_day { return :leaves_season }
+  proof moves.trips_are_short(trip.blocks)
+  (overlapping, position) = with_stay(trip, city, days)
+  var blocks = overlapping
+  make_room(edit blocks, position)
 
-  pushed
+  // These are the two checks of `redated`, made one at a time to tell which of them fails.
+  pushed = bookings_changed(overlapping, blocks)
+  if not pushed.is_empty() { return :pushes_bookings(pushed) }
+  longer = Trip.of(blocks) else return :leaves_season
+  :added(longer, position)
 }
 
-// The trip's blocks with a new stay among them, and its position. They may have left the season.
+// The trip's blocks with a new stay and its travel day among them, and the stay's position. Nothing
+// has been pushed yet, so they may overlap.
 fn with_stay(trip: Trip, city: City, days: Span) -> (List<Block>, Size) {
   require 0 <= days.first and days.last <= season.last_day
 
-  proof moves.trips_are_short(trip.blocks)
-  stay = Block { activity: :stay(city), days }
   previous =
     trip.blocks.find_last_where(block => block.activity != :travel and is_before(block.days, days))
 
@@ -296,8 +283,7 @@ fn with_stay(trip: Trip, city: City, days: Span) -> (List<Block>, Size) {
     blocks.insert(0, travel_day(days.last + 1))
   }
 
-  blocks.insert(position, stay)
-  make_room(edit blocks, position)
+  blocks.insert(position, Block { activity: :stay(city), days })
   (blocks, position)
 }
 

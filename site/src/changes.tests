@@ -1,6 +1,4 @@
-import ./helpers {
-  FewDays, Picks, Scene, SomeCity, SomeDay, as_blocks, booked, stay, travel, trip_of,
-}
+import ./helpers { FewDays, Picks, Scene, SomeCity, SomeDay, booked, stay, travel, trip_of }
 import ./model
 import ./sample { sample_plan }
 
@@ -66,23 +64,22 @@ test "every drag agrees with moving a day at a time" (scene: Scene, distance: So
 }
 
 test "a new stay takes its place in the route by its dates" {
-  expect add_stay(Trip.empty(), 2, Span { first: 5, last: 6 }) == (trip_of([stay(2, 5, 6)]), 0)
-  expect add_stay(two_stays(), 2, Span { first: 8, last: 9 })
-    == (
-      trip_of([stay(2, 8, 9), travel(10, 10), stay(0, 11, 13), travel(14, 14), stay(1, 16, 18)]),
-      0,
-    )
-  expect add_stay(two_stays(), 2, Span { first: 14, last: 15 })
-    == (
-      trip_of([stay(0, 10, 12), travel(13, 13), stay(2, 14, 15), travel(16, 16), stay(1, 17, 19)]),
-      2,
-    )
+  expect add_stay(Trip.empty(), 2, Span { first: 5, last: 6 })
+    == :added(trip_of([stay(2, 5, 6)]), 0)
+  expect add_stay(two_stays(), 2, Span { first: 8, last: 9 }) == :added(
+    trip_of([stay(2, 8, 9), travel(10, 10), stay(0, 11, 13), travel(14, 14), stay(1, 16, 18)]),
+    0,
+  )
+  expect add_stay(two_stays(), 2, Span { first: 14, last: 15 }) == :added(
+    trip_of([stay(0, 10, 12), travel(13, 13), stay(2, 14, 15), travel(16, 16), stay(1, 17, 19)]),
+    2,
+  )
   expect add_stay(two_stays(), 2, Span { first: 30, last: 31 })
-    == (trip_of(two_stays().blocks + [travel(29, 29), stay(2, 30, 31)]), 4)
+    == :added(trip_of(two_stays().blocks + [travel(29, 29), stay(2, 30, 31)]), 4)
 }
 
-expect add_stay(trip_of([stay(0, 0, 3)]), 1, Span { first: 2, last: 4 }) is none
-expect add_stay(two_stays(), 1, Span { first: 179, last: 181 }) is none
+expect add_stay(trip_of([stay(0, 0, 3)]), 1, Span { first: 2, last: 4 }) == :leaves_season
+expect add_stay(two_stays(), 1, Span { first: 179, last: 181 }) == :leaves_season
 
 test "removing a stay leaves the others where they were" (scene: Scene) {
   trip = scene.trip()
@@ -110,9 +107,10 @@ test "adding a stay shortens nothing, and is refused only for lack of room" (
   if not lengths.is_empty() { lengths.insert(max(2 * earlier_stays - 1, 0), 1) }
   (before, after) = (lengths[..2 * earlier_stays].sum(), lengths[2 * earlier_stays..].sum())
   added = add_stay(trip, city, days)
-  expect (added is none) == (days.first < before or days.last + after > season.last_day)
+  expect (added == :leaves_season) == (days.first < before or days.last + after > season.last_day)
 
-  (longer, at) = added else return
+  if added == :leaves_season { return }
+  :added(longer, at) = added else panic("nothing is booked")
   expect at == 2 * earlier_stays and longer.blocks[at] == Block { activity: :stay(city), days }
   expect remove_stay(longer, at).blocks.map(block => (block.activity, block.days.length()))
     == trip.blocks.map(block => (block.activity, block.days.length()))
@@ -149,16 +147,14 @@ test "a journey leaves a booked stay behind, and stops when it comes back to it"
 
 test "a new stay in Kanazawa is refused if its travel day would be in the booked stay in Kyoto" {
   trip = set_booked(sample_plan.trip, 2, true)
-  expect add_stay(trip, 2, Span { first: 98, last: 100 }) is none
-  expect as_blocks(bookings_in_way_of_stay(trip, 2, Span { first: 98, last: 100 }))
-    == [booked(1, 93, 97)]
+  expect add_stay(trip, 2, Span { first: 98, last: 100 }) == :pushes_bookings([trip.stay_at(2)])
   expect add_stay(trip, 2, Span { first: 99, last: 100 })
-    == (trip_of(trip.blocks[..3] + [travel(98, 98), stay(2, 99, 100)] + trip.blocks[3..]), 4)
+    == :added(trip_of(trip.blocks[..3] + [travel(98, 98), stay(2, 99, 100)] + trip.blocks[3..]), 4)
 }
 
 test "a booking that's pushed off the season is still what's in a new stay's way" {
   trip = trip_of([booked(0, 0, 3)])
-  expect as_blocks(bookings_in_way_of_stay(trip, 1, Span { first: 2, last: 4 })) == trip.blocks
+  expect add_stay(trip, 1, Span { first: 2, last: 4 }) == :pushes_bookings(trip.stays())
 }
 
 test "bookings refuse a new stay just when it would move them, and change it in no other way" (
@@ -169,15 +165,15 @@ test "bookings refuse a new stay just when it would move them, and change it in 
   nights: FewDays,
 ) {
   (trip, days) = (scene.booked_trip(picks), scene.span(first, first + nights))
-  (unbooked, at) = add_stay(scene.trip(), city, days) else return
-  var expected = unbooked.blocks, pushed = List<Block>()
+  :added(unbooked, at) = add_stay(scene.trip(), city, days) else return
+  var expected = unbooked.blocks, pushed = List<Stay>()
   for i, block in trip.blocks {
+    // The blocks from the new travel day on have moved up, past it and the new stay.
     edit now = expected[if i < at - 1 { i } else { i + 2 }]
     now.is_booked = block.is_booked
-    if block.is_booked and now != block { pushed.push(block) }
+    if block.is_booked and now != block { pushed.push(trip.stay_at(i)) }
   }
 
-  expect as_blocks(bookings_in_way_of_stay(trip, city, days)) == pushed
   expect add_stay(trip, city, days)
-    == if pushed.is_empty() { (trip_of(expected), at) } else { none }
+    == if pushed.is_empty() { :added(trip_of(expected), at) } else { :pushes_bookings(pushed) }
 }

@@ -65,6 +65,13 @@ pub spec fn is_farthest(trip: Trip, grip: Grip, days: Int, gone: Int) -> Bool {
     }
 }
 
+// Each booked stay has the same place in the trip, the same city and the same dates.
+pub spec fn keeps_bookings(was: [Block], now: [Block]) -> Bool {
+  every i, block in was {
+    if block.is_booked { now.get(i) == block }
+  }
+}
+
 pub spec fn can_place(blocks: [Block], at: Size, first: Int, last: Int) -> Bool {
   require at < blocks.size
 
@@ -123,6 +130,15 @@ pub spec fn is_pushed_earlier(was: Block, now: Block, next: Block) -> Bool {
   is_alike(was, now) and now.days.last == min(was.days.last, next.days.first - 1)
 }
 
+// A new stay at position `at` comes with a travel day, which is at `at - 1`, or just after it if the
+// stay is the first. So this is whether the old block at `i` comes before them both.
+pub spec fn precedes_new_stay(i: Int, at: Size) -> Bool { i < at - 1 }
+
+// Such a block keeps its position, and any other moves up past the two new ones.
+pub spec fn position_after_adding(i: Int, at: Size) -> Int {
+  if precedes_new_stay(i, at) { i } else { i + 2 }
+}
+
 // The stay at `at` is new, and so is one day of travel that touches it. It follows just the stays
 // whose middles are before its own. Each old block is pushed only as it would be by a drag.
 pub spec fn is_added(was: [Block], now: [Block], at: Size) -> Bool {
@@ -138,11 +154,11 @@ pub spec fn is_added(was: [Block], now: [Block], at: Size) -> Bool {
 
   is_in_turn = every i, block in was {
     block.activity == :travel
-      or (i < at - 1) == (block.days.first + block.days.last < stay.first + stay.last)
+      or precedes_new_stay(i, at) == (block.days.first + block.days.last < stay.first + stay.last)
   }
 
   has_travel_day and is_in_turn and every i, block in was {
-    if i < at - 1 {
+    if precedes_new_stay(i, at) {
       is_pushed_earlier(block, now[i], now[i + 1])
     } else {
       is_pushed_later(block, now[i + 2], now[i + 1])

@@ -68,21 +68,16 @@ action warn_once(text: Text) {
 }
 
 pub fn add_stay(city: City, days: Span) {
-  in_way = changes.bookings_in_way_of_stay(@trip, city, days)
-  if not in_way.is_empty() {
-    return toasts.show(
-      "There's no room for that stay, since {bookings_text(in_way)}.",
-      kind: :warning,
-    )
+  match changes.add_stay(@trip, city, days) {
+    :added(longer, at) => {
+      set_trip(longer)
+      go_to(at)
+    }
+    :pushes_bookings(stays) =>
+      toasts.show("There's no room for that stay, since {bookings_text(stays)}.", kind: :warning)
+    :leaves_season =>
+      toasts.show("There's no room for that stay between January and June.", kind: :warning)
   }
-
-  (longer, at) = changes.add_stay(@trip, city, days) else return toasts.show(
-    "There's no room for that stay between January and June.",
-    kind: :warning,
-  )
-
-  set_trip(longer)
-  go_to(at)
 }
 
 pub fn remove_stay(at: Size) {

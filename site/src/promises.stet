@@ -268,16 +268,16 @@ pub proof fn a_new_stay_moves_nothing_further_than_it_has_to(
   days: Span,
   other: Trip,
 ) {
-  claim if changes.add_stay(trip, city, days) is some((longer, at))
+  claim if changes.add_stay(trip, city, days) is :added(longer, at)
       and is_redating(longer.blocks, other.blocks, at) {
     every i, block in trip.blocks {
-      place = if i < at - 1 { i } else { i + 2 }
+      place = moves.position_after_adding(i, at)
       (longer.blocks[place].days.first - block.days.first).abs()
         <= (other.blocks[place].days.first - block.days.first).abs()
     }
   }
 
-  if changes.add_stay(trip, city, days) is some((longer, at))
+  if changes.add_stay(trip, city, days) is :added(longer, at)
       and is_redating(longer.blocks, other.blocks, at) {
     prove every i in 0..trip.blocks.size {
       is_no_further(trip.blocks, longer.blocks, other.blocks, at, i)
@@ -297,7 +297,7 @@ spec fn is_redating(blocks: [Block], other: [Block], at: Size) -> Bool {
 spec fn is_no_further(was: [Block], now: [Block], other: [Block], at: Size, i: Size) -> Bool {
   require i < was.size and now.size == was.size + 2 and other.size == now.size
 
-  if i < at - 1 {
+  if moves.precedes_new_stay(i, at) {
     min(was[i].days.first, other[i].days.first) <= now[i].days.first <= was[i].days.first
   } else {
     was[i].days.first <= now[i + 2].days.first <= max(was[i].days.first, other[i + 2].days.first)

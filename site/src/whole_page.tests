@@ -171,7 +171,7 @@ fn take_step(tab: BrowserTab, step: Step, trip: [Block], forecast: Forecast) -> 
       tab.press_in(css("#picker-{city}"), "enter")
       days = advice.best_days(forecast.springs(), city, 3)
       if model.stay_on(trip, city, days.first + 1) is not none { return trip }
-      (longer, _) = changes.add_stay(trip_of(trip), city, days) else return trip
+      :added(longer, _) = changes.add_stay(trip_of(trip), city, days) else return trip
       longer.blocks
     }
     :book(pick) => {
@@ -280,6 +280,7 @@ test "a day in a city's row selects her stay if she's there, and otherwise adds 
     expect not is_outlined and tab.count(css(".toast")) == 0
   } else {
     added = changes.add_stay(trip, city, Span { first: middle - 1, last: middle + 1 })
-    expect is_outlined and saved_blocks(tab) == (added?.0 else trip).blocks
+    expected = if added is :added(longer, _) { longer } else { trip }
+    expect is_outlined and saved_blocks(tab) == expected.blocks
   }
 }
