@@ -64,7 +64,7 @@ pub fn move(trip: Trip, grip: Grip, days: Int) -> Trip? {
 }
 
 // The booked stay that stops a drag short, if that's what stops it.
-pub fn booking_in_way(trip: Trip, grip: Grip, days: Int) -> Stay? {
+pub fn booking_that_stops(trip: Trip, grip: Grip, days: Int) -> Stay? {
   claim if result is some(stay) {
     stay.is_booked and trip.blocks.has(stay.block()) and not can_move(trip, grip, days)
   }

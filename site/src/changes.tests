@@ -130,7 +130,7 @@ test "with bookings, every drag agrees with the model, and names the stay that s
         == model.dragged(trip.blocks, grip, by * distance)
       stopped = model.dragged(trip.blocks, grip, by * distance)
       in_way = model.bookings_nudged(stopped, grip, by)
-      named = booking_in_way(trip, grip, by * (distance + 1))
+      named = booking_that_stops(trip, grip, by * (distance + 1))
       expect if named is some(stay) { in_way.has(stay.block()) } else { in_way.is_empty() }
     }
   }
@@ -141,8 +141,8 @@ test "a journey leaves a booked stay behind, and stops when it comes back to it"
   away = drag(tight, :middle(1), 2)
   expect away.blocks == [booked(0, 10, 12), travel(15, 15), stay(1, 16, 18)]
   expect drag(away, :middle(1), -9) == tight
-  expect booking_in_way(away, :middle(1), -9)?.block() == booked(0, 10, 12)
-  expect booking_in_way(away, :middle(1), 9) is none
+  expect booking_that_stops(away, :middle(1), -9)?.block() == booked(0, 10, 12)
+  expect booking_that_stops(away, :middle(1), 9) is none
 }
 
 test "a new stay in Kanazawa is refused if its travel day would be in the booked stay in Kyoto" {

@@ -54,13 +54,13 @@ pub fn stretch_stays(trip: Trip) -> Trip {
 }
 
 // The booked stays that have free days beside them, which are left free.
-pub fn bookings_in_way(trip: Trip) -> List<Stay> {
-  var in_way = List<Stay>()
+pub fn bookings_with_free_days(trip: Trip) -> List<Stay> {
+  var found = List<Stay>()
   for at, block in trip.blocks {
-    if block.is_booked and room_for(trip, at) != block.days { in_way.push(trip.stay_at(at)) }
+    if block.is_booked and room_for(trip, at) != block.days { found.push(trip.stay_at(at)) }
   }
 
-  in_way
+  found
 }
 
 // A stay's own days, and the free days on either side. There are none beyond the trip's ends.

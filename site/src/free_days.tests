@@ -14,11 +14,11 @@ test "two stays can be stretched over the whole season" {
   expect stretch_stays(trip).blocks == [stay(0, 0, 89), travel(90, 90), stay(1, 91, 180)]
 }
 
-test "a booked stay isn't stretched, and is in the way only if it has free days beside it" {
+test "a booked stay isn't stretched, and is named only if it has free days beside it" {
   trip = trip_of([booked(0, 2, 5), travel(6, 7), stay(1, 9, 9), travel(13, 13), booked(2, 16, 17)])
   expect stretch_stays(trip).blocks
     == [booked(0, 2, 5), travel(6, 7), stay(1, 8, 12), travel(13, 13), booked(2, 16, 17)]
-  expect as_blocks(bookings_in_way(trip)) == [booked(2, 16, 17)]
+  expect as_blocks(bookings_with_free_days(trip)) == [booked(2, 16, 17)]
 }
 
 test "nothing is offered for one stay, or for none" {

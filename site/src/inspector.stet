@@ -50,8 +50,13 @@ view Selection(at: Size) {
     </label>
   }
   <div class="controls">
-    <Stepper label="First day" day={block.days.first} grip={:start(at)}/>
-    <Stepper label="Last day" day={block.days.last} grip={:end(at)}/>
+    <Stepper
+      label="First day"
+      day={block.days.first}
+      grip={:start(at)}
+      is_booked={block.is_booked}
+    />
+    <Stepper label="Last day" day={block.days.last} grip={:end(at)} is_booked={block.is_booked}/>
     if block.activity != :travel {
       <button class="ghost small" disabled={block.is_booked} on.click={planner.remove_stay(at)}>
         <Icon name={icons.trash_2}/>"Remove stay"
@@ -60,27 +65,33 @@ view Selection(at: Size) {
   </div>
 }
 
-view Stepper(label: Str, day: Int, grip: Grip) {
+// A booked stay's own buttons are off, since the tick beside them already says why.
+view Stepper(label: Str, day: Int, grip: Grip, is_booked: Bool) {
   <div class="stepper" role="group" aria-label={label}>
     <span class="muted">{label}</span>
-    <Step label="{label} earlier" grip={grip} days={-1}><Icon name={icons.chevron_left}/></Step>
+    <Step label="{label} earlier" grip={grip} days={-1} is_off={is_booked}>
+      <Icon name={icons.chevron_left}/>
+    </Step>
     <output>{season.label(day)}</output>
-    <Step label="{label} later" grip={grip} days={1}><Icon name={icons.chevron_right}/></Step>
+    <Step label="{label} later" grip={grip} days={1} is_off={is_booked}>
+      <Icon name={icons.chevron_right}/>
+    </Step>
   </div>
 }
 
-view Step(label: Str, grip: Grip, days: Int, children: view()) {
-  // If another stay's booking is in the way, a press says which.
-  in_way = changes.booking_in_way(planner.trip, grip, days)
-  has_news =
-    in_way is not none and in_way?.block() != planner.trip.blocks.get(grip.position() else 0)
-
+view Step(label: Str, grip: Grip, days: Int, is_off: Bool, children: view()) {
   <button
     class="icon small"
     aria-label={label}
-    disabled={changes.move(planner.trip, grip, days) is none and not has_news}
+    disabled={is_off or not does_something(grip, days)}
     on.click={planner.move(grip, days)}
   >
     children()
   </button>
+}
+
+// A press either makes the move, or names the booking that stops it.
+fn does_something(grip: Grip, days: Int) -> Bool {
+  changes.move(planner.trip, grip, days) is not none
+    or changes.booking_that_stops(planner.trip, grip, days) is not none
 }

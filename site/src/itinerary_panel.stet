@@ -61,7 +61,7 @@ pub view ItineraryPanel() {
 }
 
 view FreeDays() {
-  live in_way = free_days.bookings_in_way(planner.trip)
+  live unstretched = free_days.bookings_with_free_days(planner.trip)
 
   <div class="free-days" id="free-days" tabindex="-1">
     <button
@@ -78,13 +78,13 @@ view FreeDays() {
           "Adds {offer.added_days.with_noun("day", "days")}: "
           <span>"{offer.before} → " <b>{words.out_of(offer.after, planner.springs.size)}</b></span>
         </p>
-      } else if @in_way.is_empty() {
+      } else if @unstretched.is_empty() {
         <p>{why_no_free_days(planner.trip.stay_count())}</p>
       }
-      if not @in_way.is_empty() {
+      if not @unstretched.is_empty() {
         left = itinerary.count_days(@lines, :free) - (@offer?.added_days else 0)
         <p class="left-free">
-          "{left.with_noun("free day", "free days")} can't be used, since {planner.bookings_text(@in_way)}."
+          "{left.with_noun("free day", "free days")} can't be used, since {planner.bookings_text(@unstretched)}."
         </p>
       }
     </div>

@@ -51,7 +51,7 @@ pub fn bookings_text(stays: [Stay]) -> Text {
 }
 
 pub fn move(grip: Grip, days: Int) {
-  if changes.booking_in_way(@trip, grip, days) is some(stay) { warn_of_booking(stay) }
+  if changes.booking_that_stops(@trip, grip, days) is some(stay) { warn_of_booking(stay) }
   set_trip(changes.drag(@trip, grip, days))
 }
 
