@@ -3,8 +3,8 @@ import ./changes { Grip }
 import ./forecast { Spring }
 import ./moves { can_move }
 import ./score { Score, stay_score, trip_score }
-import ./season { Span }
-import ./trip { Block, City, Trip }
+import ./season
+import ./trip { City, Trip }
 
 // Moving `grip` by `days` would give the trip this score.
 pub data Suggestion { grip: Grip, days: Int, score: Score }
@@ -232,27 +232,4 @@ pub fn losses(trip: Trip, springs: [Spring], extra: Suggestion) -> List<Loss> {
   }
 
   found
-}
-
-// The earliest stay of this length that catches the most springs in a city.
-pub fn best_days(springs: [Spring], city: City, length: Int) -> Span {
-  require 1 <= length <= season.last_day
-  claim result.length() == length and 0 <= result.first and result.last <= season.last_day
-  claim every other: Span {
-    if 0 <= other.first and other.last <= season.last_day and other.length() == length {
-      stay_score(Block { activity: :stay(city), days: other }, springs)
-        <= stay_score(Block { activity: :stay(city), days: result }, springs)
-    }
-  }
-
-  starts = season.last_day + 2 - length
-  choices = List.filled_by(starts, first => Span { first, last: first + length - 1 })
-  prove every other: Span {
-    if 0 <= other.first and other.last <= season.last_day and other.length() == length {
-      choices[other.first] == other
-    }
-  }
-
-  best = choices.min_by(days => -stay_score(Block { activity: :stay(city), days }, springs))
-  best else panic("a stay of this length fits the season")
 }

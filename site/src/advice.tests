@@ -1,5 +1,6 @@
 import ./helpers { Picks, Scene, spring_from, stay, travel, trip_of }
 import ./model
+import ./trip { Block }
 
 fn two_stays() -> Trip { trip_of([stay(0, 10, 11), travel(12, 12), stay(1, 13, 14)]) }
 
@@ -37,17 +38,6 @@ test "each extra day that's suggested adds just one day in a city" (scene: Scene
       expect added == 0 or block.activity != :travel
     }
   }
-}
-
-test "a new stay goes where it catches the most springs" {
-  springs = [10, 20, 23, 40].map(first => spring_from([0, first]))
-  expect best_days(springs, 1, 2) == Span { first: 22, last: 23 }
-}
-
-test "a new stay takes the earliest of its best days, and ends by 30 June" {
-  expect best_days([spring_from([40])], 0, 3) == Span { first: 38, last: 40 }
-  expect best_days([spring_from([0])], 0, 3) == Span { first: 0, last: 2 }
-  expect best_days([spring_from([180])], 0, 3) == Span { first: 178, last: 180 }
 }
 
 test "of two shifts that are as good and as short, the earlier is offered" {

@@ -1,8 +1,8 @@
 // Each city's name and its lane of days, either of which can add a stay there.
 import icons { Icon }
-import ./advice
 import ./dragging
 import ./forecast { count_in_bloom }
+import ./new_stays
 import ./planner
 import ./score
 import ./season { Span }
@@ -127,7 +127,7 @@ view NewStay(city: City, day: Int) {
   </div>
 }
 
-fn likeliest_days(city: City) -> Span { advice.best_days(planner.springs, city, new_stay_days) }
+fn likeliest_days(city: City) -> Span { new_stays.best_days(planner.springs, city, new_stay_days) }
 
 fn whole_day_under(event: PointerEvent) -> Int {
   dragging.day_under(event)

@@ -5,6 +5,7 @@ import ./changes
 import ./forecast { Forecast }
 import ./helpers { Picks, Scene, SomeCity, trip_of }
 import ./model
+import ./new_stays
 import ./page_helpers {
   blocks, clear_of_bars, click_here, open_with, pick_days, point_at_day, saved_blocks,
 }
@@ -169,7 +170,7 @@ fn take_step(tab: BrowserTab, step: Step, trip: [Block], forecast: Forecast) -> 
     // What add_stay does is proved. This is to see that the page does that and no more.
     :add_stay(city) => {
       tab.press_in(css("#picker-{city}"), "enter")
-      days = advice.best_days(forecast.springs(), city, 3)
+      days = new_stays.best_days(forecast.springs(), city, 3)
       if model.stay_on(trip, city, days.first + 1) is not none { return trip }
       :added(longer, _) = changes.add_stay(trip_of(trip), city, days) else return trip
       longer.blocks
@@ -264,7 +265,7 @@ test "a day in a city's row selects her stay if she's there, and otherwise adds 
   tab = open_with(Plan { forecast: scene.forecast(), trip })
   name = scene.forecast().cities[city]
   if by_keys {
-    pick_days(tab, name, day - (advice.best_days(scene.springs(), city, 3).first + 1))
+    pick_days(tab, name, day - (new_stays.best_days(scene.springs(), city, 3).first + 1))
   } else {
     point_at_day(tab, name, season.label(day), y: clear_of_bars)
   }
