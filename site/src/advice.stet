@@ -6,57 +6,54 @@ import ./score { Score, stay_score, trip_score }
 import ./season
 import ./trip { City, Trip }
 
-// Moving `grip` by `days` would give the trip this score.
-pub data Suggestion { grip: Grip, days: Int, score: Score }
+// Shifting the whole trip by `days` would give it this score.
+pub data Shift { days: Int, score: Score }
 
-pub fn consider(trip: Trip, springs: [Spring], grip: Grip, days: Int) -> Suggestion? {
-  claim (result is not none) == can_move(trip, grip, days)
+pub fn consider_shift(trip: Trip, springs: [Spring], days: Int) -> Shift? {
+  claim (result is not none) == can_move(trip, :whole, days)
 
   // Taking a suggestion is a drag, so that's what its score has to be true of.
-  claim if result is some(it) {
-    it.grip == grip
-      and it.days == days
-      and it.score == trip_score(changes.drag(trip, grip, days), springs)
+  claim if result is some(shift) {
+    shift.days == days and shift.score == trip_score(changes.drag(trip, :whole, days), springs)
   }
 
-  Suggestion { grip, days, score: trip_score(try changes.move(trip, grip, days), springs) }
+  Shift { days, score: trip_score(try changes.move(trip, :whole, days), springs) }
 }
 
 // The shift that scores best, or none if no shift would help. Of equals, it's the shortest.
-pub fn best_shift(trip: Trip, springs: [Spring]) -> Suggestion? {
+pub fn best_shift(trip: Trip, springs: [Spring]) -> Shift? {
   spec best_score = result?.score else trip_score(trip, springs)
   claim every days: Int {
-    if consider(trip, springs, :whole, days) is some(other) { not other.score.beats(best_score) }
+    if consider_shift(trip, springs, days) is some(other) { not other.score.beats(best_score) }
   }
 
   claim every days: Int {
-    if result is some(best) and consider(trip, springs, :whole, days)?.score == best.score {
+    if result is some(best) and consider_shift(trip, springs, days)?.score == best.score {
       best.days.abs() <= days.abs()
     }
   }
 
   claim if result is some(best) {
-    best.score.beats(trip_score(trip, springs))
-      and consider(trip, springs, :whole, best.days) == best
+    best.score.beats(trip_score(trip, springs)) and consider_shift(trip, springs, best.days) == best
   }
 
-  var best: Suggestion? = none
+  var best: Shift? = none
   var to_beat = trip_score(trip, springs)
   for days in -season.last_day..=season.last_day {
     invariant to_beat == (best?.score else trip_score(trip, springs))
 
     // No shift that's been tried so far beats the one that's kept.
     invariant every tried in -season.last_day..days {
-      if consider(trip, springs, :whole, tried) is some(other) { not other.score.beats(to_beat) }
+      if consider_shift(trip, springs, tried) is some(other) { not other.score.beats(to_beat) }
     }
 
     invariant every tried in -season.last_day..days {
-      if best is some(kept) and consider(trip, springs, :whole, tried)?.score == kept.score {
+      if best is some(kept) and consider_shift(trip, springs, tried)?.score == kept.score {
         kept.days.abs() <= tried.abs()
       }
     }
 
-    shift = consider(trip, springs, :whole, days) else continue
+    shift = consider_shift(trip, springs, days) else continue
     is_shorter =
       best is some(other) and shift.score == other.score and days.abs() < other.days.abs()
     if shift.score.beats(to_beat) or is_shorter {
@@ -68,21 +65,61 @@ pub fn best_shift(trip: Trip, springs: [Spring]) -> Suggestion? {
   best
 }
 
-// Each way of arriving a day earlier or leaving a day later that would help, with the best first.
-pub fn extra_days(trip: Trip, springs: [Spring]) -> List<Suggestion> {
-  claim every at, block in trip.blocks {
-    if block.activity != :travel {
-      is_listed(result, trip, springs, :start(at), -1)
-        and is_listed(result, trip, springs, :end(at), 1)
-    }
+// A stay gets an extra day by having one of its ends dragged out, by `days`.
+pub table Way    | days: Int {
+  arrive_earlier | -1
+  leave_later    | 1
+}
+
+fn Way.grip(self, at: Size) -> Grip {
+  match self {
+    :arrive_earlier => :start(at)
+    :leave_later => :end(at)
+  }
+}
+
+// The stay at position `at` would gain `day`, and the trip would then have this score.
+pub data ExtraDay { at: Size, city: City, way: Way, day: Int, score: Score }
+
+pub fn ExtraDay.grip(self) -> Grip { @way.grip(@at) }
+
+// The trip once the extra day is taken.
+pub fn ExtraDay.taken(self, trip: Trip) -> Trip { changes.drag(trip, @grip(), @way.days) }
+
+pub fn consider_extra_day(trip: Trip, springs: [Spring], at: Size, way: Way) -> ExtraDay? {
+  claim (result is not none)
+    == (trip.blocks.get(at)?.activity is some(:stay(_)) and can_move(trip, way.grip(at), way.days))
+  claim if result is some(extra) {
+    extra.at == at
+      and extra.way == way
+      and trip.blocks[at].activity == :stay(extra.city)
+      and extra.score == trip_score(extra.taken(trip), springs)
   }
 
-  claim every extra in result { is_extra_day(trip, extra.grip, extra.days) }
-  claim result.all_distinct(extra => extra.grip)
+  // The day that it names is the one that the stay gains.
+  claim if result is some(extra) {
+    extra.taken(trip).blocks[at].days.has(extra.day) and not trip.blocks[at].days.has(extra.day)
+  }
+
+  stay = try trip.blocks.get(at)?.stay()
+  longer = try changes.move(trip, way.grip(at), way.days)
+  day = if way == :arrive_earlier { stay.days.first - 1 } else { stay.days.last + 1 }
+  ExtraDay { at, city: stay.city, way, day, score: trip_score(longer, springs) }
+}
+
+// Each way of arriving a day earlier or leaving a day later that would help, with the best first.
+pub fn extra_days(trip: Trip, springs: [Spring]) -> List<ExtraDay> {
+  claim every at in 0..trip.blocks.size {
+    is_listed(result, trip, springs, at, :arrive_earlier)
+      and is_listed(result, trip, springs, at, :leave_later)
+  }
+
+  claim every extra in result { is_extra_day(trip, extra.grip(), extra.way.days) }
+  claim result.all_distinct(extra => extra.grip())
 
   claim every extra in result {
     extra.score.beats(trip_score(trip, springs))
-      and consider(trip, springs, extra.grip, extra.days) == extra
+      and consider_extra_day(trip, springs, extra.at, extra.way) == extra
   }
 
   claim every later in 0..result.size {
@@ -90,33 +127,32 @@ pub fn extra_days(trip: Trip, springs: [Spring]) -> List<Suggestion> {
   }
 
   now = trip_score(trip, springs)
-  var helpful = List<Suggestion>()
-  for at, block in trip.blocks {
+  var helpful = List<ExtraDay>()
+  for at in 0..trip.blocks.size {
     // Both ends of each stay so far have been tried.
     invariant every done in 0..at {
-      if trip.blocks[done].activity != :travel {
-        is_listed(helpful, trip, springs, :start(done), -1)
-          and is_listed(helpful, trip, springs, :end(done), 1)
-      }
+      is_listed(helpful, trip, springs, done, :arrive_earlier)
+        and is_listed(helpful, trip, springs, done, :leave_later)
     }
 
     invariant every extra in helpful {
-      is_extra_day(trip, extra.grip, extra.days) and (extra.grip.position() else at) < at
+      is_extra_day(trip, extra.grip(), extra.way.days) and extra.at < at
     }
 
     // Each one that's kept helps, and has its true score. The proof is far quicker for saying so.
     invariant every extra in helpful {
-      extra.score.beats(now) and consider(trip, springs, extra.grip, extra.days) == extra
+      extra.score.beats(now) and consider_extra_day(trip, springs, extra.at, extra.way) == extra
     }
 
-    invariant helpful.all_distinct(extra => extra.grip)
+    invariant helpful.all_distinct(extra => extra.grip())
 
-    if block.activity == :travel { continue }
-    if consider(trip, springs, :start(at), -1) is some(extra) and extra.score.beats(now) {
+    if consider_extra_day(trip, springs, at, :arrive_earlier) is some(extra)
+        and extra.score.beats(now) {
       helpful.push(extra)
     }
 
-    if consider(trip, springs, :end(at), 1) is some(extra) and extra.score.beats(now) {
+    if consider_extra_day(trip, springs, at, :leave_later) is some(extra)
+        and extra.score.beats(now) {
       helpful.push(extra)
     }
   }
@@ -136,49 +172,25 @@ pub spec fn is_extra_day(trip: Trip, grip: Grip, days: Int) -> Bool {
     and ((grip == :start(at) and days == -1) or (grip == :end(at) and days == 1))
 }
 
-// Whether this move is among the suggestions, if it can be made and would help.
-spec fn is_listed(
-  suggestions: [Suggestion],
-  trip: Trip,
-  springs: [Spring],
-  grip: Grip,
-  days: Int,
-) -> Bool {
-  if consider(trip, springs, grip, days) is some(extra)
+// Whether this extra day is among these, if it can be taken and would help.
+spec fn is_listed(extras: [ExtraDay], trip: Trip, springs: [Spring], at: Size, way: Way) -> Bool {
+  if consider_extra_day(trip, springs, at, way) is some(extra)
       and extra.score.beats(trip_score(trip, springs)) {
-    suggestions.has(extra)
-  }
-}
-
-// The day that an extra day adds to its stay.
-pub fn added_day(trip: Trip, extra: Suggestion) -> Int {
-  claim if is_extra_day(trip, extra.grip, extra.days)
-      and can_move(trip, extra.grip, extra.days)
-      and extra.grip.position() is some(at) {
-    changes.drag(trip, extra.grip, extra.days).blocks[at].days.has(result)
-      and not trip.blocks[at].days.has(result)
-  }
-
-  match extra.grip {
-    :start(at) => trip.blocks[at].days.first - 1
-    :end(at) => trip.blocks[at].days.last + 1
-    else => panic("an extra day is at one end of a stay")
+    extras.has(extra)
   }
 }
 
 // How many other stays an extra day would push along.
-pub fn stays_pushed(trip: Trip, extra: Suggestion) -> Int {
+pub fn stays_pushed(trip: Trip, extra: ExtraDay) -> Int {
   // If the page mentions no other stay, then none moves.
   claim (result == 0) == every at, block in trip.blocks {
-    block.activity == :travel
-      or extra.grip.position() == at
-      or changes.drag(trip, extra.grip, extra.days).blocks.get(at) == block
+    block.activity == :travel or extra.at == at or extra.taken(trip).blocks.get(at) == block
   }
 
-  after = changes.drag(trip, extra.grip, extra.days)
+  after = extra.taken(trip)
   var pushed = 0
   for at, block in trip.blocks {
-    is_other_stay = block.activity != :travel and extra.grip.position() != at
+    is_other_stay = block.activity != :travel and extra.at != at
     if is_other_stay and block != after.blocks[at] { pushed += 1 }
   }
 
@@ -186,8 +198,8 @@ pub fn stays_pushed(trip: Trip, extra: Suggestion) -> Int {
 }
 
 // The positions of the journeys that an extra day would move, in the trip's order.
-pub fn journeys_moved(trip: Trip, extra: Suggestion) -> List<Size> {
-  spec taken = changes.drag(trip, extra.grip, extra.days).blocks
+pub fn journeys_moved(trip: Trip, extra: ExtraDay) -> List<Size> {
+  spec taken = extra.taken(trip).blocks
   claim every at, block in trip.blocks {
     result.has(at) == (block.activity == :travel and taken[at].days != block.days)
   }
@@ -195,7 +207,7 @@ pub fn journeys_moved(trip: Trip, extra: Suggestion) -> List<Size> {
   claim every at in result { at < trip.blocks.size }
   claim every i in 1..result.size { result[i - 1] < result[i] }
 
-  after = changes.drag(trip, extra.grip, extra.days)
+  after = extra.taken(trip)
   var moved = List<Size>()
   for at, block in trip.blocks {
     if block.activity == :travel and after.blocks[at].days != block.days { moved.push(at) }
@@ -208,8 +220,8 @@ pub fn journeys_moved(trip: Trip, extra: Suggestion) -> List<Size> {
 pub data Loss { at: Size, city: City, before: Int, after: Int }
 
 // The stays that would catch fewer springs if an extra day were taken, in the trip's order.
-pub fn losses(trip: Trip, springs: [Spring], extra: Suggestion) -> List<Loss> {
-  spec taken = changes.drag(trip, extra.grip, extra.days).blocks
+pub fn losses(trip: Trip, springs: [Spring], extra: ExtraDay) -> List<Loss> {
+  spec taken = extra.taken(trip).blocks
   claim every at, block in trip.blocks {
     result.any(loss => loss.at == at)
       == (stay_score(taken[at], springs) < stay_score(block, springs))
@@ -223,7 +235,7 @@ pub fn losses(trip: Trip, springs: [Spring], extra: Suggestion) -> List<Loss> {
 
   claim every i in 1..result.size { result[i - 1].at < result[i].at }
 
-  longer = changes.drag(trip, extra.grip, extra.days)
+  longer = extra.taken(trip)
   var found = List<Loss>()
   for at, block in trip.blocks {
     city = block.city() else continue

@@ -4,13 +4,15 @@ import ./trip { Block }
 
 fn two_stays() -> Trip { trip_of([stay(0, 10, 11), travel(12, 12), stay(1, 13, 14)]) }
 
+fn summary(extra: ExtraDay) -> (Size, Way, Int, Int) {
+  (extra.at, extra.way, extra.score.complete, extra.score.sightings)
+}
+
 test "an extra day that completes a spring beats one that only adds sightings" {
   springs = [spring_from([7, 30]), spring_from([7, 30]), spring_from([10, 15])]
-  expect extra_days(two_stays(), springs) == [
-    Suggestion { grip: :end(0), days: 1, score: Score { complete: 1, sightings: 2 } },
-    Suggestion { grip: :end(2), days: 1, score: Score { complete: 1, sightings: 2 } },
-    Suggestion { grip: :start(0), days: -1, score: Score { complete: 0, sightings: 3 } },
-    Suggestion { grip: :start(2), days: -1, score: Score { complete: 0, sightings: 3 } },
+  expect extra_days(two_stays(), springs).map(summary) == [
+    (0, :leave_later, 1, 2), (2, :leave_later, 1, 2), (0, :arrive_earlier, 0, 3),
+    (2, :arrive_earlier, 0, 3),
   ]
 }
 
@@ -31,10 +33,10 @@ expect extra_days(Trip.empty(), [spring_from([10])]).is_empty()
 test "each extra day that's suggested adds just one day in a city" (scene: Scene) {
   trip = scene.trip()
   for extra in extra_days(trip, scene.springs()) {
-    longer = changes.drag(trip, extra.grip, extra.days)
+    longer = extra.taken(trip)
     for at, block in trip.blocks {
       added = longer.blocks[at].days.length() - block.days.length()
-      expect added == Int(extra.grip.position() == at)
+      expect added == Int(extra.at == at)
       expect added == 0 or block.activity != :travel
     }
   }
@@ -48,8 +50,7 @@ test "of two shifts that are as good and as short, the earlier is offered" {
 test "an extra day may push the trip up to 30 June, but not past it" {
   springs = [spring_from([177, 179])]
   with_room = trip_of([stay(0, 175, 176), travel(177, 177), stay(1, 178, 179)])
-  expect extra_days(with_room, springs)
-    == [Suggestion { grip: :end(0), days: 1, score: Score { complete: 1, sightings: 2 } }]
+  expect extra_days(with_room, springs).map(summary) == [(0, :leave_later, 1, 2)]
   without = trip_of([stay(0, 175, 176), travel(177, 177), stay(1, 178, 180)])
   expect extra_days(without, springs).is_empty()
 }
@@ -58,13 +59,17 @@ fn rank(score: Score) -> (Int, Int) { (score.complete, score.sightings) }
 
 test "the extra days agree with trying each in the model" (scene: Scene, picks: Picks) {
   (trip, forecast) = (each(scene.trip(), scene.booked_trip(picks)), scene.forecast())
-  var expected = List<Suggestion>()
-  for at in 0..trip.blocks.size by 2 {
-    for (grip, days) in [(Grip.start(at), -1), (Grip.end(at), 1)] {
+  var expected = List<ExtraDay>()
+  for at, block in trip.blocks {
+    :stay(city) = block.activity else continue
+    for (way, grip, days, day) in [
+      (Way.arrive_earlier, Grip.start(at), -1, block.days.first - 1),
+      (Way.leave_later, Grip.end(at), 1, block.days.last + 1),
+    ] {
       score = model.score_of(model.nudge(trip.blocks, grip, days) else continue, forecast)
       if rank(score) <= rank(model.score_of(trip.blocks, forecast)) { continue }
       place = expected.count(other => rank(other.score) >= rank(score))
-      expected.insert(place, Suggestion { grip, days, score })
+      expected.insert(place, ExtraDay { at, city, way, day, score })
     }
   }
 
@@ -73,14 +78,14 @@ test "the extra days agree with trying each in the model" (scene: Scene, picks: 
 
 test "the best shift agrees with walking the model out each way" (scene: Scene) {
   (trip, forecast) = (scene.trip(), scene.forecast())
-  var expected: Suggestion? = none, to_beat = rank(model.score_of(trip.blocks, forecast))
+  var expected: Shift? = none, to_beat = rank(model.score_of(trip.blocks, forecast))
   var walked: List<List<Block>?> = [trip.blocks, trip.blocks]
   for distance in 1..=season.last_day {
     for side, by in [-1, 1] {
       walked[side] = model.nudge(walked[side] else continue, :whole, by)
       score = model.score_of(walked[side] else continue, forecast)
       if rank(score) > to_beat {
-        (expected, to_beat) = (Suggestion { grip: :whole, days: by * distance, score }, rank(score))
+        (expected, to_beat) = (Shift { days: by * distance, score }, rank(score))
       }
     }
   }
@@ -92,16 +97,20 @@ test "no shift is offered while a stay is booked" (scene: Scene, picks: Picks) {
   expect best_shift(scene.booked_trip(picks), scene.springs()) is none
 }
 
+fn extra_day(trip: Trip, at: Size, way: Way) -> ExtraDay {
+  consider_extra_day(trip, [], at, way) else panic("there's room for that day")
+}
+
 test "an extra day names its date, and counts the stays that it pushes but not the journeys" {
   trip = trip_of([
     stay(0, 10, 11), travel(12, 12), stay(1, 13, 14), travel(15, 15), stay(2, 16, 16),
     travel(17, 17), stay(0, 19, 20),
   ])
-  score = Score { complete: 0, sightings: 0 }
-  extras = [(Grip.end(0), 1), (Grip.end(4), 1), (Grip.start(4), -1), (Grip.start(6), -1)].map(
-    ((grip, days)) => Suggestion { grip, days, score }
-  )
-  expect extras.map(extra => added_day(trip, extra)) == [12, 17, 15, 18]
+  extras = [
+    extra_day(trip, 0, :leave_later), extra_day(trip, 4, :leave_later),
+    extra_day(trip, 4, :arrive_earlier), extra_day(trip, 6, :arrive_earlier),
+  ]
+  expect extras.map(extra => extra.day) == [12, 17, 15, 18]
   expect extras.map(extra => stays_pushed(trip, extra)) == [2, 0, 2, 0]
 }
 
@@ -111,7 +120,7 @@ test "an extra day's losses are each stay's own, and leave out those that gain o
     travel(15, 15), stay(1, 16, 16), travel(17, 17), stay(0, 18, 18),
   ])
   springs = [[11, 10, 15], [11, 10, 30], [30, 12, 30], [30, 14, 30]].map(it => spring_from(it))
-  extra = Suggestion { grip: :end(0), days: 1, score: Score { complete: 0, sightings: 0 } }
+  extra = extra_day(trip, 0, :leave_later)
   expect losses(trip, springs, extra)
     == [Loss { at: 2, city: 1, before: 3, after: 1 }, Loss { at: 6, city: 1, before: 1, after: 0 }]
 }

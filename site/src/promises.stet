@@ -181,7 +181,7 @@ pub proof fn no_extra_day_beats_the_first(trip: Trip, springs: [Spring], grip: G
 
   spec by_hand = trip_score(changes.drag(trip, grip, days), springs)
   claim if extra_days(trip, springs).first() is some(best) {
-    not by_hand.beats(trip_score(changes.drag(trip, best.grip, best.days), springs))
+    not by_hand.beats(trip_score(changes.drag(trip, best.grip(), best.way.days), springs))
   } else {
     not by_hand.beats(trip_score(trip, springs))
   }
@@ -198,7 +198,7 @@ pub proof fn no_drag_beats_the_best_shift(trip: Trip, springs: [Spring], days: I
   spec by_hand = changes.drag(trip, :whole, days)
   prove every gone: Int {
     if changes.move(trip, :whole, gone) == by_hand {
-      advice.consider(trip, springs, :whole, gone)?.score == trip_score(by_hand, springs)
+      advice.consider_shift(trip, springs, gone)?.score == trip_score(by_hand, springs)
     }
   }
 }
@@ -208,11 +208,11 @@ pub proof fn an_extra_day_does_no_harm(trip: Trip, springs: [Spring], rank: Size
   require rank < extra_days(trip, springs).size
 
   spec extra = extra_days(trip, springs)[rank]
-  spec after = changes.drag(trip, extra.grip, extra.days)
+  spec after = changes.drag(trip, extra.grip(), extra.way.days)
   claim trip_score(after, springs).complete >= trip_score(trip, springs).complete
   claim after.blocks.size == trip.blocks.size and every i, block in trip.blocks {
     after.blocks[i].activity == block.activity
-      and moves.length(after.blocks[i]) == moves.length(block) + Int(extra.grip.position() == i)
+      and moves.length(after.blocks[i]) == moves.length(block) + Int(extra.at == i)
   }
 }
 
@@ -222,10 +222,10 @@ pub proof fn an_extra_day_hides_no_cost(trip: Trip, springs: [Spring], rank: Siz
   require rank < extra_days(trip, springs).size
 
   spec extra = extra_days(trip, springs)[rank]
-  spec after = changes.drag(trip, extra.grip, extra.days)
+  spec after = changes.drag(trip, extra.grip(), extra.way.days)
   claim every at, block in trip.blocks {
     if losses(trip, springs, extra).any(loss => loss.at == at) {
-      extra.grip.position() != at and after.blocks[at] != block
+      extra.at != at and after.blocks[at] != block
     } else {
       stay_score(after.blocks[at], springs) >= stay_score(block, springs)
     }
@@ -238,24 +238,22 @@ pub proof fn an_extra_day_hides_no_change_of_train(trip: Trip, springs: [Spring]
   require rank < extra_days(trip, springs).size
 
   spec extra = extra_days(trip, springs)[rank]
-  spec after = changes.drag(trip, extra.grip, extra.days)
-  claim extra.days == -1 or extra.days == 1
+  spec after = changes.drag(trip, extra.grip(), extra.way.days)
+  claim extra.way.days == -1 or extra.way.days == 1
   claim every at, block in trip.blocks {
     if block.activity == :travel {
-      moved_by = if advice.journeys_moved(trip, extra).has(at) { extra.days } else { 0 }
+      moved_by = if advice.journeys_moved(trip, extra).has(at) { extra.way.days } else { 0 }
       after.blocks[at].days.first == block.days.first + moved_by
         and after.blocks[at].days.last == block.days.last + moved_by
     }
   }
 
-  if extra.grip.position() is some(stay) {
-    spec days = after.blocks[stay].days
-    prove every at in 0..trip.blocks.size {
-      at == stay
-        or 0 <= (after.blocks[at].days.first - trip.blocks[at].days.first) * extra.days <= 1
-    } by {
-      moves.pushes_pass_on(trip.blocks, after.blocks, stay, days.first, days.last, at)
-    }
+  spec days = after.blocks[extra.at].days
+  prove every at in 0..trip.blocks.size {
+    at == extra.at
+      or 0 <= (after.blocks[at].days.first - trip.blocks[at].days.first) * extra.way.days <= 1
+  } by {
+    moves.pushes_pass_on(trip.blocks, after.blocks, extra.at, days.first, days.last, at)
   }
 }
 

@@ -1,9 +1,9 @@
 // The two cards of advice, and the mark on the calendar for the best extra day.
-import ./advice { Suggestion }
+import ./advice { ExtraDay, Shift }
 import ./chart
 import ./dragging
 import ./planner
-import ./score
+import ./score { Score }
 import ./season
 import ./trip { City }
 import ./words
@@ -27,24 +27,22 @@ pub view ExtraDayCard() {
     } else {
       <ol>
         for rank, extra in @extra_days[..min(@extra_days.size, extra_days_listed)] key rank {
-          <li><ExtraDay extra={extra}/></li>
+          <li><ExtraDayButton extra={extra}/></li>
         }
       </ol>
     }
   </section>
 }
 
-view ExtraDay(extra: Suggestion) {
-  at = extra.grip.position() else return
-  city = planner.trip.blocks.get(at)?.city() else return
+view ExtraDayButton(extra: ExtraDay) {
   pushed = advice.stays_pushed(planner.trip, extra)
 
-  <button class="plain extra" on.click={planner.move(extra.grip, extra.days)}>
+  <button class="plain extra" on.click={take_extra_day(extra)}>
     <span>
-      <b>{planner.city_name(city)}</b>
-      if extra.days < 0 { ", arrive a day earlier" } else { ", leave a day later" }
+      <b>{planner.city_name(extra.city)}</b>
+      if extra.way == :arrive_earlier { ", arrive a day earlier" } else { ", leave a day later" }
       <small>
-        "Adds {season.label(advice.added_day(planner.trip, extra))}"
+        "Adds {season.label(extra.day)}"
         if pushed > 0 {
           ", and moves {pushed.with_noun("other stay", "other stays")}"
         }
@@ -52,13 +50,12 @@ view ExtraDay(extra: Suggestion) {
       for i, cost in costs(extra) key i { <small class="cost">{cost}</small> }
       if journey_change(extra) is some(change) { <small class="moved">{change}</small> }
     </span>
-    <span class="gain">{gain(extra)}</span>
+    <span class="gain">{gain(extra.score)}</span>
   </button>
 }
 
 pub view ExtraDayMark(lanes: [City]) {
   best = @extra_days.first() else return
-  at = best.grip.position() else return
 
   if @is_stale { return }
 
@@ -66,13 +63,15 @@ pub view ExtraDayMark(lanes: [City]) {
     class="plain mark placed"
     aria-label="Add the best extra day"
     data-tip={tip(best)}
-    style.--first={advice.added_day(planner.trip, best)}
-    style.--lane={chart.lane_of(planner.trip, at, lanes)}
-    on.click={planner.move(best.grip, best.days)}
+    style.--first={best.day}
+    style.--lane={chart.lane_of(planner.trip, best.at, lanes)}
+    on.click={take_extra_day(best)}
   >
     "+"
   </button>
 }
+
+fn take_extra_day(extra: ExtraDay) { planner.move(extra.grip(), extra.way.days) }
 
 pub view ShiftCard() {
   <section class="panel advice" class.stale={@is_stale} id="shift" tabindex="-1">
@@ -86,7 +85,7 @@ pub view ShiftCard() {
     } else if @best_shift is some(best) {
       <button class="plain extra best" on.click={planner.move(:whole, best.days)}>
         <span>"Go " <b>{words.shift(best.days)}</b></span>
-        <span class="gain">{gain(best)}</span>
+        <span class="gain">{gain(best.score)}</span>
       </button>
     } else {
       <p class="nothing">{why_not("No earlier or later start does better.")}</p>
@@ -97,7 +96,7 @@ pub view ShiftCard() {
 view ShiftChart() {
   live shifts = List.filled_by(
     2 * shift_days_charted + 1,
-    i => advice.consider(planner.trip, planner.springs, :whole, i - shift_days_charted),
+    i => advice.consider_shift(planner.trip, planner.springs, i - shift_days_charted),
   )
   live heights = @shifts.map(shift => shift?.score.complete else 0)
   live tallest = @heights.max() else 0
@@ -113,7 +112,7 @@ view ShiftChart() {
 }
 
 // `tallest` is how many springs fill a bar's track.
-view ShiftBar(days: Int, shift: Suggestion?, tallest: Int) {
+view ShiftBar(days: Int, shift: Shift?, tallest: Int) {
   complete = shift?.score.complete else 0
   chance = planner.chance(complete)
   label = "{words.shift(days)}: {if shift is none { "outside the season" } else { "{chance}%" }}"
@@ -137,29 +136,29 @@ view ShiftBar(days: Int, shift: Suggestion?, tallest: Int) {
 }
 
 // A change that completes no more springs is still suggested if she'd see more cities in the rest.
-fn gain(suggestion: Suggestion) -> Text {
-  springs = suggestion.score.complete - @now.complete
+fn gain(after: Score) -> Text {
+  springs = after.complete - @now.complete
   if springs > 0 { return "+{springs.with_noun("spring", "springs")}" }
-  "+{(suggestion.score.sightings - @now.sightings).with_noun("sighting", "sightings")}"
+  "+{(after.sightings - @now.sightings).with_noun("sighting", "sightings")}"
 }
 
-fn costs(extra: Suggestion) -> List<Text> {
+fn costs(extra: ExtraDay) -> List<Text> {
   advice.losses(planner.trip, planner.springs, extra).map(loss => {
     left = words.out_of(loss.after, planner.springs.size)
     "{planner.city_name(loss.city)} falls from {loss.before} to {left}"
   })
 }
 
-fn journey_change(extra: Suggestion) -> Text? {
+fn journey_change(extra: ExtraDay) -> Text? {
   moved = advice.journeys_moved(planner.trip, extra)
   if moved.is_empty() { return none }
   journeys = if moved.size == 1 { "journey" } else { "journeys" }
   dates = words.listed(moved.map(at => planner.trip.blocks[at].days.label()))
-  "Moves the {journeys} of {dates} a day {if extra.days < 0 { "earlier" } else { "later" }}"
+  "Moves the {journeys} of {dates} a day {if extra.way == :arrive_earlier { "earlier" } else { "later" }}"
 }
 
-fn tip(best: Suggestion) -> Text {
-  var sentences = ["The best extra day: {gain(best)}"] + costs(best)
+fn tip(best: ExtraDay) -> Text {
+  var sentences = ["The best extra day: {gain(best.score)}"] + costs(best)
   if journey_change(best) is some(change) { sentences.push(change) }
   sentences.join(". ")
 }
