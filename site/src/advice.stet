@@ -2,7 +2,7 @@
 import ./changes { Grip }
 import ./forecast { Spring }
 import ./moves { can_move }
-import ./score { Score, stay_score, trip_score }
+import ./score { Score, trip_score }
 import ./season
 import ./trip { City, Trip }
 
@@ -178,70 +178,4 @@ spec fn is_listed(extras: [ExtraDay], trip: Trip, springs: [Spring], at: Size, w
       and extra.score.beats(trip_score(trip, springs)) {
     extras.has(extra)
   }
-}
-
-// How many other stays an extra day would push along.
-pub fn stays_pushed(trip: Trip, extra: ExtraDay) -> Int {
-  // If the page mentions no other stay, then none moves.
-  claim (result == 0) == every at, block in trip.blocks {
-    block.activity == :travel or extra.at == at or extra.taken(trip).blocks.get(at) == block
-  }
-
-  after = extra.taken(trip)
-  var pushed = 0
-  for at, block in trip.blocks {
-    is_other_stay = block.activity != :travel and extra.at != at
-    if is_other_stay and block != after.blocks[at] { pushed += 1 }
-  }
-
-  pushed
-}
-
-// The positions of the journeys that an extra day would move, in the trip's order.
-pub fn journeys_moved(trip: Trip, extra: ExtraDay) -> List<Size> {
-  spec taken = extra.taken(trip).blocks
-  claim every at, block in trip.blocks {
-    result.has(at) == (block.activity == :travel and taken[at].days != block.days)
-  }
-
-  claim every at in result { at < trip.blocks.size }
-  claim every i in 1..result.size { result[i - 1] < result[i] }
-
-  after = extra.taken(trip)
-  var moved = List<Size>()
-  for at, block in trip.blocks {
-    if block.activity == :travel and after.blocks[at].days != block.days { moved.push(at) }
-  }
-
-  moved
-}
-
-// The stay at this position catches `before` springs, and would catch only `after`.
-pub data Loss { at: Size, city: City, before: Int, after: Int }
-
-// The stays that would catch fewer springs if an extra day were taken, in the trip's order.
-pub fn losses(trip: Trip, springs: [Spring], extra: ExtraDay) -> List<Loss> {
-  spec taken = extra.taken(trip).blocks
-  claim every at, block in trip.blocks {
-    result.any(loss => loss.at == at)
-      == (stay_score(taken[at], springs) < stay_score(block, springs))
-  }
-
-  claim every loss in result {
-    trip.blocks.get(loss.at)?.activity == :stay(loss.city)
-      and loss.before == stay_score(trip.blocks[loss.at], springs)
-      and loss.after == stay_score(taken[loss.at], springs)
-  }
-
-  claim every i in 1..result.size { result[i - 1].at < result[i].at }
-
-  longer = extra.taken(trip)
-  var found = List<Loss>()
-  for at, block in trip.blocks {
-    city = block.city() else continue
-    (before, after) = (stay_score(block, springs), stay_score(longer.blocks[at], springs))
-    if after < before { found.push(Loss { at, city, before, after }) }
-  }
-
-  found
 }

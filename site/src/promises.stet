@@ -1,6 +1,6 @@
 // The brief's three rules, and what its advice and proposals have to do, each stated for every trip
 // and every set of springs. Nothing here runs.
-import ./advice { best_shift, extra_days, is_extra_day, losses }
+import ./advice { best_shift, extra_days, is_extra_day }
 import ./changes { Grip }
 import ./forecast { Forecast, Row, Spring }
 import ./free_days { stretch_stays }
@@ -8,6 +8,7 @@ import ./proposals { is_choice, observing_days, rate }
 import ./search { Search }
 import ./season { Day, Span }
 import ./score { catches, city_score, completes, sees, stay_score, trip_score }
+import ./side_effects { side_effects_of }
 import ./trip { Block, City, Trip }
 import ./moves
 
@@ -224,7 +225,7 @@ pub proof fn an_extra_day_hides_no_cost(trip: Trip, springs: [Spring], rank: Siz
   spec extra = extra_days(trip, springs)[rank]
   spec after = changes.drag(trip, extra.grip(), extra.way.days)
   claim every at, block in trip.blocks {
-    if losses(trip, springs, extra).any(loss => loss.at == at) {
+    if side_effects_of(trip, springs, extra).losses.any(loss => loss.at == at) {
       extra.at != at and after.blocks[at] != block
     } else {
       stay_score(after.blocks[at], springs) >= stay_score(block, springs)
@@ -239,10 +240,11 @@ pub proof fn an_extra_day_hides_no_change_of_train(trip: Trip, springs: [Spring]
 
   spec extra = extra_days(trip, springs)[rank]
   spec after = changes.drag(trip, extra.grip(), extra.way.days)
+  spec named = side_effects_of(trip, springs, extra).journeys_moved
   claim extra.way.days == -1 or extra.way.days == 1
   claim every at, block in trip.blocks {
     if block.activity == :travel {
-      moved_by = if advice.journeys_moved(trip, extra).has(at) { extra.way.days } else { 0 }
+      moved_by = if named.has(at) { extra.way.days } else { 0 }
       after.blocks[at].days.first == block.days.first + moved_by
         and after.blocks[at].days.last == block.days.last + moved_by
     }

@@ -1,19 +1,26 @@
 // The two cards of advice, and the mark on the calendar for the best extra day.
-import ./advice { ExtraDay, Shift }
+import ./advice { ExtraDay, Shift, Way }
 import ./chart
 import ./dragging
 import ./planner
 import ./score { Score }
 import ./season
+import ./side_effects { Loss, side_effects_of }
 import ./trip { City }
 import ./words
 
 const extra_days_listed = 3
 const shift_days_charted = 7
 
+// An extra day as it's offered, on its card and by the mark.
+data Offer { extra: ExtraDay, stays_pushed: Int, warnings: List<Warning> }
+data Warning { kind: WarningKind, sentence: Text }
+type WarningKind = cost | moved
+
 // Advice is about the saved trip. It takes many scorings, so it waits for a drag to be let go.
 live now = score.trip_score(planner.trip, planner.springs)
 live extra_days = advice.extra_days(planner.trip, planner.springs)
+live offers = @extra_days[..min(@extra_days.size, extra_days_listed)].map(offer_of)
 live best_shift = advice.best_shift(planner.trip, planner.springs)
 live bookings = planner.trip.booked_stays()
 live is_stale = dragging.trip != planner.trip
@@ -21,21 +28,21 @@ live is_stale = dragging.trip != planner.trip
 pub view ExtraDayCard() {
   <section class="panel advice" class.stale={@is_stale} id="extra-day" tabindex="-1">
     <h2>"One extra day"</h2>
-    if @extra_days.is_empty() {
+    if @offers.is_empty() {
       caveat = if @bookings.is_empty() { "" } else { " without changing a booked stay" }
       <p class="nothing">{why_not("No single extra day would catch any more{caveat}.")}</p>
     } else {
       <ol>
-        for rank, extra in @extra_days[..min(@extra_days.size, extra_days_listed)] key rank {
-          <li><ExtraDayButton extra={extra}/></li>
+        for rank, offer in @offers key rank {
+          <li><ExtraDayButton offer={offer}/></li>
         }
       </ol>
     }
   </section>
 }
 
-view ExtraDayButton(extra: ExtraDay) {
-  pushed = advice.stays_pushed(planner.trip, extra)
+view ExtraDayButton(offer: Offer) {
+  (extra, pushed) = (offer.extra, offer.stays_pushed)
 
   <button class="plain extra" on.click={take_extra_day(extra)}>
     <span>
@@ -47,15 +54,16 @@ view ExtraDayButton(extra: ExtraDay) {
           ", and moves {pushed.with_noun("other stay", "other stays")}"
         }
       </small>
-      for i, cost in costs(extra) key i { <small class="cost">{cost}</small> }
-      if journey_change(extra) is some(change) { <small class="moved">{change}</small> }
+      for i, warning in offer.warnings key i {
+        <small class={warning.kind.name}>{warning.sentence}</small>
+      }
     </span>
     <span class="gain">{gain(extra.score)}</span>
   </button>
 }
 
 pub view ExtraDayMark(lanes: [City]) {
-  best = @extra_days.first() else return
+  best = @offers.first() else return
 
   if @is_stale { return }
 
@@ -63,9 +71,9 @@ pub view ExtraDayMark(lanes: [City]) {
     class="plain mark placed"
     aria-label="Add the best extra day"
     data-tip={tip(best)}
-    style.--first={best.day}
-    style.--lane={chart.lane_of(planner.trip, best.at, lanes)}
-    on.click={take_extra_day(best)}
+    style.--first={best.extra.day}
+    style.--lane={chart.lane_of(planner.trip, best.extra.at, lanes)}
+    on.click={take_extra_day(best.extra)}
   >
     "+"
   </button>
@@ -142,25 +150,33 @@ fn gain(after: Score) -> Text {
   "+{(after.sightings - @now.sightings).with_noun("sighting", "sightings")}"
 }
 
-fn costs(extra: ExtraDay) -> List<Text> {
-  advice.losses(planner.trip, planner.springs, extra).map(loss => {
-    left = words.out_of(loss.after, planner.springs.size)
-    "{planner.city_name(loss.city)} falls from {loss.before} to {left}"
-  })
+fn offer_of(extra: ExtraDay) -> Offer {
+  effects = side_effects_of(planner.trip, planner.springs, extra)
+  var warnings = effects.losses.map(loss => Warning { kind: :cost, sentence: loss_text(loss) })
+  if not effects.journeys_moved.is_empty() {
+    warnings.push(Warning {
+      kind: :moved,
+      sentence: journeys_text(effects.journeys_moved, extra.way),
+    })
+  }
+
+  Offer { extra, stays_pushed: effects.stays_pushed, warnings }
 }
 
-fn journey_change(extra: ExtraDay) -> Text? {
-  moved = advice.journeys_moved(planner.trip, extra)
-  if moved.is_empty() { return none }
+fn loss_text(loss: Loss) -> Text {
+  left = words.out_of(loss.after, planner.springs.size)
+  "{planner.city_name(loss.city)} falls from {loss.before} to {left}"
+}
+
+fn journeys_text(moved: [Size], way: Way) -> Text {
   journeys = if moved.size == 1 { "journey" } else { "journeys" }
   dates = words.listed(moved.map(at => planner.trip.blocks[at].days.label()))
-  "Moves the {journeys} of {dates} a day {if extra.way == :arrive_earlier { "earlier" } else { "later" }}"
+  "Moves the {journeys} of {dates} a day {if way == :arrive_earlier { "earlier" } else { "later" }}"
 }
 
-fn tip(best: ExtraDay) -> Text {
-  var sentences = ["The best extra day: {gain(best.score)}"] + costs(best)
-  if journey_change(best) is some(change) { sentences.push(change) }
-  sentences.join(". ")
+fn tip(best: Offer) -> Text {
+  warnings = best.warnings.map(warning => warning.sentence)
+  (["The best extra day: {gain(best.extra.score)}"] + warnings).join(". ")
 }
 
 fn why_not(otherwise: Str) -> Text {
