@@ -37,8 +37,11 @@ pub view BestDatesPanel() {
         :idle => if planner.trip.blocks.is_empty() {
           <p class="muted">"There are no stays to find dates for."</p>
         }
-        :refused(reason) => <p class="danger">{reason}</p>
+        :bad_budget(reason) => <p class="danger">{reason}</p>
         :searching => <p class="muted"><span class="spinner"></span>"Searching…"</p>
+        :not_loaded => <p class="danger">
+          "The search couldn't be loaded. Check the connection, and try again."
+        </p>
         :answered(budget, answer) => <Finding budget={budget} answer={answer}/>
       }
     </div>
