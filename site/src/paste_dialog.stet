@@ -195,10 +195,7 @@ view Refusal(unreadable: Unreadable) {
     for i, problem in problems[..min(problems.size, problems_listed)] key i { <li>{problem}</li> }
     if problems.size > problems_listed { <li>"And {problems.size - problems_listed} more."</li> }
   </ul>
-  if unreadable.has_one_heading {
-    <p>"The first row has only one cell. Separate the columns with commas or tabs."</p>
-  }
-  if unreadable.hint is some(hint) { <p>{hint}</p> }
+  for i, hint in unreadable.hints key i { <p>{hint}</p> }
 }
 
 view Preview(forecast: Forecast) {

@@ -5,9 +5,9 @@ import ./dittos
 import ./forecast { Bloom, BloomDays, Forecast, Row, max_cities, max_springs }
 import ./written_dates { DateProblem, read_bloom, write_bloom }
 
-// Every problem that was found, each as a sentence for the person who pasted the table. There's a
-// hint if the top left cell may be to blame. A first row of one cell may lack its separators.
-pub data Unreadable { problems: List<Text>, hint: Text? = none, has_one_heading: Bool = false }
+// Sentences for the person who pasted the table: every problem that was found, and any hints at
+// what may lie behind them.
+pub data Unreadable { problems: List<Text>, hints: List<Text> = [] }
 
 type Grid = List<List<Text>>
 
@@ -26,27 +26,24 @@ fn first_column_under(top_left: Str) -> FirstColumn {
 // A table is taken whole or not at all. Leaving out a spring that has a gap would skew the chances.
 pub fn read_forecast(text: Str, bloom_days: BloomDays) -> Forecast {
   grid = read_grid(text)
-  read_table(grid, bloom_days) catch unreadable {
-    has_one_heading = grid.first() is some(top) and not has_text(top[1..])
-    fail Unreadable { ..unreadable, has_one_heading }
+  read_springs(upright(grid), bloom_days) catch unreadable {
+    fail Unreadable { ..unreadable, hints: hints_for(grid) }
   }
 }
 
-fn read_table(grid: Grid, bloom_days: BloomDays) -> Forecast {
+// The same table with the cities along its top, and the springs' names down its side.
+fn upright(grid: Grid) -> Grid {
   if grid.size < 2 {
     fail problem("Put the cities in the first row, and a spring in each row below.")
   }
 
   match first_column_under(grid[0][0]) {
-    :spring_names => read_springs(grid, bloom_days)
-    :city_names => read_springs(flipped(grid), bloom_days)
-    :one_city => read_springs(grid.map(row => [""] + row), bloom_days) catch unreadable {
-      fail Unreadable { ..unreadable, hint: first_city_hint(grid) }
-    }
+    :spring_names => grid
+    :city_names => flipped(grid)
+    :one_city => grid.map(row => [""] + row)
   }
 }
 
-// The grid has the cities along its top, and the springs' names down its side.
 fn read_springs(grid: Grid, bloom_days: BloomDays) -> Forecast {
   cities = grid[0][1..].map(name => name)
   check_cities(cities)
@@ -118,9 +115,20 @@ fn flipped(grid: Grid) -> Grid {
   List.filled_by(width, column => grid.map(row => Text(row.get(column) else "")))
 }
 
-fn first_city_hint(grid: Grid) -> Text? {
-  if grid[1..].all(row => is_bloom(row[0])) { return none }
-  "“{grid[0][0]}” is read as a city. Put Spring at the top left if that column holds the springs' names, or City if the cities are in rows."
+fn hints_for(grid: Grid) -> List<Text> {
+  top = grid.first() else return []
+  var hints = List<Text>()
+  if not has_text(top[1..]) {
+    hints.push("The first row has only one cell. Separate the columns with commas or tabs.")
+  }
+
+  if first_column_under(top[0]) == :one_city and not grid[1..].all(row => is_bloom(row[0])) {
+    hints.push(
+      "“{top[0]}” is read as a city. Put Spring at the top left if that column holds the springs' names, or City if the cities are in rows."
+    )
+  }
+
+  hints
 }
 
 fn is_bloom(cell: Str) -> Bool {

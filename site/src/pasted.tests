@@ -176,10 +176,15 @@ test "under any other heading, the first column is a city, and needs a date in e
   }
 }
 
-fn has_hint(text: Str) -> Bool {
-  _ = read_forecast(text, 5) catch unreadable { return unreadable.hint is not none }
-  false
+fn hints(text: Str) -> List<Text> {
+  _ = read_forecast(text, 5) catch unreadable { return unreadable.hints }
+  []
 }
+
+fn has_hint(text: Str) -> Bool { hints(text).any(hint => hint.contains("is read as a city")) }
+
+expect hints("Kyoto Sendai\n3/28 4/8").map(hint => Text(hint.cut('.').0))
+  == ["The first row has only one cell", "“Kyoto Sendai” is read as a city"]
 
 test "there's a hint just when a first city lacks a date, whatever else is wrong" (
   drawn: FirstCells,
