@@ -25,7 +25,7 @@ fn first_column_under(top_left: Str) -> FirstColumn {
 
 // A table is taken whole or not at all. Leaving out a spring that has a gap would skew the chances.
 pub fn read_forecast(text: Str, bloom_days: BloomDays) -> Forecast {
-  grid = read_grid(text)
+  grid = without_blanks(split_into_cells(text))
   read_springs(upright(grid), bloom_days) catch unreadable {
     fail Unreadable { ..unreadable, hints: hints_for(grid) }
   }
@@ -83,36 +83,39 @@ fn write_cell(cell: Str) -> Text {
 
 fn problem(sentence: Str) -> Unreadable { Unreadable { problems: [sentence] } }
 
-// Returns a rectangle of trimmed cells, without the empty rows and columns that a spreadsheet adds.
-fn read_grid(text: Str) -> Grid {
+// The cells are trimmed, and the rows may differ in length.
+fn split_into_cells(text: Str) -> Grid {
   separator = csv.guess_separator(text)
+  if dittos.first_line(text, separator) is some(line) {
+    fail problem("Line {line} has a cell that's only a quotation mark. Write the cell out.")
+  }
 
-  // A ditto mark near the top can spoil that guess, so there's another that ignores all marks.
-  check_for_dittos(text, csv.guess_separator(text.replace(`"`, "")))
-  check_for_dittos(text, separator)
-
+  // Strict CSV would refuse a mark inside a name, and spaces around one that's quoted.
   leniency = csv.Leniency { quotes: :allow_bare, trim_around_quotes: true }
-  repaired = csv.repair(text, separator, leniency)
-  rows = csv.rows(repaired, separator) catch error {
+  rows = csv.rows(csv.repair(text, separator, leniency), separator) catch error {
     fail problem("Line {error.line} can't be split into cells. Check its quotation marks.")
   }
 
-  filled =
-    rows.map(row => row.map(cell => Text(unicode.trim(cell)))).filter(cells => has_text(cells))
-  flipped(flipped(filled).filter(cells => has_text(cells)))
+  rows.map(row => row.map(cell => Text(unicode.trim(cell))))
 }
 
-fn check_for_dittos(text: Str, separator: csv.Separator) {
-  line = dittos.first_line(text, separator) else return
-  fail problem("Line {line} has a cell that's only a quotation mark. Write the cell out.")
+// Leaves out the empty rows and columns that a spreadsheet adds, and fills out any short row.
+fn without_blanks(grid: Grid) -> Grid {
+  rows = grid.filter(cells => has_text(cells))
+  width = rows.map(cells => cells.size).max() else 0
+  var columns = List<Int>()
+  for column in 0..width {
+    if rows.any(cells => (cells.get(column) else "") != "") { columns.push(column) }
+  }
+
+  rows.map(cells => columns.map(column => Text(cells.get(column) else "")))
 }
 
 fn has_text(cells: [Text]) -> Bool { cells.any(cell => not cell.is_empty()) }
 
-// Turns rows into columns. A short row is filled out with empty cells.
+// Turns a rectangle's rows into columns.
 fn flipped(grid: Grid) -> Grid {
-  width = grid.map(row => row.size).max() else 0
-  List.filled_by(width, column => grid.map(row => Text(row.get(column) else "")))
+  List.filled_by(grid[0].size, column => grid.map(row => row[column]))
 }
 
 fn hints_for(grid: Grid) -> List<Text> {
