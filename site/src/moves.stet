@@ -130,8 +130,8 @@ pub spec fn is_pushed_earlier(was: Block, now: Block, next: Block) -> Bool {
   is_alike(was, now) and now.days.last == min(was.days.last, next.days.first - 1)
 }
 
-// A new stay at position `at` comes with a travel day, which is at `at - 1`, or just after it if the
-// stay is the first. So this is whether the old block at `i` comes before them both.
+// Whether the old block at `i` comes before a new stay at `at`, and before that stay's travel day.
+// The travel day is at `at - 1`, unless the stay is the first, and then nothing comes before it.
 pub spec fn precedes_new_stay(i: Int, at: Size) -> Bool { i < at - 1 }
 
 // Such a block keeps its position, and any other moves up past the two new ones.
