@@ -4,6 +4,34 @@ import ./season
 
 with test_tabs
 
+const readme_table = """
+  Spring, Kyoto, Sendai
+  Warm, 3/30, 4/8
+  Usual, 4/4, 4/13
+  Cold, 4/9, 4/19
+  """
+
+test "the first trip in README.md goes as it says" {
+  tab = open_tab("/")
+  use_springs(tab, readme_table)
+  expect blocks(tab) == [
+    "Kyoto, 4–8 Apr, catches 1 of 3 springs",
+    "Travel to Sendai, 12 Apr",
+    "Sendai, 15–18 Apr, catches 1 of 3 springs",
+  ]
+
+  drag_by(tab, css(".stay:has(#block-0) .at-end"), 1.0)
+  expect blocks(tab)[0].starts_with("Kyoto, 4–9 Apr") and tab.texts(css(".stay")) == ["2/3", "1/3"]
+  expect tab.texts(css(".headline"))[0]
+    .starts_with("33% Full bloom in both cities in 1 of 3 springs.")
+
+  expect tab.texts(css("#extra-day li"))[0] == "Sendai, leave a day later Adds 19 Apr +1 spring"
+  tab.click(css("#extra-day li:first-child button"))
+  expect blocks(tab)[2].starts_with("Sendai, 15–19 Apr")
+  expect tab.texts(css(".headline"))[0]
+    .starts_with("67% Full bloom in both cities in 2 of 3 springs.")
+}
+
 test "on a phone, the page fits, and a city's name scrolls the calendar to its stay" {
   tab = open_blank_tab()
   tab.resize(390, 800)
